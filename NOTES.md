@@ -1,0 +1,20 @@
+# Notes
+
+## Open questions about the spec
+- **Does the stream have to match an existing format?** SPEC.md names none, so the package has its
+  own. The idea is that of RTMP's chunk stream, but the bytes aren't RTMP's, whose fields would limit
+  a message to 16 MB and a time to 32 bits.
+- **What is "the shortest header"?** It's taken to be the fewest bytes that the format allows, given
+  what the piece's own channel said last. A header always names its channel.
+- **What happens to a message that's abandoned too late?** Once its last piece has begun to go out,
+  it arrives whole, and the sender says that it couldn't be abandoned.
+
+## Rules that must always hold
+1. Every message that I send and don't abandon arrives once and whole, with its exact kind and time,
+   and in order with the others on its channel.
+2. No piece has a longer header than the receiver needs.
+3. Abandoning a message costs me that message and no other, and no part of it arrives as a message.
+4. My short message waits for at most one new piece of each other channel, for each piece of its own.
+5. I never get more bytes than I asked for, and it doesn't matter where the stream is cut into reads
+   and writes, or when the piece size changes.
+6. No bytes from a peer can crash my receiver, or make it set memory aside for data that hasn't come.
