@@ -6,7 +6,10 @@ pub module
 must only panic explicitly
 
 import ./message
+import ./sender
 
 pub type Channel = message.Channel
 pub type Kind = message.Kind
 pub type Message = message.Message
+
+pub type Sender = sender.Sender

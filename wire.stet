@@ -3,6 +3,12 @@ import leb128
 import ./damage { Damage }
 import ./header { Header, Timing }
 
+// The most bytes of a message that one piece holds.
+pub type PieceSize = Size where it >= 1
+
+// Both ends start with this. It keeps headers to about a thousandth of a large transfer.
+pub const default_piece_size: PieceSize = 1024
+
 // The fields of a header's first byte.
 const has_kind: u8 = 0x80
 const has_size: u8 = 0x40

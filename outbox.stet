@@ -1,0 +1,48 @@
+// The sending end of one channel, which cuts its messages into pieces.
+import sorted { SortedMap }
+import ./header { Header, History, Label }
+import ./message { Channel, Message }
+import ./wire { PieceSize }
+
+// A message whose first `offset` bytes have been cut into pieces.
+type Started { body: List<u8>, offset: Size } where offset <= body.size
+
+pub type Outbox {
+  channel: Channel,
+  history: History = History {},
+  started: Started? = none,
+  waiting: SortedMap<Int, Message> = SortedMap.new(),  // By number, which is the order of sending.
+}
+
+pub fn Outbox.new(channel: Channel) -> Outbox { Outbox { channel } }
+
+pub fn Outbox.is_empty(self) -> Bool { @started is none and @waiting.is_empty() }
+
+// Each message's number has to be higher than those before it.
+pub fn Outbox.add(edit self, number: Int, take message: Message) {
+  _ = @waiting.put(number, message)
+}
+
+// Appends the next piece, if there is one.
+pub fn Outbox.write_piece(edit self, edit out: List<u8>, piece_size: PieceSize) {
+  if @started is not none {
+    wire.write_header(edit out, Header.bare(@channel))
+  } else if @waiting.pop_first() is some(entry) {
+    wire.write_header(edit out, @start(take entry.value))
+  }
+
+  edit started = @started else return
+  end = min(started.offset + piece_size, started.body.size)
+  out.extend(started.body[started.offset..end])
+  started.offset = end
+  if end == started.body.size { @started = none }
+}
+
+// Returns the header of the message's first piece.
+fn Outbox.start(edit self, take message: Message) -> Header {
+  label = Label { kind: message.kind, size: message.body.size, time: message.time }
+  header = @history.shorten(@channel, label)
+  @history.record(label)
+  @started = Started { body: take message.body, offset: 0 }
+  header
+}

@@ -1,0 +1,65 @@
+// The sending end of a stream, which gives its channels turns.
+import ./message { Channel, Message }
+import ./outbox { Outbox }
+import ./wire
+
+type Lane { outbox: Outbox, is_in_line: Bool = false }
+
+pub type Sender {
+  lanes: Map<Channel, Lane> = Map(),
+  line: Deque<Channel> = Deque(),  // The channels that are waiting for a turn, each just once.
+  message_count: Int = 0,
+  backlog: Backlog = Backlog {},
+}
+
+pub fn Sender.new() -> Sender { Sender {} }
+
+// Queues a message behind the others on its channel.
+pub fn Sender.send(edit self, take message: Message) {
+  channel = message.channel
+  edit lane = @lanes.get_or_insert_by(channel, () => Lane { outbox: Outbox.new(channel) })
+  lane.outbox.add(@message_count, message)
+  @message_count += 1
+  if not lane.is_in_line {
+    lane.is_in_line = true
+    @line.push_back(channel)
+  }
+}
+
+// Returns the stream's next `limit` bytes, or fewer if that's all there is to send. They may end
+// anywhere, even inside a header, and every one of them has to reach the receiver.
+//
+// Bytes that have been returned can't be overtaken, so ask only for what the connection can take
+// now.
+pub fn Sender.next_bytes(edit self, limit: Size) -> List<u8> {
+  claim result.size <= limit
+
+  var out = @backlog.take_up_to(limit)
+  while out.size < limit {
+    channel = @line.pop_front() else break
+    @take_turn(channel, edit out)
+  }
+
+  if out.size > limit { @backlog.add(out.split_off(limit)) }
+  out
+}
+
+// Appends one piece, and sends the channel to the back of the line if it has more.
+fn Sender.take_turn(edit self, channel: Channel, edit out: List<u8>) {
+  edit lane = @lanes.get(channel) else panic("every channel in line has a lane")
+  lane.outbox.write_piece(edit out, wire.default_piece_size)
+  lane.is_in_line = not lane.outbox.is_empty()
+  if lane.is_in_line { @line.push_back(channel) }
+}
+
+// Bytes whose place in the stream is settled, but that the caller hasn't asked for yet.
+type Backlog { bytes: List<u8> = [], offset: Size = 0 } where offset <= bytes.size
+
+fn Backlog.add(edit self, take bytes: List<u8>) { @bytes.append(bytes) }
+
+fn Backlog.take_up_to(edit self, limit: Size) -> List<u8> {
+  end = min(@offset + limit, @bytes.size)
+  taken = copy @bytes[@offset..end]
+  if end == @bytes.size { self = Backlog {} } else { @offset = end }
+  taken
+}

@@ -1,0 +1,65 @@
+import ./helpers { everything, plain, run }
+
+test "a sender with no messages has no bytes" {
+  var sender = Sender.new()
+  expect sender.next_bytes(everything) == []
+}
+
+test "a steady series of messages needs one byte of header each" {
+  var sender = Sender.new()
+  for time in [20, 40, 60] {
+    sender.send(Message { channel: 1, kind: 8, time, body: ['h', 'i'] })
+  }
+
+  expect sender.next_bytes(everything)
+    == concat([[0xe1, 8, 2, 20], "hi", [0x11], "hi", [0x11], "hi"])
+}
+
+test "each channel inherits only from itself" {
+  var sender = Sender.new()
+  for channel in [1, 2, 1, 2] {
+    sender.send(Message { channel: u64(channel), kind: u64(channel), time: 0, body: [] })
+  }
+
+  expect sender.next_bytes(everything) == [0x81, 1, 0x82, 2, 0x01, 0x02]
+}
+
+test "a message that fills its last piece isn't followed by an empty one" {
+  var sender = Sender.new()
+  sender.send(plain(1, run('a', 2048)))
+  expect sender.next_bytes(everything)
+    == concat([[0x41, 0x80, 0x10], run('a', 1024), [0x01], run('a', 1024)])
+}
+
+test "a short message overtakes a large one on another channel" {
+  var sender = Sender.new()
+  sender.send(plain(1, run('a', 2050)))
+  expect sender.next_bytes(3) == [0x41, 0x82, 0x10]
+  sender.send(plain(2, "hi"))
+  expect sender.next_bytes(everything)
+    == concat([run('a', 1024), [0x01], run('a', 1024), [0x42, 2], "hi", [0x01], "aa"])
+}
+
+test "asking for nothing settles nothing" {
+  var sender = Sender.new()
+  sender.send(plain(1, "a"))
+  before = sender
+  expect sender.next_bytes(0) == []
+  expect sender.line == before.line and sender.backlog == before.backlog
+}
+
+test "the stream is the same however it's asked for" (messages: List<Message>, limits: List<u8>) {
+  var sender = Sender.new()
+  for message in messages { sender.send(message) }
+  var twin = copy sender
+  whole = twin.next_bytes(everything)
+
+  var stream = List<u8>()
+  for limit in limits {
+    bytes = sender.next_bytes(limit)
+    expect bytes.size == min(Int(limit), whole.size - stream.size)
+    stream.extend(bytes)
+  }
+
+  expect stream + sender.next_bytes(everything) == whole
+}
