@@ -5,7 +5,9 @@ pub module
 
 must only panic explicitly
 
+import ./damage
 import ./message
+import ./receiver
 import ./sender
 
 pub type Channel = message.Channel
@@ -13,3 +15,5 @@ pub type Kind = message.Kind
 pub type Message = message.Message
 
 pub type Sender = sender.Sender
+pub type Receiver = receiver.Receiver
+pub type Damage = damage.Damage

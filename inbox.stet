@@ -1,0 +1,47 @@
+// The receiving end of one channel, which joins its pieces into messages.
+import ./damage { Damage }
+import ./header { Header, History }
+import ./message { Channel, Message }
+
+// While a message is open, its label is the last one in the history.
+pub type Inbox { channel: Channel, history: History = History {}, body: List<u8>? = none }
+  where if body is some(bytes) { bytes.size <= history.last.size }
+
+pub fn Inbox.new(channel: Channel) -> Inbox { Inbox { channel } }
+
+pub fn Inbox.is_open(self) -> Bool { @body is not none }
+
+// How many bytes the open message still lacks.
+pub fn Inbox.missing(self) -> Size {
+  if @body is some(bytes) { @history.last.size - bytes.size } else { 0 }
+}
+
+// Continues the open message, or opens a new one if there's none.
+pub fn Inbox.begin_piece(edit self, header: Header) fails Damage {
+  if @is_open() {
+    // Reading on would join the bytes of two messages.
+    if header != Header.bare(@channel) { fail :interrupted_message(@channel) }
+    return
+  }
+
+  label = @history.resolve(header) else fail :time_out_of_range(@channel)
+  @history.record(label)
+
+  // No room is reserved, since a peer can state any size and then send nothing.
+  @body = List<u8>()
+}
+
+// Adds bytes to the open message, and returns it if they complete it.
+pub fn Inbox.add(edit self, bytes: [u8]) -> Message? {
+  require @is_open() and bytes.size <= @missing()
+
+  var body = @body.take() else never
+  body.extend(bytes)
+  label = @history.last
+  if body.size < label.size {
+    @body = body
+    return none
+  }
+
+  Message { channel: @channel, kind: label.kind, time: label.time, body }
+}

@@ -1,0 +1,94 @@
+// The receiving end of a stream, which hands each piece to its channel.
+import ./damage { Damage }
+import ./header { Header }
+import ./inbox { Inbox }
+import ./message { Channel, Message }
+import ./wire
+
+// A piece whose header has been read, and `remaining` of whose bytes haven't.
+type Piece { channel: Channel, remaining: Size }
+
+pub type Receiver {
+  inboxes: Map<Channel, Inbox> = Map(),
+  piece: Piece? = none,
+  partial_header: List<u8> = [],
+  ready: Deque<Message> = Deque(),
+  damage: Damage? = none,
+}
+
+pub fn Receiver.new() -> Receiver { Receiver {} }
+
+// Takes the stream's next bytes, which may end anywhere. `next` then returns what they completed.
+pub fn Receiver.push(edit self, bytes: [u8]) {
+  // Nothing marks where a header starts, so a reader can't find its place again after damage.
+  if @damage is not none { return }
+
+  var rest = bytes
+  while not rest.is_empty() {
+    used = @read_some(rest) catch damage {
+      @damage = damage
+      return
+    }
+
+    rest = rest[used..]
+  }
+}
+
+// Returns the next complete message, or none until more bytes are pushed. If the stream is damaged,
+// it first returns all that came before the damage, and from then on it fails.
+pub fn Receiver.next(edit self) -> Message? fails Damage {
+  if @ready.is_empty() and @damage is some(damage) { fail damage }
+  @ready.pop_front()
+}
+
+// Call this when the stream has ended. It fails if that left a message incomplete.
+pub fn Receiver.finish(self) fails Damage {
+  if @damage is some(damage) { fail damage }
+  if not @partial_header.is_empty() or @inboxes.any((_, inbox) => inbox.is_open()) {
+    fail :cut_short
+  }
+}
+
+// Reads up to the end of one header or one piece, and returns how many bytes that took.
+fn Receiver.read_some(edit self, bytes: [u8]) -> Size fails Damage {
+  require not bytes.is_empty()
+
+  claim if succeeds { 1 <= result <= bytes.size }
+
+  if @piece is some(piece) {
+    used = min(piece.remaining, bytes.size)
+    @fill(piece, bytes[..used])
+    return used
+  }
+
+  if @partial_header.is_empty() and wire.read(bytes) is some((header, used)) {
+    @begin_piece(header)
+    return used
+  }
+
+  // A header that's split between pushes is gathered a byte at a time, so as not to pass its end.
+  @partial_header.push(bytes[0])
+  if wire.read(@partial_header) is some((header, _)) {
+    @partial_header.clear()
+    @begin_piece(header)
+  }
+
+  1
+}
+
+fn Receiver.begin_piece(edit self, header: Header) fails Damage {
+  channel = header.channel
+  edit inbox = @inboxes.get_or_insert(channel, Inbox.new(channel))
+  inbox.begin_piece(header)
+
+  // An empty message is complete as soon as its header is.
+  @fill(Piece { channel, remaining: min(inbox.missing(), wire.default_piece_size) }, [])
+}
+
+// Gives some of a piece's bytes to its channel.
+fn Receiver.fill(edit self, piece: Piece, bytes: [u8]) {
+  edit inbox = @inboxes.get(piece.channel) else panic("a piece's header gave its channel an inbox")
+  if inbox.add(bytes) is some(message) { @ready.push_back(message) }
+  remaining = piece.remaining - bytes.size
+  @piece = if remaining > 0 { Piece { ..piece, remaining } } else { none }
+}

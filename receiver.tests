@@ -1,0 +1,96 @@
+import ./helpers { everything, plain, run }
+import ./sender { Sender }
+
+fn Receiver.drain(edit self) -> List<Message> {
+  var messages = List<Message>()
+  while @next() is some(message) { messages.push(message) }
+  messages
+}
+
+fn given(stream: [u8]) -> Receiver {
+  var receiver = Receiver.new()
+  receiver.push(stream)
+  receiver
+}
+
+test "a header inherits what it leaves out" {
+  var receiver = given(concat([[0xe1, 8, 2, 20], "ab", [0x11], "cd", [0x41, 1], "e"]))
+  expect receiver.drain() == [
+    Message { channel: 1, kind: 8, time: 20, body: ['a', 'b'] },
+    Message { channel: 1, kind: 8, time: 40, body: ['c', 'd'] },
+    Message { channel: 1, kind: 8, time: 40, body: ['e'] },
+  ]
+
+  receiver.finish()
+}
+
+test "a message is returned as soon as it's complete" {
+  var receiver = given(concat([[0x41, 0x81, 0x08], run('a', 1024), [0x42, 2], "hi", [0x03]]))
+  expect receiver.drain() == [plain(2, "hi"), plain(3, "")]
+  receiver.push([0x01, 'a'])
+  expect receiver.drain() == [plain(1, run('a', 1025))]
+}
+
+test "the longest header can be split anywhere" {
+  most = u64.max_value()
+  message = Message { channel: most, kind: most, time: Int.min_value(), body: run('a', 200) }
+  var sender = Sender.new()
+  sender.send(message)
+  stream = sender.next_bytes(everything)
+  for at in 0..stream.size {
+    var receiver = given(stream[..at])
+    expect receiver.next() is none
+    if at > 0 { expect receiver.finish() fails :cut_short }
+    receiver.push(stream[at..])
+    expect receiver.drain() == [message]
+    receiver.finish()
+  }
+}
+
+test "a stream that ends between a message's pieces is cut short" {
+  expect given(concat([[0x41, 0x81, 0x08], run('a', 1024)])).finish() fails :cut_short
+}
+
+test "what came before damage is returned, and nothing after it" {
+  var receiver = given(concat([[0x41, 1], "a", [0xff], [0x01], "b"]))
+  expect receiver.next() == plain(1, "a")
+  expect receiver.next() fails :unknown_notice(0xff)
+  receiver.push([0x01, 'c'])
+  expect receiver.next() fails :unknown_notice(0xff)
+  expect receiver.finish() fails :unknown_notice(0xff)
+}
+
+test "a message can't begin inside another" {
+  var receiver = given(concat([[0x41, 0x81, 0x08], run('a', 1024), [0x41, 1], "b"]))
+  expect receiver.next() fails :interrupted_message(1)
+}
+
+test "a time that overflows is damage" {
+  var receiver = given(concat([[0x21], [0xff; 9], [0x01]]))
+  expect receiver.next() fails :time_out_of_range(1)
+}
+
+test "a huge size costs nothing until its bytes come" {
+  var receiver = given(concat([[0x41], [0xff; 7], [0x7f], "a"]))
+  expect receiver.next() is none
+}
+
+test "any bytes give the same answers whole as one at a time" (stream: List<u8>) {
+  whole = given(stream)
+  var trickled = Receiver.new()
+  for byte in stream { trickled.push([byte]) }
+  expect trickled.ready == whole.ready and trickled.damage == whole.damage
+}
+
+test "each channel's messages arrive in order" (messages: List<Message>, limit: u8) {
+  var sender = Sender.new(), receiver = Receiver.new()
+  for message in messages { sender.send(message) }
+  loop {
+    bytes = sender.next_bytes(Int(limit) + 1)
+    if bytes.is_empty() { break }
+    receiver.push(bytes)
+  }
+
+  expect receiver.drain().sorted_by(message => message.channel)
+    == messages.sorted_by(message => message.channel)
+}
