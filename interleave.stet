@@ -9,11 +9,13 @@ import ./damage
 import ./message
 import ./receiver
 import ./sender
+import ./wire
 
 pub type Channel = message.Channel
 pub type Kind = message.Kind
 pub type Message = message.Message
 
+pub type PieceSize = wire.PieceSize
 pub type Sender = sender.Sender
 pub type Receiver = receiver.Receiver
 pub type Damage = damage.Damage

@@ -26,9 +26,9 @@ pub fn Outbox.add(edit self, number: Int, take message: Message) {
 // Appends the next piece, if there is one.
 pub fn Outbox.write_piece(edit self, edit out: List<u8>, piece_size: PieceSize) {
   if @started is not none {
-    wire.write_header(edit out, Header.bare(@channel))
+    wire.write(edit out, :piece(Header.bare(@channel)))
   } else if @waiting.pop_first() is some(entry) {
-    wire.write_header(edit out, @start(take entry.value))
+    wire.write(edit out, :piece(@start(take entry.value)))
   }
 
   edit started = @started else return

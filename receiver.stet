@@ -3,15 +3,16 @@ import ./damage { Damage }
 import ./header { Header }
 import ./inbox { Inbox }
 import ./message { Channel, Message }
-import ./wire
+import ./wire { Frame, PieceSize }
 
 // A piece whose header has been read, and `remaining` of whose bytes haven't.
 type Piece { channel: Channel, remaining: Size }
 
 pub type Receiver {
+  pub readonly piece_size: PieceSize = wire.default_piece_size,
   inboxes: Map<Channel, Inbox> = Map(),
   piece: Piece? = none,
-  partial_header: List<u8> = [],
+  partial_frame: List<u8> = [],
   ready: Deque<Message> = Deque(),
   damage: Damage? = none,
 }
@@ -20,7 +21,7 @@ pub fn Receiver.new() -> Receiver { Receiver {} }
 
 // Takes the stream's next bytes, which may end anywhere. `next` then returns what they completed.
 pub fn Receiver.push(edit self, bytes: [u8]) {
-  // Nothing marks where a header starts, so a reader can't find its place again after damage.
+  // Nothing marks where a frame starts, so a reader can't find its place again after damage.
   if @damage is not none { return }
 
   var rest = bytes
@@ -44,12 +45,12 @@ pub fn Receiver.next(edit self) -> Message? fails Damage {
 // Call this when the stream has ended. It fails if that left a message incomplete.
 pub fn Receiver.finish(self) fails Damage {
   if @damage is some(damage) { fail damage }
-  if not @partial_header.is_empty() or @inboxes.any((_, inbox) => inbox.is_open()) {
+  if not @partial_frame.is_empty() or @inboxes.any((_, inbox) => inbox.is_open()) {
     fail :cut_short
   }
 }
 
-// Reads up to the end of one header or one piece, and returns how many bytes that took.
+// Reads up to the end of one frame or one piece, and returns how many bytes that took.
 fn Receiver.read_some(edit self, bytes: [u8]) -> Size fails Damage {
   require not bytes.is_empty()
 
@@ -61,19 +62,26 @@ fn Receiver.read_some(edit self, bytes: [u8]) -> Size fails Damage {
     return used
   }
 
-  if @partial_header.is_empty() and wire.read(bytes) is some((header, used)) {
-    @begin_piece(header)
+  if @partial_frame.is_empty() and wire.read(bytes) is some((frame, used)) {
+    @apply(frame)
     return used
   }
 
-  // A header that's split between pushes is gathered a byte at a time, so as not to pass its end.
-  @partial_header.push(bytes[0])
-  if wire.read(@partial_header) is some((header, _)) {
-    @partial_header.clear()
-    @begin_piece(header)
+  // A frame that's split between pushes is gathered a byte at a time, so as not to pass its end.
+  @partial_frame.push(bytes[0])
+  if wire.read(@partial_frame) is some((frame, _)) {
+    @partial_frame.clear()
+    @apply(frame)
   }
 
   1
+}
+
+fn Receiver.apply(edit self, frame: Frame) fails Damage {
+  match frame {
+    :piece(header) => @begin_piece(header)
+    :piece_size(size) => @piece_size = size
+  }
 }
 
 fn Receiver.begin_piece(edit self, header: Header) fails Damage {
@@ -82,7 +90,7 @@ fn Receiver.begin_piece(edit self, header: Header) fails Damage {
   inbox.begin_piece(header)
 
   // An empty message is complete as soon as its header is.
-  @fill(Piece { channel, remaining: min(inbox.missing(), wire.default_piece_size) }, [])
+  @fill(Piece { channel, remaining: min(inbox.missing(), @piece_size) }, [])
 }
 
 // Gives some of a piece's bytes to its channel.

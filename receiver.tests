@@ -31,6 +31,13 @@ test "a message is returned as soon as it's complete" {
   expect receiver.drain() == [plain(1, run('a', 1025))]
 }
 
+test "the piece size can change while messages are open" {
+  var receiver = given(concat([[0x0f, 1, 0x41, 4], "a", [0x42, 3], "x", [0x0f, 2, 0x01], "bc"]))
+  receiver.push(concat([[0x02], "yz", [0x01], "d"]))
+  expect receiver.drain() == [plain(2, "xyz"), plain(1, "abcd")]
+  expect receiver.piece_size == 2
+}
+
 test "the longest header can be split anywhere" {
   most = u64.max_value()
   message = Message { channel: most, kind: most, time: Int.min_value(), body: run('a', 200) }

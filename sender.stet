@@ -1,11 +1,13 @@
 // The sending end of a stream, which gives its channels turns.
 import ./message { Channel, Message }
 import ./outbox { Outbox }
-import ./wire
+import ./wire { PieceSize }
 
 type Lane { outbox: Outbox, is_in_line: Bool = false }
 
 pub type Sender {
+  pub readonly piece_size: PieceSize = wire.default_piece_size,
+  announced_size: PieceSize = wire.default_piece_size,  // The piece size that the receiver knows.
   lanes: Map<Channel, Lane> = Map(),
   line: Deque<Channel> = Deque(),  // The channels that are waiting for a turn, each just once.
   message_count: Int = 0,
@@ -25,6 +27,10 @@ pub fn Sender.send(edit self, take message: Message) {
     @line.push_back(channel)
   }
 }
+
+// Sets the size of the pieces that haven't begun, even those of a message that has. Smaller pieces
+// let short messages through sooner, and larger ones need fewer headers.
+pub fn Sender.set_piece_size(edit self, size: PieceSize) { @piece_size = size }
 
 // Returns the stream's next `limit` bytes, or fewer if that's all there is to send. They may end
 // anywhere, even inside a header, and every one of them has to reach the receiver.
@@ -46,8 +52,13 @@ pub fn Sender.next_bytes(edit self, limit: Size) -> List<u8> {
 
 // Appends one piece, and sends the channel to the back of the line if it has more.
 fn Sender.take_turn(edit self, channel: Channel, edit out: List<u8>) {
+  if @announced_size != @piece_size {
+    wire.write(edit out, :piece_size(@piece_size))
+    @announced_size = @piece_size
+  }
+
   edit lane = @lanes.get(channel) else panic("every channel in line has a lane")
-  lane.outbox.write_piece(edit out, wire.default_piece_size)
+  lane.outbox.write_piece(edit out, @piece_size)
   lane.is_in_line = not lane.outbox.is_empty()
   if lane.is_in_line { @line.push_back(channel) }
 }

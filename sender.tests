@@ -63,3 +63,21 @@ test "the stream is the same however it's asked for" (messages: List<Message>, l
 
   expect stream + sender.next_bytes(everything) == whole
 }
+
+test "a new piece size applies from the next piece, even inside a message" {
+  var sender = Sender.new()
+  sender.set_piece_size(2)
+  sender.send(plain(1, "abcdefg"))
+  expect sender.next_bytes(5) == [0x0f, 2, 0x41, 7, 'a']
+  sender.set_piece_size(4)
+  expect sender.next_bytes(everything) == concat(["b", [0x0f, 4, 0x01], "cdef", [0x01], "g"])
+}
+
+test "a piece size that no piece uses isn't announced" {
+  var sender = Sender.new()
+  sender.set_piece_size(2)
+  expect sender.next_bytes(everything) == []
+  sender.set_piece_size(1024)
+  sender.send(plain(1, "abc"))
+  expect sender.next_bytes(everything) == concat([[0x41, 3], "abc"])
+}

@@ -9,6 +9,9 @@ pub type PieceSize = Size where it >= 1
 // Both ends start with this. It keeps headers to about a thousandth of a large transfer.
 pub const default_piece_size: PieceSize = 1024
 
+// The stream is a series of these. A piece's header is followed by the piece's bytes.
+pub type Frame = piece(Header) | piece_size(PieceSize)
+
 // The fields of a header's first byte.
 const has_kind: u8 = 0x80
 const has_size: u8 = 0x40
@@ -25,7 +28,20 @@ const earlier: u8 = 0x30
 const channel_follows: u8 = 14
 const is_notice: u8 = 15
 
-pub fn write_header(edit out: List<u8>, header: Header) {
+// The first byte of each notice.
+const piece_size_notice: u8 = 0x0f
+
+pub fn write(edit out: List<u8>, frame: Frame) {
+  match frame {
+    :piece(header) => write_header(edit out, header)
+    :piece_size(size) => {
+      out.push(piece_size_notice)
+      leb128.put(edit out, u64(size))
+    }
+  }
+}
+
+fn write_header(edit out: List<u8>, header: Header) {
   out.push(first_byte(header))
   if header.channel >= channel_follows { leb128.put(edit out, header.channel) }
   if header.kind is some(kind) { leb128.put(edit out, kind) }
@@ -49,18 +65,39 @@ fn first_byte(header: Header) -> u8 {
   kind | size | timing | channel
 }
 
-// Returns the header at the start of the bytes and how many it took up, or none if more are needed.
-pub fn read(bytes: [u8]) -> (Header, Size)? fails Damage {
+// Returns the frame at the start of the bytes and how many it took up, or none if more are needed.
+pub fn read(bytes: [u8]) -> (Frame, Size)? fails Damage {
   first = try bytes.first()
-  if (first & channel_bits) == is_notice { fail :unknown_notice(first) }
-
   var at = 1
+  frame = if (first & channel_bits) == is_notice {
+    try read_notice(first, bytes, edit at)
+  } else {
+    Frame.piece(try read_header(first, bytes, edit at))
+  }
+
+  (frame, at)
+}
+
+fn read_notice(first: u8, bytes: [u8], edit at: Int) -> Frame? fails Damage {
+  require 0 <= at <= bytes.size
+
+  claim old at <= at <= bytes.size
+
+  if first != piece_size_notice { fail :unknown_notice(first) }
+  size = try read_size(bytes, edit at)
+  if size == 0 { fail :zero_piece_size }  // No message could make progress.
+  :piece_size(size)
+}
+
+fn read_header(first: u8, bytes: [u8], edit at: Int) -> Header? fails Damage {
+  require 0 <= at <= bytes.size
+
+  claim old at <= at <= bytes.size
+
   var header = Header.bare(first & channel_bits)
   if header.channel == channel_follows { header.channel = try read_number(bytes, edit at) }
   if (first & has_kind) != 0 { header.kind = try read_number(bytes, edit at) }
-  if (first & has_size) != 0 {
-    header.size = Size.of(try read_number(bytes, edit at)) else fail :number_too_large
-  }
+  if (first & has_size) != 0 { header.size = try read_size(bytes, edit at) }
 
   header.timing = match first & timing_bits {
     wire.same_time => :same_time
@@ -69,7 +106,16 @@ pub fn read(bytes: [u8]) -> (Header, Size)? fails Damage {
     else => :step(:earlier(try read_number(bytes, edit at)))
   }
 
-  (header, at)
+  header
+}
+
+fn read_size(bytes: [u8], edit at: Int) -> Size? fails Damage {
+  require 0 <= at <= bytes.size
+
+  claim old at <= at <= bytes.size
+
+  size = Size.of(try read_number(bytes, edit at)) else fail :number_too_large
+  size
 }
 
 // Returns none if the bytes end inside the number.

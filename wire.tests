@@ -1,8 +1,10 @@
-fn written(header: Header) -> List<u8> {
+fn encoded(frame: Frame) -> List<u8> {
   var bytes = List<u8>()
-  write_header(edit bytes, header)
+  write(edit bytes, frame)
   bytes
 }
+
+fn written(header: Header) -> List<u8> { encoded(:piece(header)) }
 
 test "the format, worked by hand" {
   bare = Header.bare(3)
@@ -14,6 +16,8 @@ test "the format, worked by hand" {
   expect written(Header { ..bare, timing: :step(:earlier(40)) }) == [0x33, 40]
   expect written(Header { channel: 20, kind: 1, size: 2, timing: :step(:later(3)) })
     == [0xee, 20, 1, 2, 3]
+
+  expect encoded(:piece_size(300)) == [0x0f, 0xac, 0x02]
 }
 
 test "a channel below 14 fits in the first byte" {
@@ -23,18 +27,18 @@ test "a channel below 14 fits in the first byte" {
   expect written(Header.bare(128)) == [0x0e, 0x80, 0x01]
 }
 
-test "reading undoes writing" (header: Header, following: List<u8>) {
-  bytes = written(header)
-  expect read(bytes + following) == (header, bytes.size)
+test "reading undoes writing" (frame: Frame, following: List<u8>) {
+  bytes = encoded(frame)
+  expect read(bytes + following) == (frame, bytes.size)
 }
 
-test "a header that's cut short needs more bytes" (header: Header) {
-  bytes = written(header)
+test "a frame that's cut short needs more bytes" (frame: Frame) {
+  bytes = encoded(frame)
   for size in 0..bytes.size { expect read(bytes[..size]) is none }
 }
 
 test "a number that's longer than it has to be is accepted" {
-  expect read([0x0e, 0x83, 0x00]) == (Header.bare(3), 3)
+  expect read([0x0e, 0x83, 0x00]) == (:piece(Header.bare(3)), 3)
 }
 
 test "a number that doesn't fit is refused" {
@@ -44,3 +48,5 @@ test "a number that doesn't fit is refused" {
 }
 
 test "an unknown notice is refused" { expect read([0xff]) fails :unknown_notice(0xff) }
+
+test "a piece size of 0 is refused" { expect read([0x0f, 0]) fails :zero_piece_size }
