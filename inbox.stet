@@ -1,7 +1,7 @@
 // The receiving end of one channel, which joins its pieces into messages.
 import ./damage { Damage }
 import ./header { Header, History }
-import ./message { Channel, Message }
+import ./message { Abandoned, Channel, Message }
 
 // While a message is open, its label is the last one in the history.
 pub type Inbox { channel: Channel, history: History = History {}, body: List<u8>? = none }
@@ -44,4 +44,10 @@ pub fn Inbox.add(edit self, bytes: [u8]) -> Message? {
   }
 
   Message { channel: @channel, kind: label.kind, time: label.time, body }
+}
+
+// Drops the open message, if there is one. The history keeps its label, as the sender's does.
+pub fn Inbox.abandon(edit self) -> Abandoned? {
+  _ = try @body.take()
+  Abandoned { channel: @channel, kind: @history.last.kind, time: @history.last.time }
 }

@@ -15,7 +15,10 @@ pub type Channel = message.Channel
 pub type Kind = message.Kind
 pub type Message = message.Message
 
+pub type Abandoned = message.Abandoned
+pub type Event = message.Event
 pub type PieceSize = wire.PieceSize
 pub type Sender = sender.Sender
+pub type Ticket = sender.Ticket
 pub type Receiver = receiver.Receiver
 pub type Damage = damage.Damage

@@ -5,7 +5,7 @@ import ./message { Channel, Message }
 import ./wire { PieceSize }
 
 // A message whose first `offset` bytes have been cut into pieces.
-type Started { body: List<u8>, offset: Size } where offset <= body.size
+type Started { number: Int, body: List<u8>, offset: Size } where offset <= body.size
 
 pub type Outbox {
   channel: Channel,
@@ -23,12 +23,21 @@ pub fn Outbox.add(edit self, number: Int, take message: Message) {
   _ = @waiting.put(number, message)
 }
 
+// Drops a message, unless all its pieces have been cut, and returns whether it did. If some of them
+// have been, it appends a notice, since the receiver is waiting for the rest.
+pub fn Outbox.abandon(edit self, number: Int, edit out: List<u8>) -> Bool {
+  if @started?.number != number { return @waiting.remove(number) is not none }
+  @started = none
+  wire.write(edit out, :abandon(@channel))
+  true
+}
+
 // Appends the next piece, if there is one.
 pub fn Outbox.write_piece(edit self, edit out: List<u8>, piece_size: PieceSize) {
   if @started is not none {
     wire.write(edit out, :piece(Header.bare(@channel)))
   } else if @waiting.pop_first() is some(entry) {
-    wire.write(edit out, :piece(@start(take entry.value)))
+    wire.write(edit out, :piece(@start(entry.key, take entry.value)))
   }
 
   edit started = @started else return
@@ -39,10 +48,10 @@ pub fn Outbox.write_piece(edit self, edit out: List<u8>, piece_size: PieceSize) 
 }
 
 // Returns the header of the message's first piece.
-fn Outbox.start(edit self, take message: Message) -> Header {
+fn Outbox.start(edit self, number: Int, take message: Message) -> Header {
   label = Label { kind: message.kind, size: message.body.size, time: message.time }
   header = @history.shorten(@channel, label)
   @history.record(label)
-  @started = Started { body: take message.body, offset: 0 }
+  @started = Started { number, body: take message.body, offset: 0 }
   header
 }

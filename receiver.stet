@@ -2,7 +2,7 @@
 import ./damage { Damage }
 import ./header { Header }
 import ./inbox { Inbox }
-import ./message { Channel, Message }
+import ./message { Channel, Event }
 import ./wire { Frame, PieceSize }
 
 // A piece whose header has been read, and `remaining` of whose bytes haven't.
@@ -13,7 +13,7 @@ pub type Receiver {
   inboxes: Map<Channel, Inbox> = Map(),
   piece: Piece? = none,
   partial_frame: List<u8> = [],
-  ready: Deque<Message> = Deque(),
+  ready: Deque<Event> = Deque(),
   damage: Damage? = none,
 }
 
@@ -35,9 +35,9 @@ pub fn Receiver.push(edit self, bytes: [u8]) {
   }
 }
 
-// Returns the next complete message, or none until more bytes are pushed. If the stream is damaged,
+// Returns the next event, or none until more bytes are pushed. If the stream is damaged,
 // it first returns all that came before the damage, and from then on it fails.
-pub fn Receiver.next(edit self) -> Message? fails Damage {
+pub fn Receiver.next(edit self) -> Event? fails Damage {
   if @ready.is_empty() and @damage is some(damage) { fail damage }
   @ready.pop_front()
 }
@@ -81,7 +81,14 @@ fn Receiver.apply(edit self, frame: Frame) fails Damage {
   match frame {
     :piece(header) => @begin_piece(header)
     :piece_size(size) => @piece_size = size
+    :abandon(channel) => @abandon(channel)
   }
+}
+
+// A notice for a channel that has no open message does no harm, and is ignored.
+fn Receiver.abandon(edit self, channel: Channel) {
+  edit inbox = @inboxes.get(channel) else return
+  if inbox.abandon() is some(abandoned) { @ready.push_back(:abandoned(abandoned)) }
 }
 
 fn Receiver.begin_piece(edit self, header: Header) fails Damage {
@@ -96,7 +103,7 @@ fn Receiver.begin_piece(edit self, header: Header) fails Damage {
 // Gives some of a piece's bytes to its channel.
 fn Receiver.fill(edit self, piece: Piece, bytes: [u8]) {
   edit inbox = @inboxes.get(piece.channel) else panic("a piece's header gave its channel an inbox")
-  if inbox.add(bytes) is some(message) { @ready.push_back(message) }
+  if inbox.add(bytes) is some(message) { @ready.push_back(:message(message)) }
   remaining = piece.remaining - bytes.size
   @piece = if remaining > 0 { Piece { ..piece, remaining } } else { none }
 }

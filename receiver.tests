@@ -1,9 +1,15 @@
 import ./helpers { everything, plain, run }
+import ./message { Abandoned, Message }
 import ./sender { Sender }
 
+// Returns the messages that are ready, in a test that abandons none.
 fn Receiver.drain(edit self) -> List<Message> {
   var messages = List<Message>()
-  while @next() is some(message) { messages.push(message) }
+  while @next() is some(event) {
+    :message(message) = event else panic("a message was abandoned")
+    messages.push(message)
+  }
+
   messages
 }
 
@@ -38,6 +44,21 @@ test "the piece size can change while messages are open" {
   expect receiver.piece_size == 2
 }
 
+test "an abandoned message is reported, and its header is still inherited" {
+  var receiver = given(concat([[0x0f, 1, 0xe1, 8, 2, 20], "a", [0x42, 2], "x", [0x1f, 1]]))
+  expect receiver.next() == :abandoned(Abandoned { channel: 1, kind: 8, time: 20 })
+  receiver.push(concat([[0x11], "c", [0x02], "y", [0x01], "d"]))
+  expect receiver.drain()
+    == [plain(2, "xy"), Message { channel: 1, kind: 8, time: 40, body: ['c', 'd'] }]
+
+  receiver.finish()
+}
+
+test "a notice that abandons nothing is ignored" {
+  var receiver = given([0x1f, 1, 0x01, 0x1f, 1])
+  expect receiver.drain() == [plain(1, "")]
+}
+
 test "the longest header can be split anywhere" {
   most = u64.max_value()
   message = Message { channel: most, kind: most, time: Int.min_value(), body: run('a', 200) }
@@ -60,7 +81,7 @@ test "a stream that ends between a message's pieces is cut short" {
 
 test "what came before damage is returned, and nothing after it" {
   var receiver = given(concat([[0x41, 1], "a", [0xff], [0x01], "b"]))
-  expect receiver.next() == plain(1, "a")
+  expect receiver.next() == :message(plain(1, "a"))
   expect receiver.next() fails :unknown_notice(0xff)
   receiver.push([0x01, 'c'])
   expect receiver.next() fails :unknown_notice(0xff)

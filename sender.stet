@@ -3,6 +3,10 @@ import ./message { Channel, Message }
 import ./outbox { Outbox }
 import ./wire { PieceSize }
 
+// Names a message, so that it can be abandoned. Use it only with the Sender that it came from.
+pub type Ticket { channel: Channel, number: Int }
+
+// A channel keeps its place in line when its messages are abandoned, so it may have none to send.
 type Lane { outbox: Outbox, is_in_line: Bool = false }
 
 pub type Sender {
@@ -17,15 +21,31 @@ pub type Sender {
 pub fn Sender.new() -> Sender { Sender {} }
 
 // Queues a message behind the others on its channel.
-pub fn Sender.send(edit self, take message: Message) {
+pub fn Sender.send(edit self, take message: Message) -> ignorable Ticket {
   channel = message.channel
+  ticket = Ticket { channel, number: @message_count }
   edit lane = @lanes.get_or_insert_by(channel, () => Lane { outbox: Outbox.new(channel) })
-  lane.outbox.add(@message_count, message)
+  lane.outbox.add(ticket.number, message)
   @message_count += 1
   if not lane.is_in_line {
     lane.is_in_line = true
     @line.push_back(channel)
   }
+
+  ticket
+}
+
+// Gives up a message, and returns true if that stopped it. It's false if the message's last piece
+// has begun, in which case it arrives whole, or if it had been abandoned already.
+pub fn Sender.abandon(edit self, ticket: Ticket) -> Bool {
+  edit lane = @lanes.get(ticket.channel) else return false
+
+  // A piece that has begun has to be finished, or the receiver would take the next header for its
+  // bytes. So a notice goes behind the backlog.
+  var notice = List<u8>()
+  was_stopped = lane.outbox.abandon(ticket.number, edit notice)
+  @backlog.add(notice)
+  was_stopped
 }
 
 // Sets the size of the pieces that haven't begun, even those of a message that has. Smaller pieces
@@ -50,14 +70,14 @@ pub fn Sender.next_bytes(edit self, limit: Size) -> List<u8> {
   out
 }
 
-// Appends one piece, and sends the channel to the back of the line if it has more.
+// Appends the channel's next piece, and sends the channel to the back of the line if it has more.
 fn Sender.take_turn(edit self, channel: Channel, edit out: List<u8>) {
-  if @announced_size != @piece_size {
+  edit lane = @lanes.get(channel) else panic("every channel in line has a lane")
+  if @announced_size != @piece_size and not lane.outbox.is_empty() {
     wire.write(edit out, :piece_size(@piece_size))
     @announced_size = @piece_size
   }
 
-  edit lane = @lanes.get(channel) else panic("every channel in line has a lane")
   lane.outbox.write_piece(edit out, @piece_size)
   lane.is_in_line = not lane.outbox.is_empty()
   if lane.is_in_line { @line.push_back(channel) }

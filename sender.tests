@@ -81,3 +81,39 @@ test "a piece size that no piece uses isn't announced" {
   sender.send(plain(1, "abc"))
   expect sender.next_bytes(everything) == concat([[0x41, 3], "abc"])
 }
+
+test "a message that's abandoned before it begins leaves no trace" {
+  var sender = Sender.new()
+  first = sender.send(Message { channel: 1, kind: 7, time: 99, body: ['x'] })
+  sender.send(plain(1, "a"))
+  third = sender.send(Message { channel: 1, kind: 7, time: 99, body: ['y'] })
+  sender.send(plain(1, "b"))
+  expect sender.abandon(third) and sender.abandon(first)
+  expect sender.next_bytes(everything) == concat([[0x41, 1], "a", [0x01], "b"])
+}
+
+test "an abandoned message's piece is finished, and then the receiver is told" {
+  var sender = Sender.new()
+  sender.set_piece_size(2)
+  ticket = sender.send(plain(1, "abcde"))
+  sender.send(plain(2, "x"))
+  expect sender.next_bytes(3) == [0x0f, 2, 0x41]
+  expect sender.abandon(ticket) and not sender.abandon(ticket)
+  expect sender.next_bytes(everything) == concat([[5], "ab", [0x1f, 1], [0x42, 1], "x"])
+}
+
+test "it's too late to abandon a message once its last piece has begun" {
+  var sender = Sender.new()
+  ticket = sender.send(plain(1, "ab"))
+  sender.send(plain(1, "cd"))
+  expect sender.next_bytes(1) == [0x41]
+  expect not sender.abandon(ticket)
+  expect sender.next_bytes(everything) == concat([[2], "ab", [0x01], "cd"])
+}
+
+test "abandoning and sending again doesn't win a channel extra turns" {
+  var sender = Sender.new()
+  for _ in 0..3 { expect sender.abandon(sender.send(plain(1, "x"))) }
+  for channel in [1, 1, 2] { sender.send(plain(u64(channel), "")) }
+  expect sender.next_bytes(everything) == [0x01, 0x02, 0x01]
+}

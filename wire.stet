@@ -2,6 +2,7 @@
 import leb128
 import ./damage { Damage }
 import ./header { Header, Timing }
+import ./message { Channel }
 
 // The most bytes of a message that one piece holds.
 pub type PieceSize = Size where it >= 1
@@ -10,7 +11,7 @@ pub type PieceSize = Size where it >= 1
 pub const default_piece_size: PieceSize = 1024
 
 // The stream is a series of these. A piece's header is followed by the piece's bytes.
-pub type Frame = piece(Header) | piece_size(PieceSize)
+pub type Frame = piece(Header) | piece_size(PieceSize) | abandon(Channel)
 
 // The fields of a header's first byte.
 const has_kind: u8 = 0x80
@@ -30,6 +31,7 @@ const is_notice: u8 = 15
 
 // The first byte of each notice.
 const piece_size_notice: u8 = 0x0f
+const abandon_notice: u8 = 0x1f
 
 pub fn write(edit out: List<u8>, frame: Frame) {
   match frame {
@@ -37,6 +39,10 @@ pub fn write(edit out: List<u8>, frame: Frame) {
     :piece_size(size) => {
       out.push(piece_size_notice)
       leb128.put(edit out, u64(size))
+    }
+    :abandon(channel) => {
+      out.push(abandon_notice)
+      leb128.put(edit out, channel)
     }
   }
 }
@@ -83,6 +89,7 @@ fn read_notice(first: u8, bytes: [u8], edit at: Int) -> Frame? fails Damage {
 
   claim old at <= at <= bytes.size
 
+  if first == abandon_notice { return :abandon(try read_number(bytes, edit at)) }
   if first != piece_size_notice { fail :unknown_notice(first) }
   size = try read_size(bytes, edit at)
   if size == 0 { fail :zero_piece_size }  // No message could make progress.

@@ -18,6 +18,7 @@ test "the format, worked by hand" {
     == [0xee, 20, 1, 2, 3]
 
   expect encoded(:piece_size(300)) == [0x0f, 0xac, 0x02]
+  expect encoded(:abandon(3)) == [0x1f, 3]
 }
 
 test "a channel below 14 fits in the first byte" {
