@@ -11,6 +11,9 @@ pub fn Inbox.new(channel: Channel) -> Inbox { Inbox { channel } }
 
 pub fn Inbox.is_open(self) -> Bool { @body is not none }
 
+// How many bytes the open message has so far.
+pub fn Inbox.held(self) -> Size { @body?.size else 0 }
+
 // How many bytes the open message still lacks.
 pub fn Inbox.missing(self) -> Size {
   if @body is some(bytes) { @history.last.size - bytes.size } else { 0 }

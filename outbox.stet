@@ -23,28 +23,29 @@ pub fn Outbox.add(edit self, number: Int, take message: Message) {
   _ = @waiting.put(number, message)
 }
 
-// Drops a message, unless all its pieces have been cut, and returns whether it did. If some of them
-// have been, it appends a notice, since the receiver is waiting for the rest.
-pub fn Outbox.abandon(edit self, number: Int, edit out: List<u8>) -> Bool {
-  if @started?.number != number { return @waiting.remove(number) is not none }
-  @started = none
+// Drops a message and returns how many of its bytes were left, or none if it has no pieces left.
+// If it had begun, this appends a notice, since the receiver is waiting for the rest.
+pub fn Outbox.abandon(edit self, number: Int, edit out: List<u8>) -> Size? {
+  if @started?.number != number { return @waiting.remove(number)?.body.size }
+  started = @started.take() else never
   wire.write(edit out, :abandon(@channel))
-  true
+  started.body.size - started.offset
 }
 
-// Appends the next piece, if there is one.
-pub fn Outbox.write_piece(edit self, edit out: List<u8>, piece_size: PieceSize) {
+// Appends the next piece, if there is one, and returns how many of a message's bytes it holds.
+pub fn Outbox.write_piece(edit self, edit out: List<u8>, piece_size: PieceSize) -> Size {
   if @started is not none {
     wire.write(edit out, :piece(Header.bare(@channel)))
   } else if @waiting.pop_first() is some(entry) {
     wire.write(edit out, :piece(@start(entry.key, take entry.value)))
   }
 
-  edit started = @started else return
-  end = min(started.offset + piece_size, started.body.size)
-  out.extend(started.body[started.offset..end])
-  started.offset = end
-  if end == started.body.size { @started = none }
+  edit started = @started else return 0
+  size = min(piece_size, started.body.size - started.offset)
+  out.extend(started.body[started.offset..started.offset + size])
+  started.offset += size
+  if started.offset == started.body.size { @started = none }
+  size
 }
 
 // Returns the header of the message's first piece.

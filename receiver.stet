@@ -9,6 +9,9 @@ import ./wire { Frame, PieceSize }
 type Piece { channel: Channel, remaining: Size }
 
 pub type Receiver {
+  // The bytes of messages that are still incomplete. The receiver has no limits, so if you don't
+  // trust the peer, drop the connection when this or channel_count() is too high.
+  pub readonly held_bytes: Size = 0,
   pub readonly piece_size: PieceSize = wire.default_piece_size,
   inboxes: Map<Channel, Inbox> = Map(),
   piece: Piece? = none,
@@ -50,6 +53,10 @@ pub fn Receiver.finish(self) fails Damage {
   }
 }
 
+// How many channels the stream has used. Each one's last header is kept for as long as the
+// receiver.
+pub fn Receiver.channel_count(self) -> Size { @inboxes.size }
+
 // Reads up to the end of one frame or one piece, and returns how many bytes that took.
 fn Receiver.read_some(edit self, bytes: [u8]) -> Size fails Damage {
   require not bytes.is_empty()
@@ -88,6 +95,7 @@ fn Receiver.apply(edit self, frame: Frame) fails Damage {
 // A notice for a channel that has no open message does no harm, and is ignored.
 fn Receiver.abandon(edit self, channel: Channel) {
   edit inbox = @inboxes.get(channel) else return
+  @held_bytes -= inbox.held()
   if inbox.abandon() is some(abandoned) { @ready.push_back(:abandoned(abandoned)) }
 }
 
@@ -103,7 +111,12 @@ fn Receiver.begin_piece(edit self, header: Header) fails Damage {
 // Gives some of a piece's bytes to its channel.
 fn Receiver.fill(edit self, piece: Piece, bytes: [u8]) {
   edit inbox = @inboxes.get(piece.channel) else panic("a piece's header gave its channel an inbox")
-  if inbox.add(bytes) is some(message) { @ready.push_back(:message(message)) }
+  @held_bytes += bytes.size
+  if inbox.add(bytes) is some(message) {
+    @held_bytes -= message.body.size
+    @ready.push_back(:message(message))
+  }
+
   remaining = piece.remaining - bytes.size
   @piece = if remaining > 0 { Piece { ..piece, remaining } } else { none }
 }

@@ -101,6 +101,16 @@ test "a time that overflows is damage" {
 test "a huge size costs nothing until its bytes come" {
   var receiver = given(concat([[0x41], [0xff; 7], [0x7f], "a"]))
   expect receiver.next() is none
+  expect receiver.held_bytes == 1
+}
+
+test "bytes are held until their message is complete or abandoned" {
+  var receiver = given(concat([[0x0f, 2, 0x41, 3], "ab", [0x42, 3], "xy"]))
+  expect receiver.held_bytes == 4 and receiver.channel_count() == 2
+  receiver.push([0x01, 'c'])
+  expect receiver.held_bytes == 2
+  receiver.push([0x1f, 2, 0x1f, 3])
+  expect receiver.held_bytes == 0 and receiver.channel_count() == 2
 }
 
 test "any bytes give the same answers whole as one at a time" (stream: List<u8>) {

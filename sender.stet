@@ -10,6 +10,9 @@ pub type Ticket { channel: Channel, number: Int }
 type Lane { outbox: Outbox, is_in_line: Bool = false }
 
 pub type Sender {
+  // The bytes of messages that are still to be cut into pieces. The queue has no limit, so a
+  // producer that's faster than the connection should wait while this is high.
+  pub readonly queued_bytes: Size = 0,
   pub readonly piece_size: PieceSize = wire.default_piece_size,
   announced_size: PieceSize = wire.default_piece_size,  // The piece size that the receiver knows.
   lanes: Map<Channel, Lane> = Map(),
@@ -25,6 +28,7 @@ pub fn Sender.send(edit self, take message: Message) -> ignorable Ticket {
   channel = message.channel
   ticket = Ticket { channel, number: @message_count }
   edit lane = @lanes.get_or_insert_by(channel, () => Lane { outbox: Outbox.new(channel) })
+  @queued_bytes += message.body.size
   lane.outbox.add(ticket.number, message)
   @message_count += 1
   if not lane.is_in_line {
@@ -43,9 +47,15 @@ pub fn Sender.abandon(edit self, ticket: Ticket) -> Bool {
   // A piece that has begun has to be finished, or the receiver would take the next header for its
   // bytes. So a notice goes behind the backlog.
   var notice = List<u8>()
-  was_stopped = lane.outbox.abandon(ticket.number, edit notice)
+  dropped = lane.outbox.abandon(ticket.number, edit notice) else return false
+  @queued_bytes -= dropped
   @backlog.add(notice)
-  was_stopped
+  true
+}
+
+// Whether next_bytes has nothing more to return.
+pub fn Sender.is_idle(self) -> Bool {
+  @backlog.is_empty() and @line.all(channel => @lane(channel).outbox.is_empty())
 }
 
 // Sets the size of the pieces that haven't begun, even those of a message that has. Smaller pieces
@@ -72,19 +82,25 @@ pub fn Sender.next_bytes(edit self, limit: Size) -> List<u8> {
 
 // Appends the channel's next piece, and sends the channel to the back of the line if it has more.
 fn Sender.take_turn(edit self, channel: Channel, edit out: List<u8>) {
-  edit lane = @lanes.get(channel) else panic("every channel in line has a lane")
+  edit lane = @lane(channel)
   if @announced_size != @piece_size and not lane.outbox.is_empty() {
     wire.write(edit out, :piece_size(@piece_size))
     @announced_size = @piece_size
   }
 
-  lane.outbox.write_piece(edit out, @piece_size)
+  @queued_bytes -= lane.outbox.write_piece(edit out, @piece_size)
   lane.is_in_line = not lane.outbox.is_empty()
   if lane.is_in_line { @line.push_back(channel) }
 }
 
+fn Sender.lane(self, channel: Channel) -> edit Lane {
+  @lanes.get(channel) else panic("every channel in line has a lane")
+}
+
 // Bytes whose place in the stream is settled, but that the caller hasn't asked for yet.
 type Backlog { bytes: List<u8> = [], offset: Size = 0 } where offset <= bytes.size
+
+fn Backlog.is_empty(self) -> Bool { @offset == @bytes.size }
 
 fn Backlog.add(edit self, take bytes: List<u8>) { @bytes.append(bytes) }
 

@@ -117,3 +117,25 @@ test "abandoning and sending again doesn't win a channel extra turns" {
   for channel in [1, 1, 2] { sender.send(plain(u64(channel), "")) }
   expect sender.next_bytes(everything) == [0x01, 0x02, 0x01]
 }
+
+test "the sender says how much it has left" {
+  var sender = Sender.new()
+  sender.set_piece_size(2)
+  begun = sender.send(plain(1, "abcde"))
+  waiting = sender.send(plain(1, "xyz"))
+  expect sender.queued_bytes == 8
+  _ = sender.next_bytes(3)
+  expect sender.queued_bytes == 6
+  expect sender.abandon(waiting) and sender.queued_bytes == 3
+  expect sender.abandon(begun) and sender.queued_bytes == 0
+  expect not sender.is_idle()
+  _ = sender.next_bytes(everything)
+  expect sender.is_idle()
+}
+
+test "an empty message keeps the sender busy, and an abandoned one doesn't" {
+  var sender = Sender.new()
+  ticket = sender.send(plain(1, ""))
+  expect not sender.is_idle()
+  expect sender.abandon(ticket) and sender.is_idle()
+}
