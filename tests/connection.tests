@@ -1,0 +1,137 @@
+// Runs both ends through any series of calls, as a user of the package would.
+import interleave { Abandoned, Message, Receiver, Sender, Ticket }
+import random
+import ./plain_sender { PlainSender }
+
+// There are few of each, so that messages often share a channel or repeat a field.
+const channels: List<u64> = [0, 13, 14, 0xffff_ffff_ffff_ffff]
+const times: List<Int> = [0, 40, 80, 120, -40, Int.min_value(), Int.max_value()]
+const sizes: List<Int> = [0, 1, 6, 6, 7, 130]
+
+type Pick = Int where 0 <= it < 84  // A multiple of those lists' sizes.
+
+data Draft { channel: Pick, kind: Bool, time: Pick, size: Pick }
+
+type Step = send(Draft) | abandon(Pick) | set_piece_size(Pick) | transfer(u8)
+
+type Sent { message: Message, ticket: Ticket, was_stopped: Bool = false }
+
+type Connection {
+  sender: Sender = Sender.new(),
+  plain: PlainSender = PlainSender.new(),
+  receiver: Receiver = Receiver.new(),
+  sent: List<Sent> = [],
+  arrived: List<Message> = [],
+  abandoned: List<Abandoned> = [],
+}
+
+// Takes a step, and expects the sender to do just what the plain one does.
+fn Connection.take_step(edit self, step: Step) {
+  match step {
+    :send(draft) => @send(draft)
+    :abandon(pick) => if pick < @sent.size { @abandon(@sent.size - 1 - pick) }
+    :set_piece_size(pick) => {
+      @sender.set_piece_size(pick + 1)
+      @plain.piece_size = pick + 1
+    }
+    :transfer(limit) => @transfer(limit)
+  }
+
+  expect @sender.queued_bytes == @plain.queued_bytes() and @sender.is_idle() == @plain.is_idle()
+}
+
+fn Connection.send(edit self, draft: Draft) {
+  number = @sent.size
+  message = Message {
+    channel: channels[draft.channel % channels.size],
+    kind: if draft.kind { 200 } else { 0 },
+    time: times[draft.time % times.size],
+    body: List.filled_by(sizes[draft.size % sizes.size], i => u8.wrap(31 * number + i)),
+  }
+
+  @plain.send(number, message)
+  @sent.push(Sent { message, ticket: @sender.send(message) })
+}
+
+fn Connection.abandon(edit self, number: Int) {
+  was_stopped = @sender.abandon(@sent[number].ticket)
+  expect was_stopped == @plain.abandon(number)
+  if was_stopped { @sent[number].was_stopped = true }
+}
+
+fn Connection.transfer(edit self, limit: Size) {
+  bytes = @sender.next_bytes(limit)
+  expect bytes == @plain.next_bytes(limit)
+  @receiver.push(bytes)
+  while @receiver.next() is some(event) {
+    match event {
+      :message(message) => @arrived.push(message)
+      :abandoned(abandoned) => @abandoned.push(abandoned)
+    }
+  }
+}
+
+// Sends all that's left, and expects exactly the messages that weren't stopped to have arrived.
+fn Connection.finish(edit self) {
+  while not @sender.is_idle() { @transfer(1000) }
+  @receiver.finish()
+  expect @receiver.held_bytes == 0
+
+  wanted = @sent.filter(sent => not sent.was_stopped).map(sent => sent.message)
+  expect @arrived.sorted_by(message => message.channel)
+    == wanted.sorted_by(message => message.channel)
+
+  var stopped = @sent.filter(sent => sent.was_stopped).map(sent => sent.message)
+  for Abandoned { channel, kind, time } in @abandoned {
+    index = stopped.find_where(m => m.channel == channel and m.kind == kind and m.time == time)
+    stopped.remove(index else panic("a message was reported that nobody abandoned"))
+  }
+}
+
+test "every message that isn't stopped arrives, in the plain sender's bytes" (steps: List<Step>) {
+  var connection = Connection {}
+  for step in steps { connection.take_step(step) }
+  connection.finish()
+}
+
+// Generated lists are short, and seldom have several channels in the middle of a message at once.
+test "so it does on a long, busy connection" {
+  var rng = random.new(each(0..20)), connection = Connection {}
+  for _ in 0..1000 {
+    connection.take_step(match rng.below(10) {
+      0..=2 => :send(Draft {
+        channel: rng.below(84),
+        kind: rng.below(2) == 0,
+        time: rng.below(84),
+        size: rng.below(84),
+      })
+      3 => :abandon(rng.below(8))
+      4 => :set_piece_size(rng.below(8))
+      else => :transfer(u8(rng.below(50)))
+    })
+  }
+
+  connection.finish()
+  expect connection.abandoned.size > 0
+}
+
+test "a short message waits for one piece of each large transfer, and for the piece in progress" {
+  transfers = each(1, 5)
+  var sender = Sender.new(), receiver = Receiver.new()
+  for channel in 1..=transfers {
+    sender.send(Message {
+      channel: u64(channel),
+      kind: 0,
+      time: 0,
+      body: List.filled(50_000, u8(1)),
+    })
+  }
+
+  receiver.push(sender.next_bytes(each(0, 1, 1028, 1029, 9999)))
+  short = Message { channel: 0, kind: 0, time: 0, body: ['h', 'i'] }
+  sender.send(short)
+
+  longest_piece = 4 + 1024
+  receiver.push(sender.next_bytes((transfers + 1) * longest_piece + 4))
+  expect receiver.next() == :message(short)
+}

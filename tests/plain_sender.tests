@@ -1,0 +1,107 @@
+// A slow, obvious sender, written from the format's description. It calls nothing of the package's.
+import interleave { Message }
+
+type Queued { number: Int, message: Message, has_begun: Bool = false, offset: Int = 0 }
+
+pub type PlainSender {
+  pub piece_size: Int = 1024,
+  announced_size: Int = 1024,
+  queue: List<Queued> = [],
+  begun: List<Message> = [],
+  line: List<u64> = [],
+  unsent: List<u8> = [],
+}
+
+pub fn PlainSender.new() -> PlainSender { PlainSender {} }
+
+pub fn PlainSender.send(edit self, number: Int, message: Message) {
+  @queue.push(Queued { number, message })
+  @line.push_unique(message.channel)
+}
+
+pub fn PlainSender.abandon(edit self, number: Int) -> Bool {
+  index = @queue.find_where(queued => queued.number == number) else return false
+  queued = @queue.remove(index)
+  if queued.has_begun { @unsent += concat([[0x1f], varint(queued.message.channel)]) }
+  true
+}
+
+pub fn PlainSender.queued_bytes(self) -> Int {
+  @queue.sum(queued => queued.message.body.size - queued.offset)
+}
+
+pub fn PlainSender.is_idle(self) -> Bool { @queue.is_empty() and @unsent.is_empty() }
+
+pub fn PlainSender.next_bytes(edit self, limit: Int) -> List<u8> {
+  while @unsent.size < limit and not @line.is_empty() {
+    channel = @line.remove(0)
+    if @queue.find_where(queued => queued.message.channel == channel) is some(index) { @cut(index) }
+    if @queue.any(queued => queued.message.channel == channel) { @line.push(channel) }
+  }
+
+  rest = @unsent.split_off(min(limit, @unsent.size))
+  replace(edit @unsent, rest)
+}
+
+fn PlainSender.cut(edit self, index: Int) {
+  if @announced_size != @piece_size { @unsent += concat([[0x0f], varint(@piece_size)]) }
+  @announced_size = @piece_size
+
+  Queued { number, message, has_begun, offset } = copy @queue[index]
+  if has_begun {
+    @unsent += header(message.channel, 0, [])
+  } else {
+    @unsent += first_header(message, @begun.filter(other => other.channel == message.channel))
+    @begun.push(message)
+  }
+
+  end = min(offset + @piece_size, message.body.size)
+  @unsent.extend(message.body[offset..end])
+  @queue[index] = Queued { number, message, has_begun: true, offset: end }
+  if end == message.body.size { @queue.remove(index) }
+}
+
+// Lists every header from which the receiver would get this message, and returns the shortest.
+fn first_header(message: Message, earlier: [Message]) -> List<u8> {
+  var kind = u64(0), size = 0, time = i128(0), step = i128(0)
+  for other in earlier {
+    if other.time != time { step = i128(other.time) - time }
+    (kind, size, time) = (other.kind, other.body.size, i128(other.time))
+  }
+
+  var kinds: List<(u8, List<u8>)> = [(0x80, varint(message.kind))]
+  if message.kind == kind { kinds.push((0, [])) }
+
+  var sizes: List<(u8, List<u8>)> = [(0x40, varint(message.body.size))]
+  if message.body.size == size { sizes.push((0, [])) }
+
+  change = i128(message.time) - time
+  var times = List<(u8, List<u8>)>()
+  if change == 0 { times.push((0x00, [])) }
+  if change == step { times.push((0x10, [])) }
+  if change >= 0 { times.push((0x20, varint(change))) }
+  if change <= 0 { times.push((0x30, varint(-change))) }
+
+  var headers = List<List<u8>>()
+  for k in kinds {
+    for s in sizes {
+      for t in times {
+        headers.push(header(message.channel, k.0 + s.0 + t.0, k.1 + s.1 + t.1))
+      }
+    }
+  }
+
+  headers.min_by(bytes => bytes.size) else panic("a header can always state every field")
+}
+
+fn header(channel: u64, flags: u8, fields: [u8]) -> List<u8> {
+  if channel < 14 {
+    concat([[flags + u8(channel)], fields])
+  } else {
+    concat([[flags + 14], varint(channel), fields])
+  }
+}
+
+fn varint(n: i128) -> List<u8> {
+  if n < 128 { [u8(n)] } else { concat([[u8(n % 128 + 128)], varint(n / 128)]) }
+}
