@@ -1,0 +1,87 @@
+// Times both ends together on large loads, and checks all that arrives.
+import interleave { Message, Receiver, Sender, Ticket }
+
+data Load {
+  name: Text,
+  channels: Int,
+  count: Int,  // How many messages are sent.
+  size: Int,
+  batch: Int,  // How many are queued before any bytes are taken.
+  piece_size: Int = 1024,
+  limit: Int = 65_536,
+}
+
+const loads: List<Load> = [
+  Load { name: "one huge message", channels: 1, count: 1, size: 1 << 28, batch: 1 },
+  Load { name: "large messages", channels: 8, count: 4000, size: 250_000, batch: 8 },
+  Load { name: "short messages", channels: 8, count: 5_000_000, size: 32, batch: 8 },
+  Load { name: "a long queue", channels: 1, count: 1_000_000, size: 32, batch: 1_000_000 },
+  Load { name: "many channels", channels: 500_000, count: 500_000, size: 32, batch: 500_000 },
+  Load { name: "one-byte pieces", channels: 2, count: 2, size: 5_000_000, batch: 2, piece_size: 1 },
+  Load {
+    name: "a huge piece, a byte at a time",
+    channels: 1,
+    count: 1,
+    size: 5_000_000,
+    batch: 1,
+    piece_size: 1 << 40,
+    limit: 1,
+  },
+]
+
+fn run(load: Load) {
+  body = List.filled_by(load.size, i => u8.wrap(i % 251))
+  var sender = Sender.new(), receiver = Receiver.new()
+  sender.set_piece_size(load.piece_size)
+
+  // The messages are of one size and are dealt to the channels in turn, so they arrive in order.
+  var arrived = 0, stream_size = 0
+  start = Clock.monotonic()
+  for first in 0..load.count by load.batch {
+    for time in first..first + load.batch {
+      sender.send(Message { channel: u64(time % load.channels), kind: 1, time, body })
+    }
+
+    while not sender.is_idle() {
+      bytes = sender.next_bytes(load.limit)
+      stream_size += bytes.size
+      receiver.push(bytes)
+      while receiver.next() is some(event) {
+        :message(message) = event else panic("a message was abandoned")
+        if message.time != arrived or message.body != body { panic("message {arrived} is wrong") }
+        arrived += 1
+      }
+    }
+  }
+
+  receiver.finish()
+  if arrived != load.count { panic("only {arrived} messages arrived") }
+  overhead = stream_size - load.count * load.size
+  Console.print(
+    "{load.name}: {load.count} x {load.size} bytes and {overhead} of headers in "
+      + "{(Clock.monotonic() - start).ms()} ms"
+  )
+}
+
+// Abandons a long queue from the middle outward, which is the worst order for a list.
+fn abandon_queue(count: Int) {
+  var sender = Sender.new(), tickets = List<Ticket>()
+  start = Clock.monotonic()
+  for time in 0..count {
+    tickets.push(sender.send(Message { channel: 0, kind: 1, time, body: [1] }))
+  }
+
+  for i in 0..count / 2 {
+    if not (sender.abandon(tickets[count / 2 + i]) and sender.abandon(tickets[count / 2 - 1 - i])) {
+      panic("a waiting message couldn't be abandoned")
+    }
+  }
+
+  if not sender.is_idle() { panic("an abandoned message is still queued") }
+  Console.print("abandoning: {count} messages in {(Clock.monotonic() - start).ms()} ms")
+}
+
+fn main() {
+  for load in loads { run(load) }
+  abandon_queue(1_000_000)
+}
