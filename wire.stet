@@ -1,4 +1,6 @@
 // Writes and reads the bytes of the stream, apart from the messages' own. README.md has the format.
+part proofs/wire
+
 import leb128
 import ./damage { Damage }
 import ./header { Header, Timing }
@@ -34,6 +36,8 @@ const piece_size_notice: u8 = 0x0f
 const abandon_notice: u8 = 0x1f
 
 pub fn write(edit out: List<u8>, frame: Frame) {
+  claim out == old out + encoding(frame)
+
   match frame {
     :piece(header) => write_header(edit out, header)
     :piece_size(size) => {
@@ -48,6 +52,8 @@ pub fn write(edit out: List<u8>, frame: Frame) {
 }
 
 fn write_header(edit out: List<u8>, header: Header) {
+  claim out == old out + encoding(:piece(header))
+
   out.push(first_byte(header))
   if header.channel >= channel_follows { leb128.put(edit out, header.channel) }
   if header.kind is some(kind) { leb128.put(edit out, kind) }
@@ -58,6 +64,8 @@ fn write_header(edit out: List<u8>, header: Header) {
 }
 
 fn first_byte(header: Header) -> u8 {
+  claim result == opening(header)
+
   kind: u8 = if header.kind is none { 0 } else { has_kind }
   size: u8 = if header.size is none { 0 } else { has_size }
   timing = match header.timing {
@@ -73,6 +81,13 @@ fn first_byte(header: Header) -> u8 {
 
 // Returns the frame at the start of the bytes and how many it took up, or none if more are needed.
 pub fn read(bytes: [u8]) -> (Frame, Size)? fails Damage {
+  claim if succeeds and result is some((frame, size)) { encoding(frame).size <= size <= bytes.size }
+  claim every frame: Frame {
+    if appears_at(bytes, encoding(frame), 0) {
+      succeeds and result is some((found, size)) and found == frame and size == encoding(frame).size
+    }
+  }
+
   first = try bytes.first()
   var at = 1
   frame = if (first & channel_bits) == is_notice {
@@ -130,8 +145,69 @@ fn read_number(bytes: [u8], edit at: Int) -> u64? fails Damage {
   require 0 <= at <= bytes.size
 
   claim old at <= at <= bytes.size
+  claim if succeeds and result is some(n) { old at + varint(n).size <= at } by {
+    varint_is_shortest(bytes[old at..])
+  }
+
+  claim every n: u64 {
+    if appears_at(bytes, varint(n), old at) {
+      succeeds and result == n and at == old at + varint(n).size
+    }
+  }
+
+  prove every n: u64 {
+    if appears_at(bytes, varint(n), at) {
+      leb128.end(bytes[at..], 0) == varint(n).size and leb128.first(bytes[at..]) == n
+    }
+  } by {
+    leb128.reads_back(bytes[at..], n)
+  }
 
   number = leb128.read(bytes, edit at)
   if number is none and bytes.size - at >= leb128.max_size { fail :number_too_large }
   number
 }
+
+// The format, for claims.
+pub spec fn encoding(frame: Frame) -> List<u8> {
+  match frame {
+    :piece(header) => [opening(header)]
+      + channel_field(header)
+      + kind_field(header)
+      + size_field(header)
+      + time_field(header)
+    :piece_size(size) => [0x0f] + varint(u64(size))
+    :abandon(channel) => [0x1f] + varint(channel)
+  }
+}
+
+spec fn opening(header: Header) -> u8 {
+  kind = if header.kind is none { 0 } else { 0x80 }
+  size = if header.size is none { 0 } else { 0x40 }
+  timing = match header.timing {
+    :same_time => 0x00
+    :same_step => 0x10
+    :step(:later(_)) => 0x20
+    :step(:earlier(_)) => 0x30
+  }
+
+  u8(kind + size + timing + min(Int(header.channel), 14))
+}
+
+spec fn channel_field(header: Header) -> List<u8> {
+  if header.channel >= 14 { varint(header.channel) } else { [] }
+}
+
+spec fn kind_field(header: Header) -> List<u8> {
+  if header.kind is some(kind) { varint(kind) } else { [] }
+}
+
+spec fn size_field(header: Header) -> List<u8> {
+  if header.size is some(size) { varint(u64(size)) } else { [] }
+}
+
+spec fn time_field(header: Header) -> List<u8> {
+  if header.timing is :step(:later(distance) | :earlier(distance)) { varint(distance) } else { [] }
+}
+
+spec fn varint(n: u64) -> List<u8> { leb128.encoding(Int(n)) }
