@@ -4,8 +4,11 @@ import ./header { Header, History }
 import ./message { Abandoned, Channel, Message }
 
 // While a message is open, its label is the last one in the history.
-pub type Inbox { channel: Channel, history: History = History {}, body: List<u8>? = none }
-  where if body is some(bytes) { bytes.size <= history.last.size }
+pub type Inbox {
+  pub readonly channel: Channel,
+  history: History = History {},
+  body: List<u8>? = none,
+} where if body is some(bytes) { bytes.size <= history.last.size }
 
 pub fn Inbox.new(channel: Channel) -> Inbox { Inbox { channel } }
 

@@ -19,16 +19,26 @@ pub type Receiver {
   ready: Deque<Event> = Deque(),
   damage: Damage? = none,
 }
+  claim @held_bytes == @inboxes.values().sum(inbox => inbox.held())
+  claim every channel, inbox in @inboxes { inbox.channel == channel }
+  claim if @piece is some(piece) { piece.remaining >= 1 and has_room(@inboxes, piece) }
 
 pub fn Receiver.new() -> Receiver { Receiver {} }
 
 // Takes the stream's next bytes, which may end anywhere. `next` then returns what they completed.
 pub fn Receiver.push(edit self, bytes: [u8]) {
+  // Memory follows the bytes that have come, and not the sizes that a peer states.
+  claim @held_bytes <= old @held_bytes + bytes.size
+  claim terminates
+  claim never panics except [holds_too_much]
+
   // Nothing marks where a frame starts, so a reader can't find its place again after damage.
   if @damage is not none { return }
 
   var rest = bytes
   while not rest.is_empty() {
+    decreases rest.size
+
     used = @read_some(rest) catch damage {
       @damage = damage
       return
@@ -62,6 +72,7 @@ fn Receiver.read_some(edit self, bytes: [u8]) -> Size fails Damage {
   require not bytes.is_empty()
 
   claim if succeeds { 1 <= result <= bytes.size }
+  claim @held_bytes <= old @held_bytes + (if succeeds { result } else { 0 })
 
   if @piece is some(piece) {
     used = min(piece.remaining, bytes.size)
@@ -85,6 +96,8 @@ fn Receiver.read_some(edit self, bytes: [u8]) -> Size fails Damage {
 }
 
 fn Receiver.apply(edit self, frame: Frame) fails Damage {
+  proved require @piece is none
+
   match frame {
     :piece(header) => @begin_piece(header)
     :piece_size(size) => @piece_size = size
@@ -94,12 +107,25 @@ fn Receiver.apply(edit self, frame: Frame) fails Damage {
 
 // A notice for a channel that has no open message does no harm, and is ignored.
 fn Receiver.abandon(edit self, channel: Channel) {
+  proved require @piece is none
+
+  claim every other: Channel {
+    other == channel or @inboxes.get(other) == (old @inboxes).get(other)
+  }
+
+  claim @ready.items() == old @ready.items()
+    or (@ready.last() is some(:abandoned(abandoned))
+      and abandoned.channel == channel
+      and @ready.items() == old @ready.items() + [:abandoned(abandoned)])
+
   edit inbox = @inboxes.get(channel) else return
   @held_bytes -= inbox.held()
   if inbox.abandon() is some(abandoned) { @ready.push_back(:abandoned(abandoned)) }
 }
 
 fn Receiver.begin_piece(edit self, header: Header) fails Damage {
+  proved require @piece is none
+
   channel = header.channel
   edit inbox = @inboxes.get_or_insert(channel, Inbox.new(channel))
   inbox.begin_piece(header)
@@ -110,8 +136,11 @@ fn Receiver.begin_piece(edit self, header: Header) fails Damage {
 
 // Gives some of a piece's bytes to its channel.
 fn Receiver.fill(edit self, piece: Piece, bytes: [u8]) {
-  edit inbox = @inboxes.get(piece.channel) else panic("a piece's header gave its channel an inbox")
-  @held_bytes += bytes.size
+  proved require has_room(@inboxes, piece) and bytes.size <= piece.remaining
+  proved require @piece is none or @piece == piece
+
+  edit inbox = @inboxes.get(piece.channel) else never
+  @held_bytes = Size.of(@held_bytes + bytes.size) else holds_too_much()
   if inbox.add(bytes) is some(message) {
     @held_bytes -= message.body.size
     @ready.push_back(:message(message))
@@ -119,4 +148,13 @@ fn Receiver.fill(edit self, piece: Piece, bytes: [u8]) {
 
   remaining = piece.remaining - bytes.size
   @piece = if remaining > 0 { Piece { ..piece, remaining } } else { none }
+}
+
+fn holds_too_much() -> never { panic("the bytes that are held fit in memory") }
+
+// Whether a piece's channel has an open message that lacks at least the piece's remaining bytes.
+spec fn has_room(inboxes: Map<Channel, Inbox>, piece: Piece) -> Bool {
+  inboxes.get(piece.channel) is some(inbox)
+    and inbox.is_open()
+    and piece.remaining <= inbox.missing()
 }
