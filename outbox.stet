@@ -8,24 +8,41 @@ import ./wire { PieceSize }
 type Started { number: Int, body: List<u8>, offset: Size } where offset <= body.size
 
 pub type Outbox {
-  channel: Channel,
+  pub readonly channel: Channel,
   history: History = History {},
   started: Started? = none,
   waiting: SortedMap<Int, Message> = SortedMap.new(),  // By number, which is the order of sending.
 }
+  claim @waiting.is_valid()
 
-pub fn Outbox.new(channel: Channel) -> Outbox { Outbox { channel } }
+pub fn Outbox.new(channel: Channel) -> Outbox {
+  claim result.channel == channel and result.is_empty() and result.queued() == 0
+
+  Outbox { channel }
+}
 
 pub fn Outbox.is_empty(self) -> Bool { @started is none and @waiting.is_empty() }
 
 // Each message's number has to be higher than those before it.
 pub fn Outbox.add(edit self, number: Int, take message: Message) {
+  proved require @has_numbers_below(number)
+
+  claim @queued() == (old self).queued() + (old message).body.size
+  claim @has_numbers_below(number + 1) and not @is_empty()
+
   _ = @waiting.put(number, message)
 }
 
 // Drops a message and returns how many of its bytes were left, or none if it has no pieces left.
 // If it had begun, this appends a notice, since the receiver is waiting for the rest.
 pub fn Outbox.abandon(edit self, number: Int, edit out: List<u8>) -> Size? {
+  claim @queued() == (old self).queued() - (result else 0)
+  claim every limit: Int {
+    if (old self).has_numbers_below(limit) { @has_numbers_below(limit) }
+  }
+
+  claim if (old self).is_empty() { @is_empty() }
+
   if @started?.number != number { return @waiting.remove(number)?.body.size }
   started = @started.take() else never
   wire.write(edit out, :abandon(@channel))
@@ -34,6 +51,13 @@ pub fn Outbox.abandon(edit self, number: Int, edit out: List<u8>) -> Size? {
 
 // Appends the next piece, if there is one, and returns how many of a message's bytes it holds.
 pub fn Outbox.write_piece(edit self, edit out: List<u8>, piece_size: PieceSize) -> Size {
+  claim @queued() == (old self).queued() - result
+  claim every limit: Int {
+    if (old self).has_numbers_below(limit) { @has_numbers_below(limit) }
+  }
+
+  claim if (old self).is_empty() { @is_empty() and out == old out } else { out.size > old out.size }
+
   if @started is not none {
     wire.write(edit out, :piece(Header.bare(@channel)))
   } else if @waiting.pop_first() is some(entry) {
@@ -55,4 +79,16 @@ fn Outbox.start(edit self, number: Int, take message: Message) -> Header {
   @history.record(label)
   @started = Started { number, body: take message.body, offset: 0 }
   header
+}
+
+// How many bytes of messages are still to be cut.
+pub spec fn Outbox.queued(self) -> Int {
+  claim result >= 0
+
+  (if @started is some(started) { started.body.size - started.offset } else { 0 })
+    + @waiting.entries().sum(entry => entry.value.body.size)
+}
+
+pub spec fn Outbox.has_numbers_below(self, limit: Int) -> Bool {
+  every entry in @waiting.entries() { entry.key < limit }
 }

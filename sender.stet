@@ -20,6 +20,16 @@ pub type Sender {
   message_count: Int = 0,
   backlog: Backlog = Backlog {},
 }
+  claim @queued_bytes == @lanes.values().sum(lane => lane.outbox.queued())
+  claim every channel, lane in @lanes {
+    lane.outbox.channel == channel and lane.outbox.has_numbers_below(@message_count)
+  }
+
+  // A channel that has something to send is in line, and none is in line twice.
+  claim every _, lane in @lanes { lane.is_in_line or lane.outbox.is_empty() }
+  claim every channel: Channel {
+    @line.items().count_of(channel) == if @lanes.get(channel)?.is_in_line == true { 1 } else { 0 }
+  }
 
 pub fn Sender.new() -> Sender { Sender {} }
 
@@ -28,7 +38,7 @@ pub fn Sender.send(edit self, take message: Message) -> ignorable Ticket {
   channel = message.channel
   ticket = Ticket { channel, number: @message_count }
   edit lane = @lanes.get_or_insert_by(channel, () => Lane { outbox: Outbox.new(channel) })
-  @queued_bytes += message.body.size
+  @queued_bytes = Size.of(@queued_bytes + message.body.size) else panic("the queue fits in memory")
   lane.outbox.add(ticket.number, message)
   @message_count += 1
   if not lane.is_in_line {
@@ -42,6 +52,15 @@ pub fn Sender.send(edit self, take message: Message) -> ignorable Ticket {
 // Gives up a message, and returns true if that stopped it. It's false if the message's last piece
 // has begun, in which case it arrives whole, or if it had been abandoned already.
 pub fn Sender.abandon(edit self, ticket: Ticket) -> Bool {
+  // No other channel loses a message, its history or its turn, and no bytes are taken back.
+  claim every other: Channel {
+    other == ticket.channel or identical(@lanes.get(other), (old @lanes).get(other))
+  }
+
+  claim identical(@line, old @line)
+  claim @backlog.unsent() == old @backlog.unsent()
+    or @backlog.unsent() == old @backlog.unsent() + wire.encoding(:abandon(ticket.channel))
+
   edit lane = @lanes.get(ticket.channel) else return false
 
   // A piece that has begun has to be finished, or the receiver would take the next header for its
@@ -55,7 +74,7 @@ pub fn Sender.abandon(edit self, ticket: Ticket) -> Bool {
 
 // Whether next_bytes has nothing more to return.
 pub fn Sender.is_idle(self) -> Bool {
-  @backlog.is_empty() and @line.all(channel => @lane(channel).outbox.is_empty())
+  @backlog.is_empty() and @line.all(channel => @lanes[channel].outbox.is_empty())
 }
 
 // Sets the size of the pieces that haven't begun, even those of a message that has. Smaller pieces
@@ -68,21 +87,31 @@ pub fn Sender.set_piece_size(edit self, size: PieceSize) { @piece_size = size }
 // Bytes that have been returned can't be overtaken, so ask only for what the connection can take
 // now.
 pub fn Sender.next_bytes(edit self, limit: Size) -> List<u8> {
-  claim result.size <= limit
+  claim result.size == limit or (result.size < limit and @is_idle())
+  claim terminates
 
   var out = @backlog.take_up_to(limit)
-  while out.size < limit {
-    channel = @line.pop_front() else break
-    @take_turn(channel, edit out)
+  while out.size < limit and not @line.is_empty() {
+    decreases (max(limit - out.size, 0), @line.size)
+
+    @take_turn(edit out)
   }
 
   if out.size > limit { @backlog.add(out.split_off(limit)) }
   out
 }
 
-// Appends the channel's next piece, and sends the channel to the back of the line if it has more.
-fn Sender.take_turn(edit self, channel: Channel, edit out: List<u8>) {
-  edit lane = @lane(channel)
+// Appends the first channel's next piece, and sends the channel to the back of the line if it has
+// more.
+fn Sender.take_turn(edit self, edit out: List<u8>) {
+  require not @line.is_empty()
+
+  spec before = old @line.items()
+  claim @line.items() == before[1..] or @line.items() == before[1..] + [before[0]]
+  claim out.size > old out.size or (out == old out and @line.size < old @line.size)
+
+  channel = @line.pop_front() else never
+  edit lane = @lanes[channel]
   if @announced_size != @piece_size and not lane.outbox.is_empty() {
     wire.write(edit out, :piece_size(@piece_size))
     @announced_size = @piece_size
@@ -93,12 +122,10 @@ fn Sender.take_turn(edit self, channel: Channel, edit out: List<u8>) {
   if lane.is_in_line { @line.push_back(channel) }
 }
 
-fn Sender.lane(self, channel: Channel) -> edit Lane {
-  @lanes.get(channel) else panic("every channel in line has a lane")
-}
-
 // Bytes whose place in the stream is settled, but that the caller hasn't asked for yet.
 type Backlog { bytes: List<u8> = [], offset: Size = 0 } where offset <= bytes.size
+
+spec fn Backlog.unsent(self) -> [u8] { @bytes[@offset..] }
 
 fn Backlog.is_empty(self) -> Bool { @offset == @bytes.size }
 
