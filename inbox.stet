@@ -6,8 +6,8 @@ import ./message { Abandoned, Channel, Message }
 // While a message is open, its label is the last one in the history.
 pub type Inbox {
   pub readonly channel: Channel,
-  history: History = History {},
-  body: List<u8>? = none,
+  pub readonly history: History = History {},
+  pub readonly body: List<u8>? = none,
 } where if body is some(bytes) { bytes.size <= history.last.size }
 
 pub fn Inbox.new(channel: Channel) -> Inbox { Inbox { channel } }

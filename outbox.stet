@@ -1,5 +1,5 @@
 // The sending end of one channel, which cuts its messages into pieces.
-import sorted { SortedMap }
+import sorted { Entry, SortedMap }
 import ./header { Header, History, Label }
 import ./message { Channel, Message }
 import ./wire { PieceSize }
@@ -9,11 +9,16 @@ type Started { number: Int, body: List<u8>, offset: Size } where offset <= body.
 
 pub type Outbox {
   pub readonly channel: Channel,
-  history: History = History {},
+  pub readonly history: History = History {},
   started: Started? = none,
   waiting: SortedMap<Int, Message> = SortedMap.new(),  // By number, which is the order of sending.
 }
   claim @waiting.is_valid()
+  claim every entry in @waiting.entries() { entry.value.channel == @channel }
+  claim if @started is some(started) {
+    started.body.size == @history.last.size
+      and every entry in @waiting.entries() { started.number < entry.key }
+  }
 
 pub fn Outbox.new(channel: Channel) -> Outbox {
   claim result.channel == channel and result.is_empty() and result.queued() == 0
@@ -25,8 +30,9 @@ pub fn Outbox.is_empty(self) -> Bool { @started is none and @waiting.is_empty() 
 
 // Each message's number has to be higher than those before it.
 pub fn Outbox.add(edit self, number: Int, take message: Message) {
-  proved require @has_numbers_below(number)
+  proved require message.channel == @channel and @has_numbers_below(number)
 
+  claim @pending() == (old self).pending() + [Entry { key: number, value: old message }]
   claim @queued() == (old self).queued() + (old message).body.size
   claim @has_numbers_below(number + 1) and not @is_empty()
 
@@ -36,6 +42,13 @@ pub fn Outbox.add(edit self, number: Int, take message: Message) {
 // Drops a message and returns how many of its bytes were left, or none if it has no pieces left.
 // If it had begun, this appends a notice, since the receiver is waiting for the rest.
 pub fn Outbox.abandon(edit self, number: Int, edit out: List<u8>) -> Size? {
+  spec before = (old self).pending()
+  claim if before.find_where(entry => entry.key == number) is some(index) {
+    result is not none and @pending() == before.without(index)
+  } else {
+    result is none and @pending() == before
+  }
+
   claim @queued() == (old self).queued() - (result else 0)
   claim every limit: Int {
     if (old self).has_numbers_below(limit) { @has_numbers_below(limit) }
@@ -58,13 +71,10 @@ pub fn Outbox.write_piece(edit self, edit out: List<u8>, piece_size: PieceSize) 
 
   claim if (old self).is_empty() { @is_empty() and out == old out } else { out.size > old out.size }
 
-  if @started is not none {
-    wire.write(edit out, :piece(Header.bare(@channel)))
-  } else if @waiting.pop_first() is some(entry) {
-    wire.write(edit out, :piece(@start(entry.key, take entry.value)))
-  }
+  header = @next_header() else return 0
+  wire.write(edit out, :piece(header))
 
-  edit started = @started else return 0
+  edit started = @started else never
   size = min(piece_size, started.body.size - started.offset)
   out.extend(started.body[started.offset..started.offset + size])
   started.offset += size
@@ -72,8 +82,11 @@ pub fn Outbox.write_piece(edit self, edit out: List<u8>, piece_size: PieceSize) 
   size
 }
 
-// Returns the header of the message's first piece.
-fn Outbox.start(edit self, number: Int, take message: Message) -> Header {
+// Returns the next piece's header, and starts the oldest waiting message if none has been started.
+fn Outbox.next_header(edit self) -> Header? {
+  if @started is not none { return Header.bare(@channel) }
+
+  Entry { key: number, value: message } = try @waiting.pop_first()
   label = Label { kind: message.kind, size: message.body.size, time: message.time }
   header = @history.shorten(@channel, label)
   @history.record(label)
@@ -90,5 +103,20 @@ pub spec fn Outbox.queued(self) -> Int {
 }
 
 pub spec fn Outbox.has_numbers_below(self, limit: Int) -> Bool {
-  every entry in @waiting.entries() { entry.key < limit }
+  (if @started is some(started) { started.number < limit })
+    and every entry in @waiting.entries() { entry.key < limit }
+}
+
+// The messages that have pieces left, with their numbers, in the order that they'll be sent.
+pub spec fn Outbox.pending(self) -> List<Entry<Int, Message>> {
+  started = @started else return @waiting.entries()
+  Label { kind, time, .. } = @history.last
+  message = Message { channel: @channel, kind, time, body: started.body }
+  [Entry { key: started.number, value: message }] + @waiting.entries()
+}
+
+// The bytes that have been cut from a message that isn't finished.
+pub spec fn Outbox.sent_part(self) -> [u8]? {
+  started = try @started
+  started.body[..started.offset]
 }
