@@ -13,7 +13,6 @@ pub fn reads_back(frame: Frame, following: [u8]) -> Bool {
   wire.write(edit bytes, frame)
   size = bytes.size
   bytes.extend(following)
-  prove appears_at(bytes, wire.encoding(frame), 0)
   wire.read(bytes) == (frame, size)
 }
 

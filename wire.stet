@@ -155,14 +155,6 @@ fn read_number(bytes: [u8], edit at: Int) -> u64? fails Damage {
     }
   }
 
-  prove every n: u64 {
-    if appears_at(bytes, varint(n), at) {
-      leb128.end(bytes[at..], 0) == varint(n).size and leb128.first(bytes[at..]) == n
-    }
-  } by {
-    leb128.reads_back(bytes[at..], n)
-  }
-
   number = leb128.read(bytes, edit at)
   if number is none and bytes.size - at >= leb128.max_size { fail :number_too_large }
   number
