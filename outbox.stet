@@ -64,6 +64,11 @@ pub fn Outbox.abandon(edit self, number: Int, edit out: List<u8>) -> Size? {
 
 // Appends the next piece, if there is one, and returns how many of a message's bytes it holds.
 pub fn Outbox.write_piece(edit self, edit out: List<u8>, piece_size: PieceSize) -> Size {
+  // All that it adds to the message's own bytes is the shortest header.
+  claim if (old self).shortest_header() is some(shortest) {
+    out.size == old out.size + wire.encoding(:piece(shortest)).size + result
+  }
+
   claim @queued() == (old self).queued() - result
   claim every limit: Int {
     if (old self).has_numbers_below(limit) { @has_numbers_below(limit) }
@@ -113,6 +118,14 @@ pub spec fn Outbox.pending(self) -> List<Entry<Int, Message>> {
   Label { kind, time, .. } = @history.last
   message = Message { channel: @channel, kind, time, body: started.body }
   [Entry { key: started.number, value: message }] + @waiting.entries()
+}
+
+// The header that the next piece should have, if there is one. proved.stet shows that no other
+// header would be shorter than the one from `shorten`.
+spec fn Outbox.shortest_header(self) -> Header? {
+  if @started is not none { return Header.bare(@channel) }
+  Message { kind, time, body, .. } = (try @waiting.entries().first()).value
+  @history.shorten(@channel, Label { kind, size: body.size, time })
 }
 
 // The bytes that have been cut from a message that isn't finished.
