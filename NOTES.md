@@ -18,3 +18,13 @@
 5. I never get more bytes than I asked for, and it doesn't matter where the stream is cut into reads
    and writes, or when the piece size changes.
 6. No bytes from a peer can crash my receiver, or make it set memory aside for data that hasn't come.
+
+## Other rules
+- The receiver hears of an abandoned message only if one of its pieces had begun.
+- A new piece size is announced just before the first piece that uses it, so the receiver's
+  `piece_size` can lag behind the sender's.
+- A channel that starts sending joins the back of the line. There are no priorities.
+- A message may be empty.
+- The receiver accepts a header or a number that's longer than it has to be, and ignores a notice that
+  abandons nothing. But it refuses a message's later piece if its header states or steps any field.
+- A ticket only means something to the Sender that returned it. Another may abandon the wrong message.

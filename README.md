@@ -1,3 +1,102 @@
 # interleave
-Sends messages from many channels through one byte stream, so that a large transfer doesn't hold up a
-short message.
+A Stet package that sends messages from many channels through one byte stream, so that a large
+transfer doesn't hold up a short message. It cuts messages into pieces, gives the channels turns, and
+leaves out of each piece's header whatever its channel said last. A steady series of messages needs
+one byte of header for each.
+
+It does no input or output. You carry the bytes, over anything that's reliable and ordered, such as
+TCP or a pipe. For two directions, use a Sender and a Receiver at each end.
+
+Add it with `stet add PATH/TO/THIS/FOLDER local/interleave`, and then:
+
+```stet
+import local/interleave { Message, Receiver, Sender }
+
+fn main() {
+  var sender = Sender.new(), receiver = Receiver.new()
+  sender.send(Message { channel: 1, kind: 9, time: 0, body: List.filled(100_000, u8(0)) })
+  sender.send(Message { channel: 2, kind: 1, time: 5, body: copy "hello".bytes })
+
+  while not sender.is_idle() {
+    receiver.push(sender.next_bytes(1500))  // Your connection goes between these two calls.
+    while receiver.next() is some(event) {
+      match event {
+        :message(message) => Console.print("{message.body.size} bytes on channel {message.channel}")
+        :abandoned(message) => Console.print("channel {message.channel} gave up a message")
+      }
+    }
+  }
+
+  receiver.finish()
+}
+```
+
+That prints `5 bytes on channel 2`, and then `100000 bytes on channel 1`. demo/main.stet also abandons
+an upload and changes the piece size, and bench/main.stet times large loads.
+
+## The calls
+A channel and a kind are any u64. A time is any Int, in a unit of your choice, and may go backward.
+
+| Sender | What it does |
+|-|-|
+| `send(message)` | Queues a message behind the others on its channel, and returns a ticket. |
+| `next_bytes(limit)` | Returns the next `limit` bytes, or fewer if that's all. Nothing can overtake them, so ask only for what the connection can take now. |
+| `abandon(ticket)` | Stops a message and returns true, unless its last piece has begun or it's stopped already. |
+| `set_piece_size(size)` | Sets the size of the pieces that haven't begun. It starts at 1,024. |
+| `is_idle()`, `queued_bytes` | Whether all has been sent, and how many bytes are still to be cut into pieces. |
+
+| Receiver | What it does |
+|-|-|
+| `push(bytes)` | Takes the stream's next bytes, cut anywhere. |
+| `next()` | Returns the next `:message` or `:abandoned`, or none until more is pushed. If the stream is damaged, it returns all that came before, and from then on fails with a `Damage`. |
+| `finish()` | Fails if the stream is damaged, or has ended inside a header or a message. |
+| `held_bytes`, `channel_count()` | The bytes of incomplete messages, and how many channels have been used. |
+
+A short message waits for the rest of the piece in progress, and for one piece of each other busy
+channel. On its own channel it waits for all that's ahead of it, so give large transfers their own.
+
+The package sets no limits. Both ends remember every channel that has been used, so reuse their
+numbers. If you don't trust the peer, call `next` until it's none after each `push`, and drop the
+connection when `held_bytes` or `channel_count()` is more than you allow.
+
+## The format
+The stream is a series of pieces and notices, with no checksum. Numbers are unsigned LEB128. A piece
+begins with one byte:
+
+| Bits | Meaning |
+|-|-|
+| 7 | The kind follows. Otherwise it's that of the channel's last message. |
+| 6 | The message's size follows, and is at most 2^56. Otherwise it's the last one's. |
+| 5, 4 | The time is the last one's (0), has moved by the same step (1), or is later (2) or earlier (3) by a number that follows. |
+| 3 to 0 | The channel, from 0 to 13. For 14, the channel follows. 15 marks a notice. |
+
+Then come the channel, kind, size and change of time, where they're stated, and then the message's
+next bytes: as many as the piece size, or all that are left if that's fewer. A message's later pieces
+have bits 7 to 4 clear. The step is the channel's latest change of time that wasn't 0. A channel starts
+with a kind, size, time and step of 0, and a message that has begun counts even if it's abandoned.
+
+| Notice | Meaning |
+|-|-|
+| `0x0f`, size | The pieces that follow have this size, from 1 to 2^56. |
+| `0x1f`, channel | The channel's incomplete message is abandoned. |
+
+## What's proved
+- **A channel delivers its messages whole and in order,** with their exact kinds and times, whatever
+  size each piece has and whichever messages are abandoned. This is proved for one channel's two ends,
+  a piece at a time (proved.stet).
+- **A message's first header is as short as any bytes** from which the receiver would get the same
+  channel, kind, size and time. Its later headers name only the channel.
+- **Abandoning a message removes just that one from its channel.** At the sender, no other channel's
+  messages, history or place in line changes, and no bytes are taken back. At the receiver, acting on
+  the notice changes no other channel.
+- `next_bytes` returns exactly what was asked for, or less when the sender is idle. A channel that has
+  something to send is in line just once, and after its turn it goes to the back or leaves.
+- No bytes make `push` panic or loop forever, short of running out of memory, and `held_bytes` grows
+  by no more than was pushed.
+
+## What's only tested
+Joining the channels into one stream and taking it apart again is only tested: handing each piece and
+notice to its channel, telling the receiver of a new piece size, and cutting the stream anywhere. So are
+the bound on a short message's wait, and which damage is reported. tests/ runs both ends through
+generated calls, compares every byte with a plain sender that tries all the possible headers, and checks
+what arrives. test/large.sh runs a message of 256 MiB, five million short ones, and 500,000 channels.
