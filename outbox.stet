@@ -26,7 +26,11 @@ pub fn Outbox.new(channel: Channel) -> Outbox {
   Outbox { channel }
 }
 
-pub fn Outbox.is_empty(self) -> Bool { @started is none and @waiting.is_empty() }
+pub fn Outbox.is_empty(self) -> Bool {
+  claim result == (@pending().size == 0)
+
+  @started is none and @waiting.is_empty()
+}
 
 // Each message's number has to be higher than those before it.
 pub fn Outbox.add(edit self, number: Int, take message: Message) {

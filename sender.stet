@@ -1,4 +1,5 @@
 // The sending end of a stream, which gives its channels turns.
+import sorted { Entry }
 import ./message { Channel, Message }
 import ./outbox { Outbox }
 import ./wire { PieceSize }
@@ -35,6 +36,10 @@ pub fn Sender.new() -> Sender { Sender {} }
 
 // Queues a message behind the others on its channel.
 pub fn Sender.send(edit self, take message: Message) -> ignorable Ticket {
+  claim result.channel == (old message).channel
+  claim @pending(result.channel)
+    == (old self).pending(result.channel) + [Entry { key: result.number, value: old message }]
+
   channel = message.channel
   ticket = Ticket { channel, number: @message_count }
   edit lane = @lanes.get_or_insert_by(channel, () => Lane { outbox: Outbox.new(channel) })
@@ -52,6 +57,13 @@ pub fn Sender.send(edit self, take message: Message) -> ignorable Ticket {
 // Gives up a message, and returns true if that stopped it. It's false if the message's last piece
 // has begun, in which case it arrives whole, or if it had been abandoned already.
 pub fn Sender.abandon(edit self, ticket: Ticket) -> Bool {
+  spec before = (old self).pending(ticket.channel)
+  claim if before.find_where(entry => entry.key == ticket.number) is some(index) {
+    result and @pending(ticket.channel) == before.without(index)
+  } else {
+    not result and @pending(ticket.channel) == before
+  }
+
   // No other channel loses a message, its history or its turn, and no bytes are taken back.
   claim every other: Channel {
     other == ticket.channel or identical(@lanes.get(other), (old @lanes).get(other))
@@ -120,6 +132,11 @@ fn Sender.take_turn(edit self, edit out: List<u8>) {
   @queued_bytes -= lane.outbox.write_piece(edit out, @piece_size)
   lane.is_in_line = not lane.outbox.is_empty()
   if lane.is_in_line { @line.push_back(channel) }
+}
+
+// A channel's messages that have pieces left, with their tickets' numbers.
+spec fn Sender.pending(self, channel: Channel) -> List<Entry<Int, Message>> {
+  if @lanes.get(channel) is some(lane) { lane.outbox.pending() } else { [] }
 }
 
 // Bytes whose place in the stream is settled, but that the caller hasn't asked for yet.
