@@ -20,7 +20,8 @@
 6. No bytes from a peer can crash my receiver, or make it set memory aside for data that hasn't come.
 
 ## Other rules
-- The receiver hears of an abandoned message only if one of its pieces had begun.
+- The receiver hears of an abandoned message just when one of its pieces had begun. It hears once, after
+  the events of the pieces that had begun by then, and before those of any later piece.
 - A new piece size is announced just before the first piece that uses it, so the receiver's
   `piece_size` can lag behind the sender's.
 - A channel that starts sending joins the back of the line. There are no priorities.

@@ -54,6 +54,17 @@ test "an abandoned message is reported, and its header is still inherited" {
   receiver.finish()
 }
 
+test "each abandoned message is reported once and in its place, behind events that are unread" {
+  var receiver = given(concat([[0x0f, 1, 0x41, 2], "a", [0x42, 2], "x", [0x03, 0x1f, 2, 0x1f, 1]]))
+  receiver.push(concat([[0x1f, 2, 0x03, 0x01], "b", [0x1f, 1]]))
+  expect receiver.next() == :message(plain(3, ""))
+  expect receiver.next() == :abandoned(Abandoned { channel: 2, kind: 0, time: 0 })
+  expect receiver.next() == :abandoned(Abandoned { channel: 1, kind: 0, time: 0 })
+  expect receiver.next() == :message(plain(3, ""))
+  expect receiver.next() == :abandoned(Abandoned { channel: 1, kind: 0, time: 0 })
+  expect receiver.next() is none
+}
+
 test "a notice that abandons nothing is ignored" {
   var receiver = given([0x1f, 1, 0x01, 0x1f, 1])
   expect receiver.drain() == [plain(1, "")]

@@ -12,7 +12,8 @@ type Pick = Int where 0 <= it < 84  // A multiple of those lists' sizes.
 
 data Draft { channel: Pick, kind: Bool, time: Pick, size: Pick }
 
-type Step = send(Draft) | abandon(Pick) | set_piece_size(Pick) | transfer(u8)
+// A transfer also reads the receiver's events, and a push leaves them to pile up.
+type Step = send(Draft) | abandon(Pick) | set_piece_size(Pick) | transfer(u8) | push(u8)
 
 type Sent { message: Message, ticket: Ticket, was_stopped: Bool = false }
 
@@ -35,6 +36,7 @@ fn Connection.take_step(edit self, step: Step) {
       @plain.piece_size = pick + 1
     }
     :transfer(limit) => @transfer(limit)
+    :push(limit) => @push(limit)
   }
 
   expect @sender.queued_bytes == @plain.queued_bytes() and @sender.is_idle() == @plain.is_idle()
@@ -59,21 +61,30 @@ fn Connection.abandon(edit self, number: Int) {
   if was_stopped { @sent[number].was_stopped = true }
 }
 
-fn Connection.transfer(edit self, limit: Size) {
+fn Connection.push(edit self, limit: Size) {
   bytes = @sender.next_bytes(limit)
   expect bytes == @plain.next_bytes(limit)
   @receiver.push(bytes)
+}
+
+// Expects each event that's due, once and in its place, as soon as its last byte has come.
+fn Connection.transfer(edit self, limit: Size) {
+  @push(limit)
   while @receiver.next() is some(event) {
+    expect @plain.next_event() == event
     match event {
       :message(message) => @arrived.push(message)
       :abandoned(abandoned) => @abandoned.push(abandoned)
     }
   }
+
+  expect @plain.next_event() is none
 }
 
 // Sends all that's left, and expects exactly the messages that weren't stopped to have arrived.
 fn Connection.finish(edit self) {
   while not @sender.is_idle() { @transfer(1000) }
+  @transfer(0)
   @receiver.finish()
   expect @receiver.held_bytes == 0
 
@@ -107,6 +118,7 @@ test "so it does on a long, busy connection" {
       })
       3 => :abandon(rng.below(8))
       4 => :set_piece_size(rng.below(8))
+      5 => :push(u8(rng.below(50)))
       else => :transfer(u8(rng.below(50)))
     })
   }

@@ -1,7 +1,10 @@
 // A slow, obvious sender, written from the format's description. It calls nothing of the package's.
-import interleave { Message }
+import interleave { Abandoned, Event, Message }
 
 type Queued { number: Int, message: Message, has_begun: Bool = false, offset: Int = 0 }
+
+// An event that the receiver owes once it has the stream's first `end` bytes.
+type Due { end: Int, event: Event }
 
 pub type PlainSender {
   pub piece_size: Int = 1024,
@@ -10,6 +13,8 @@ pub type PlainSender {
   begun: List<Message> = [],
   line: List<u64> = [],
   unsent: List<u8> = [],
+  returned_size: Int = 0,
+  due: List<Due> = [],
 }
 
 pub fn PlainSender.new() -> PlainSender { PlainSender {} }
@@ -22,7 +27,12 @@ pub fn PlainSender.send(edit self, number: Int, message: Message) {
 pub fn PlainSender.abandon(edit self, number: Int) -> Bool {
   index = @queue.find_where(queued => queued.number == number) else return false
   queued = @queue.remove(index)
-  if queued.has_begun { @unsent += concat([[0x1f], varint(queued.message.channel)]) }
+  if queued.has_begun {
+    Message { channel, kind, time, .. } = queued.message
+    @unsent += concat([[0x1f], varint(channel)])
+    @owe(:abandoned(Abandoned { channel, kind, time }))
+  }
+
   true
 }
 
@@ -40,7 +50,18 @@ pub fn PlainSender.next_bytes(edit self, limit: Int) -> List<u8> {
   }
 
   rest = @unsent.split_off(min(limit, @unsent.size))
+  @returned_size += @unsent.size
   replace(edit @unsent, rest)
+}
+
+// Returns what a receiver's `next` should, if it has all the bytes that have been returned.
+pub fn PlainSender.next_event(edit self) -> Event? {
+  if (try @due.first()).end > @returned_size { return none }
+  @due.remove(0).event
+}
+
+fn PlainSender.owe(edit self, event: Event) {
+  @due.push(Due { end: @returned_size + @unsent.size, event })
 }
 
 fn PlainSender.cut(edit self, index: Int) {
@@ -58,7 +79,10 @@ fn PlainSender.cut(edit self, index: Int) {
   end = min(offset + @piece_size, message.body.size)
   @unsent.extend(message.body[offset..end])
   @queue[index] = Queued { number, message, has_begun: true, offset: end }
-  if end == message.body.size { @queue.remove(index) }
+  if end == message.body.size {
+    @queue.remove(index)
+    @owe(:message(message))
+  }
 }
 
 // Lists every header from which the receiver would get this message, and returns the shortest.
