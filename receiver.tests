@@ -104,6 +104,23 @@ test "a message can't begin inside another" {
   expect receiver.next() fails :interrupted_message(1)
 }
 
+test "a later piece is refused if it states or steps any field, even to the value that it has" {
+  // These are the flags and the bytes of each way to put a field.
+  kind: (u8, List<u8>) = each((0, []), (0x80, [8]), (0x80, [9]))
+  size: (u8, List<u8>) = each((0, []), (0x40, [2]), (0x40, [1]))
+  time: (u8, List<u8>) =
+    each((0, []), (0x10, []), (0x20, [0]), (0x20, [5]), (0x30, [0]), (0x30, [5]))
+  flags = kind.0 | size.0 | time.0
+
+  var receiver = given(concat([[0x0f, 1, 0xe1, 8, 2, 20], "a"]))
+  receiver.push(concat([[flags | 1], kind.1, size.1, time.1, "b"]))
+  if flags == 0 {
+    expect receiver.drain() == [Message { channel: 1, kind: 8, time: 20, body: ['a', 'b'] }]
+  } else {
+    expect receiver.next() fails :interrupted_message(1)
+  }
+}
+
 test "a time that overflows is damage" {
   var receiver = given(concat([[0x21], [0xff; 9], [0x01]]))
   expect receiver.next() fails :time_out_of_range(1)
