@@ -1,5 +1,5 @@
 // Runs both ends through any series of calls, as a user of the package would.
-import interleave { Abandoned, Message, Receiver, Sender, Ticket }
+import interleave { Abandoned, Message, PieceSize, Receiver, Sender, Ticket }
 import random
 import ./plain_sender { PlainSender }
 
@@ -31,10 +31,7 @@ fn Connection.take_step(edit self, step: Step) {
   match step {
     :send(draft) => @send(draft)
     :abandon(pick) => if pick < @sent.size { @abandon(@sent.size - 1 - pick) }
-    :set_piece_size(pick) => {
-      @sender.set_piece_size(pick + 1)
-      @plain.piece_size = pick + 1
-    }
+    :set_piece_size(pick) => @set_piece_size(pick + 1)
     :transfer(limit) => @transfer(limit)
     :push(limit) => @push(limit)
   }
@@ -44,14 +41,16 @@ fn Connection.take_step(edit self, step: Step) {
 
 fn Connection.send(edit self, draft: Draft) {
   number = @sent.size
-  message = Message {
+  @queue(Message {
     channel: channels[draft.channel % channels.size],
     kind: if draft.kind { 200 } else { 0 },
     time: times[draft.time % times.size],
     body: List.filled_by(sizes[draft.size % sizes.size], i => u8.wrap(31 * number + i)),
-  }
+  })
+}
 
-  @plain.send(number, message)
+fn Connection.queue(edit self, message: Message) {
+  @plain.send(@sent.size, message)
   @sent.push(Sent { message, ticket: @sender.send(message) })
 }
 
@@ -59,6 +58,11 @@ fn Connection.abandon(edit self, number: Int) {
   was_stopped = @sender.abandon(@sent[number].ticket)
   expect was_stopped == @plain.abandon(number)
   if was_stopped { @sent[number].was_stopped = true }
+}
+
+fn Connection.set_piece_size(edit self, size: PieceSize) {
+  @sender.set_piece_size(size)
+  @plain.piece_size = size
 }
 
 fn Connection.push(edit self, limit: Size) {
@@ -125,6 +129,34 @@ test "so it does on a long, busy connection" {
 
   connection.finish()
   expect connection.abandoned.size > 0
+}
+
+fn counting(channel: u64, size: Size) -> Message {
+  Message { channel, kind: 0, time: 0, body: List.filled_by(size, i => u8.wrap(i % 251)) }
+}
+
+test "both ends cut at exactly the piece size, around each power of two" {
+  size = (1 << each(1..=17)) + each(-1, 0, 1)
+  var connection = Connection {}
+  connection.set_piece_size(size)
+  connection.queue(counting(1, 2 * size + 1))
+  connection.queue(counting(2, size))
+  connection.transfer(4 * size + 100)
+  connection.finish()
+}
+
+fn expect_announced(size: PieceSize) {
+  var connection = Connection {}
+  connection.set_piece_size(size)
+  connection.queue(counting(1, 3))
+  connection.finish()
+  expect connection.sender.piece_size == size and connection.receiver.piece_size == size
+}
+
+test "any piece size reaches the receiver unchanged" (size: PieceSize) { expect_announced(size) }
+
+test "so does each power of two, up to the largest size" {
+  expect_announced((1 << each(1..=56)) - each(0, 1))
 }
 
 test "a short message waits for one piece of each large transfer, and for the piece in progress" {
