@@ -1,4 +1,5 @@
 // The receiving end of one channel, which joins its pieces into messages.
+import cost
 import ./damage { Damage }
 import ./header { Header, History }
 import ./message { Abandoned, Channel, Message }
@@ -24,6 +25,9 @@ pub fn Inbox.missing(self) -> Size {
 
 // Continues the open message, or opens a new one if there's none.
 pub fn Inbox.begin_piece(edit self, header: Header) fails Damage {
+  // No room is reserved, since a peer can state any size and then send nothing.
+  claim never allocates
+
   if @is_open() {
     // Reading on would join the bytes of two messages.
     if header != Header.bare(@channel) { fail :interrupted_message(@channel) }
@@ -32,14 +36,15 @@ pub fn Inbox.begin_piece(edit self, header: Header) fails Damage {
 
   label = @history.resolve(header) else fail :time_out_of_range(@channel)
   @history.record(label)
-
-  // No room is reserved, since a peer can state any size and then send nothing.
   @body = List<u8>()
 }
 
 // Adds bytes to the open message, and returns it if they complete it.
 pub fn Inbox.add(edit self, bytes: [u8]) -> Message? {
   require @is_open() and bytes.size <= @missing()
+
+  // Memory follows the bytes that have come, whatever size was stated.
+  claim cost.memory() <= 2 * ((old self).held() + bytes.size) + 64
 
   var body = @body.take() else never
   body.extend(bytes)

@@ -1,4 +1,5 @@
 // The receiving end of a stream, which hands each piece to its channel.
+import cost
 import ./damage { Damage }
 import ./header { Header }
 import ./inbox { Inbox }
@@ -29,6 +30,10 @@ pub fn Receiver.new() -> Receiver { Receiver {} }
 pub fn Receiver.push(edit self, bytes: [u8]) {
   // Memory follows the bytes that have come, and not the sizes that a peer states.
   claim @held_bytes <= old @held_bytes + bytes.size
+  claim cost.memory()
+    <= 4 * (old @held_bytes + old @partial_frame.size)
+      + 600 * (old @inboxes.size + old @ready.size + bytes.size)
+
   claim terminates
   claim never panics except [holds_too_much]
 

@@ -1,3 +1,4 @@
+import sim
 import ./helpers { everything, plain, run }
 import ./message { Abandoned, Message }
 import ./sender { Sender }
@@ -130,6 +131,39 @@ test "a huge size costs nothing until its bytes come" {
   var receiver = given(concat([[0x41], [0xff; 7], [0x7f], "a"]))
   expect receiver.next() is none
   expect receiver.held_bytes == 1
+}
+
+// The bytes that a receiver asks the heap for, when a peer states a size for its pieces and for a
+// message on each of 20 channels, and then sends only some of the last message's bytes.
+fn allocated_for(stated_size: Size, sent_size: Size) -> Int {
+  var stream = List<u8>()
+  for channel in 0..20 {
+    wire.write(edit stream, :piece_size(if channel < 19 { 1 } else { stated_size }))
+    wire.write(edit stream, :piece(Header { ..Header.bare(u64(channel)), size: stated_size }))
+    stream.extend(run('a', if channel < 19 { 1 } else { sent_size }))
+  }
+
+  var receiver = Receiver.new()
+  allocated = sim.bytes_allocated(() => receiver.push(stream))
+  expect receiver.next() is none and receiver.held_bytes == 19 + sent_size
+  allocated
+}
+
+test "the memory that's taken doesn't depend on the sizes that a peer states" {
+  sent_size = each(0, 1, 500)
+  expect allocated_for(1 << each(10..=56), sent_size) == allocated_for(501, sent_size)
+}
+
+test "nor does it grow faster than the bytes of a message come" {
+  var receiver = given(concat([[0x41], [0xff; 7], [0x7f], run('a', 1024)]))
+  piece = concat([[0x01], run('a', 1024)])
+  var allocated = 0
+  for _ in 0..1000 {
+    allocated += sim.bytes_allocated(() => receiver.push(piece))
+
+    // A list that doubles has asked for less than four times its size in all.
+    expect allocated <= 4 * receiver.held_bytes
+  }
 }
 
 test "bytes are held until their message is complete or abandoned" {
