@@ -179,3 +179,40 @@ test "a short message waits for one piece of each large transfer, and for the pi
   receiver.push(sender.next_bytes((transfers + 1) * longest_piece + 4))
   expect receiver.next() == :message(short)
 }
+
+// A message whose bytes name its channel. No header in the next test has such a byte.
+fn marked(channel: Int, size: Size) -> Message {
+  Message { channel: u64(channel), kind: 0, time: 0, body: List.filled(size, u8(0xf0 + channel)) }
+}
+
+test "a message of several pieces waits for one new piece of each other channel for each" {
+  piece_size = 4
+  pieces = each(1, 2, 5)
+  rival_size = each(4, 100)  // The other channels send many short messages, or large ones.
+  var sender = Sender.new(), receiver = Receiver.new()
+  sender.set_piece_size(piece_size)
+  for channel in 1..=3 {
+    for _ in 0..10 { sender.send(marked(channel, rival_size)) }
+  }
+
+  receiver.push(sender.next_bytes(each(0..20)))
+  short = marked(0, pieces * piece_size)
+  sender.send(short)
+
+  // The others keep sending and abandoning, and two of them only start now.
+  var passed = List<u8>(), has_arrived = false
+  while not has_arrived {
+    rival = marked(1 + passed.size % 5, rival_size)
+    expect sender.abandon(sender.send(rival))
+    sender.send(rival)
+
+    byte = sender.next_bytes(1)
+    passed.extend(byte)
+    receiver.push(byte)
+    while receiver.next() is some(event) { has_arrived = has_arrived or event == :message(short) }
+
+    // Only the piece in progress may add to a channel's share.
+    shares = [1, 2, 3, 4, 5].map(channel => passed.count(each => each == 0xf0 + channel))
+    expect shares.sum(share => max(share - pieces * piece_size, 0)) <= piece_size
+  }
+}
