@@ -81,6 +81,12 @@ fn first_byte(header: Header) -> u8 {
 
 // Returns the frame at the start of the bytes and how many it took up, or none if more are needed.
 pub fn read(bytes: [u8]) -> (Frame, Size)? fails Damage {
+  claim match first_frame(bytes) {
+    :found(frame, size) => succeeds and result is some(pair) and pair.0 == frame and pair.1 == size
+    :incomplete => succeeds and result is none
+    :damaged(damage) => fails problem and problem == damage
+  }
+
   claim if succeeds and result is some((frame, size)) { encoding(frame).size <= size <= bytes.size }
   claim every frame: Frame {
     if appears_at(bytes, encoding(frame), 0) {
@@ -145,6 +151,12 @@ fn read_number(bytes: [u8], edit at: Int) -> u64? fails Damage {
   require 0 <= at <= bytes.size
 
   claim old at <= at <= bytes.size
+  claim match number_at(bytes, old at) {
+    :found(n, end) => succeeds and result == n and at == end
+    :incomplete => succeeds and result is none
+    :too_large => fails :number_too_large
+  }
+
   claim if succeeds and result is some(n) { old at + varint(n).size <= at } by {
     varint_is_shortest(bytes[old at..])
   }
@@ -203,3 +215,84 @@ spec fn time_field(header: Header) -> List<u8> {
 }
 
 spec fn varint(n: u64) -> List<u8> { leb128.encoding(Int(n)) }
+
+// What some bytes begin with. A frame comes with the number of bytes that it takes up.
+pub spec type Parsed = found(Frame, Int) | incomplete | damaged(Damage)
+
+// The format as it's read, for claims.
+pub spec fn first_frame(bytes: [u8]) -> Parsed {
+  opaque
+
+  claim if result is :found(_, size) { 1 <= size <= bytes.size }
+
+  first = bytes.first() else return :incomplete
+  if first % 16 == 15 { notice_in(first, bytes) } else { header_in(first, bytes) }
+}
+
+spec fn notice_in(first: u8, bytes: [u8]) -> Parsed {
+  if first != 0x0f and first != 0x1f { return :damaged(:unknown_notice(first)) }
+  number = number_at(bytes, 1)
+  :found(n, end) = number else return number.problem()
+  if first == 0x1f { return :found(:abandon(n), end) }
+  if n > 1 << 56 { return :damaged(:number_too_large) }
+  if n == 0 { :damaged(:zero_piece_size) } else { :found(:piece_size(Int(n)), end) }
+}
+
+spec fn header_in(first: u8, bytes: [u8]) -> Parsed {
+  states_kind = first / 128 == 1
+  states_size = first / 64 % 2 == 1
+  timing_code = first / 16 % 4
+
+  channel_field: Number = if first % 16 == 14 {
+    number_at(bytes, 1)
+  } else {
+    :found(u64(first % 16), 1)
+  }
+
+  :found(channel, kind_at) = channel_field else return channel_field.problem()
+  kind_field = field_at(bytes, kind_at, states_kind)
+  :found(kind, size_at) = kind_field else return kind_field.problem()
+  size_field = field_at(bytes, size_at, states_size)
+  :found(size, time_at) = size_field else return size_field.problem()
+  if size > 1 << 56 { return :damaged(:number_too_large) }
+  time_field = field_at(bytes, time_at, timing_code >= 2)
+  :found(distance, end) = time_field else return time_field.problem()
+
+  timing: Timing = match timing_code {
+    0 => :same_time
+    1 => :same_step
+    2 => :step(:later(distance))
+    else => :step(:earlier(distance))
+  }
+
+  header = Header {
+    channel,
+    kind: if states_kind { kind } else { none },
+    size: if states_size { Int(size) } else { none },
+    timing,
+  }
+
+  :found(:piece(header), end)
+}
+
+// A number comes with the position after it.
+spec type Number = found(u64, Int) | incomplete | too_large
+
+spec fn Number.problem(self) -> Parsed {
+  if self is :too_large { :damaged(:number_too_large) } else { :incomplete }
+}
+
+spec fn field_at(bytes: [u8], at: Int, is_stated: Bool) -> Number {
+  if is_stated { number_at(bytes, at) } else { :found(0, at) }
+}
+
+spec fn number_at(bytes: [u8], at: Int) -> Number {
+  opaque
+
+  claim if result is :found(_, end) { at < end <= bytes.size }
+
+  if at < 0 or at > bytes.size { return :incomplete }
+  size = leb128.end(bytes[at..], 0)
+  if size > 0 { return :found(leb128.first(bytes[at..]), at + size) }
+  if bytes.size - at >= 10 { :too_large } else { :incomplete }
+}
