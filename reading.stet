@@ -1,0 +1,198 @@
+// What a stream's bytes mean, for claims. None of this is built. The Receiver is proved to follow a
+// Reading, and the Sender's claims say what a Reading makes of its bytes.
+part proofs/reading
+
+import ./damage { Damage }
+import ./header { Header, History }
+import ./message { Channel, Event, Kind, Message }
+import ./wire { Frame, PieceSize }
+
+// An Event of any size. An abandoned message has no body.
+pub spec data Report { channel: Channel, kind: Kind, time: Int, body: List<u8>? }
+
+pub spec fn Report.of(event: Event) -> Report {
+  match event {
+    :message(message) => Report.whole(message)
+    :abandoned(lost) => Report {
+      channel: lost.channel,
+      kind: lost.kind,
+      time: lost.time,
+      body: none,
+    }
+  }
+}
+
+pub spec fn Report.whole(message: Message) -> Report {
+  Report { channel: message.channel, kind: message.kind, time: message.time, body: message.body }
+}
+
+// What a channel said last, and the bytes of its open message, if it has one.
+pub spec data Track { channel: Channel, history: History = History {}, body: List<u8>? = none }
+
+// A piece whose header has been read, and the piece size that it was read with.
+pub spec data Turn { channel: Channel, piece_size: PieceSize }
+
+// A piece that still lacks some bytes.
+pub spec data Rest { channel: Channel, remaining: Int }
+
+pub spec data Reading {
+  reports: List<Report> = [],  // Every event so far.
+  turns: List<Turn> = [],      // Every piece so far.
+  piece_size: PieceSize = 1024,
+  tracks: List<Track> = [],
+  piece: Rest? = none,
+  partial_frame: List<u8> = [],
+  damage: Damage? = none,
+}
+
+// Reads the stream's next bytes.
+pub spec fn Reading.after(self, bytes: [u8]) -> Reading {
+  opaque
+
+  decreases @partial_frame.size + bytes.size
+
+  if bytes.size == 0 or @damage is not none { return self }
+  if @piece is some(piece) and piece.remaining > 0 {
+    used = min(piece.remaining, bytes.size)
+    return @after_content(piece, bytes[..used]).after(bytes[used..])
+  }
+
+  input = @partial_frame + bytes
+  cleared = Reading { ..self, partial_frame: [] }
+  match wire.first_frame(input) {
+    :found(frame, size) => cleared.after_frame(frame).after(input[size..])
+    :incomplete => Reading { ..self, partial_frame: input }
+    :damaged(damage) => Reading { ..cleared, damage }
+  }
+}
+
+pub spec fn Reading.after_frame(self, frame: Frame) -> Reading {
+  match frame {
+    :piece(header) => @after_header(header)
+    :piece_size(size) => Reading { ..self, piece_size: size }
+    :abandon(channel) => @after_abandoning(channel)
+  }
+}
+
+pub spec fn Reading.after_header(self, header: Header) -> Reading {
+  channel = header.channel
+  var history = @track(channel).history
+  if @track(channel).body is none {
+    label = history.resolve(header)
+      else return Reading { ..self, damage: Damage.time_out_of_range(channel) }
+
+    history.record(label)
+  } else if header.kind is not none or header.size is not none or header.timing is not :same_time {
+    return Reading { ..self, damage: Damage.interrupted_message(channel) }
+  }
+
+  body = @track(channel).body else []
+  begun = Reading {
+    ..self,
+    turns: @turns + [Turn { channel, piece_size: @piece_size }],
+    tracks: with_track(@tracks, Track { channel, history, body }),
+  }
+
+  begun.after_content(
+    Rest { channel, remaining: min(history.last.size - body.size, @piece_size) },
+    [],
+  )
+}
+
+// Reads some or all of the bytes that a piece lacks.
+pub spec fn Reading.after_content(self, piece: Rest, bytes: [u8]) -> Reading {
+  channel = piece.channel
+  history = @track(channel).history
+  body = (@track(channel).body else []) + bytes
+  remaining = piece.remaining - bytes.size
+  is_whole = remaining == 0 and body.size == history.last.size
+  report = Report { channel, kind: history.last.kind, time: history.last.time, body }
+  Reading {
+    ..self,
+    reports: if is_whole { @reports + [report] } else { @reports },
+    tracks: with_track(@tracks, Track {
+      channel,
+      history,
+      body: if is_whole { none } else { body },
+    }),
+    piece: if remaining > 0 { Rest { channel, remaining } } else { none },
+  }
+}
+
+pub spec fn Reading.after_abandoning(self, channel: Channel) -> Reading {
+  Track { history, body, .. } = @track(channel)
+  if body is none { return self }
+  report = Report { channel, kind: history.last.kind, time: history.last.time, body: none }
+  Reading {
+    ..self,
+    reports: @reports + [report],
+    tracks: with_track(@tracks, Track { channel, history }),
+  }
+}
+
+pub spec fn Reading.track(self, channel: Channel) -> Track { track_in(@tracks, channel) }
+
+pub spec fn track_in(tracks: [Track], channel: Channel) -> Track {
+  opaque
+
+  claim result.channel == channel
+
+  last = tracks.last() else return Track { channel }
+  if last.channel == channel { last } else { track_in(tracks[..tracks.size - 1], channel) }
+}
+
+// A channel's latest track is the one that counts.
+pub spec fn with_track(tracks: [Track], track: Track) -> List<Track> {
+  opaque
+
+  claim every channel: Channel {
+    track_in(result, channel)
+      == if channel == track.channel { track } else { track_in(tracks, channel) }
+  }
+
+  if tracks.last()?.channel == track.channel {
+    tracks[..tracks.size - 1] + [track]
+  } else {
+    tracks + [track]
+  }
+}
+
+// It doesn't matter where a stream is cut.
+pub proof fn ignores_cuts(reading: Reading, first: [u8], second: [u8]) {
+  decreases reading.partial_frame.size + first.size
+  claim reading.after(first).after(second) == reading.after(first + second)
+
+  unfold reading.after(first)
+  unfold reading.after(first + second)
+  unfold reading.after(first).after(second)
+  if first.size == 0 or second.size == 0 or reading.damage is not none { return }
+
+  if reading.piece is some(piece) and piece.remaining > 0 {
+    if piece.remaining <= first.size {
+      prove (first + second)[..piece.remaining] == first[..piece.remaining]
+      prove (first + second)[piece.remaining..] == first[piece.remaining..] + second
+      ignores_cuts(
+        reading.after_content(piece, first[..piece.remaining]),
+        first[piece.remaining..],
+        second,
+      )
+    } else {
+      used = min(piece.remaining - first.size, second.size)
+      prove first[..first.size] == first
+      prove (first + second)[..first.size + used] == first + second[..used]
+      prove (first + second)[first.size + used..] == second[used..]
+      unfold reading.after_content(piece, first).after(first[first.size..])
+      content_joins(reading, piece, first, second[..used])
+    }
+
+    return
+  }
+
+  input = reading.partial_frame + first
+  prove reading.partial_frame + (first + second) == input + second
+  wire.frame_is_settled(input, second)
+  if wire.first_frame(input) is :found(frame, size) {
+    prove (input + second)[size..] == input[size..] + second
+    ignores_cuts(Reading { ..reading, partial_frame: [] }.after_frame(frame), input[size..], second)
+  }
+}
