@@ -37,6 +37,7 @@ pub spec data Rest { channel: Channel, remaining: Int }
 
 pub spec data Reading {
   reports: List<Report> = [],  // Every event so far.
+  returned_count: Int = 0,     // How many of them a Receiver's `next` has returned.
   turns: List<Turn> = [],      // Every piece so far.
   piece_size: PieceSize = 1024,
   tracks: List<Track> = [],
@@ -50,6 +51,7 @@ pub spec fn Reading.after(self, bytes: [u8]) -> Reading {
   opaque
 
   decreases @partial_frame.size + bytes.size
+  claim @reports.is_prefix_of(result.reports) and result.returned_count == @returned_count
 
   if bytes.size == 0 or @damage is not none { return self }
   if @piece is some(piece) and piece.remaining > 0 {
@@ -130,6 +132,11 @@ pub spec fn Reading.after_abandoning(self, channel: Channel) -> Reading {
   }
 }
 
+// Whether the stream could end here.
+pub spec fn Reading.is_at_rest(self) -> Bool {
+  @partial_frame.size == 0 and every channel: Channel { @track(channel).body is none }
+}
+
 pub spec fn Reading.track(self, channel: Channel) -> Track { track_in(@tracks, channel) }
 
 pub spec fn track_in(tracks: [Track], channel: Channel) -> Track {
@@ -158,21 +165,24 @@ pub spec fn with_track(tracks: [Track], track: Track) -> List<Track> {
 }
 
 // It doesn't matter where a stream is cut.
-pub proof fn ignores_cuts(reading: Reading, first: [u8], second: [u8]) {
-  decreases reading.partial_frame.size + first.size
-  claim reading.after(first).after(second) == reading.after(first + second)
+pub proof fn ignores_cuts(so_far: Reading, first: [u8], second: [u8]) {
+  about so_far.after(first).after(second)
 
-  unfold reading.after(first)
-  unfold reading.after(first + second)
-  unfold reading.after(first).after(second)
-  if first.size == 0 or second.size == 0 or reading.damage is not none { return }
+  decreases so_far.partial_frame.size + first.size
 
-  if reading.piece is some(piece) and piece.remaining > 0 {
+  claim so_far.after(first).after(second) == so_far.after(first + second)
+
+  unfold so_far.after(first)
+  unfold so_far.after(first + second)
+  unfold so_far.after(first).after(second)
+  if first.size == 0 or second.size == 0 or so_far.damage is not none { return }
+
+  if so_far.piece is some(piece) and piece.remaining > 0 {
     if piece.remaining <= first.size {
       prove (first + second)[..piece.remaining] == first[..piece.remaining]
       prove (first + second)[piece.remaining..] == first[piece.remaining..] + second
       ignores_cuts(
-        reading.after_content(piece, first[..piece.remaining]),
+        so_far.after_content(piece, first[..piece.remaining]),
         first[piece.remaining..],
         second,
       )
@@ -181,18 +191,18 @@ pub proof fn ignores_cuts(reading: Reading, first: [u8], second: [u8]) {
       prove first[..first.size] == first
       prove (first + second)[..first.size + used] == first + second[..used]
       prove (first + second)[first.size + used..] == second[used..]
-      unfold reading.after_content(piece, first).after(first[first.size..])
-      content_joins(reading, piece, first, second[..used])
+      unfold so_far.after_content(piece, first).after(first[first.size..])
+      content_joins(so_far, piece, first, second[..used])
     }
 
     return
   }
 
-  input = reading.partial_frame + first
-  prove reading.partial_frame + (first + second) == input + second
+  input = so_far.partial_frame + first
+  prove so_far.partial_frame + (first + second) == input + second
   wire.frame_is_settled(input, second)
   if wire.first_frame(input) is :found(frame, size) {
     prove (input + second)[size..] == input[size..] + second
-    ignores_cuts(Reading { ..reading, partial_frame: [] }.after_frame(frame), input[size..], second)
+    ignores_cuts(Reading { ..so_far, partial_frame: [] }.after_frame(frame), input[size..], second)
   }
 }

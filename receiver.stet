@@ -4,6 +4,7 @@ import ./damage { Damage }
 import ./header { Header }
 import ./inbox { Inbox }
 import ./message { Channel, Event }
+import ./reading { Reading, Report, Rest, Track }
 import ./wire { Frame, PieceSize }
 
 // A piece whose header has been read, and `remaining` of whose bytes haven't.
@@ -24,10 +25,18 @@ pub type Receiver {
   claim every channel, inbox in @inboxes { inbox.channel == channel }
   claim if @piece is some(piece) { piece.remaining >= 1 and has_room(@inboxes, piece) }
 
-pub fn Receiver.new() -> Receiver { Receiver {} }
+pub fn Receiver.new() -> Receiver {
+  claim result.follows(Reading {})
+
+  Receiver {}
+}
 
 // Takes the stream's next bytes, which may end anywhere. `next` then returns what they completed.
 pub fn Receiver.push(edit self, bytes: [u8]) {
+  claim every so_far: Reading {
+    if (old self).follows(so_far) { @follows(so_far.after(bytes)) }
+  }
+
   // Memory follows the bytes that have come, and not the sizes that a peer states.
   claim @held_bytes <= old @held_bytes + bytes.size
   claim cost.memory()
@@ -41,14 +50,20 @@ pub fn Receiver.push(edit self, bytes: [u8]) {
   if @damage is not none { return }
 
   var rest = bytes
+  spec var done: List<u8> = []
   while not rest.is_empty() {
     decreases rest.size
+    invariant @damage is none and done + rest == bytes
+    invariant every so_far: Reading {
+      if (old self).follows(so_far) { @keeps_up_with(so_far.after(done)) }
+    }
 
     used = @read_some(rest) catch damage {
       @damage = damage
       return
     }
 
+    spec done += rest[..used]
     rest = rest[used..]
   }
 }
@@ -56,12 +71,40 @@ pub fn Receiver.push(edit self, bytes: [u8]) {
 // Returns the next event, or none until more bytes are pushed. If the stream is damaged,
 // it first returns all that came before the damage, and from then on it fails.
 pub fn Receiver.next(edit self) -> Event? fails Damage {
+  // Each event is returned once and in its place, and only then is any damage reported.
+  claim every so_far: Reading {
+    if (old self).follows(so_far) {
+      if so_far.reports.get(so_far.returned_count) is some(report) {
+        succeeds
+          and result is some(event)
+          and Report.of(event) == report
+          and @follows(Reading { ..so_far, returned_count: so_far.returned_count + 1 })
+      } else if so_far.damage is some(damage) {
+        fails problem and problem == damage and @follows(so_far)
+      } else {
+        succeeds and result is none and @follows(so_far)
+      }
+    }
+  }
+
   if @ready.is_empty() and @damage is some(damage) { fail damage }
   @ready.pop_front()
 }
 
 // Call this when the stream has ended. It fails if that left a message incomplete.
 pub fn Receiver.finish(self) fails Damage {
+  claim every so_far: Reading {
+    if @follows(so_far) {
+      if so_far.damage is some(damage) {
+        fails problem and problem == damage
+      } else if so_far.is_at_rest() {
+        succeeds
+      } else {
+        fails :cut_short
+      }
+    }
+  }
+
   if @damage is some(damage) { fail damage }
   if not @partial_frame.is_empty() or @inboxes.any((_, inbox) => inbox.is_open()) {
     fail :cut_short
@@ -78,12 +121,41 @@ fn Receiver.read_some(edit self, bytes: [u8]) -> Size fails Damage {
 
   claim if succeeds { 1 <= result <= bytes.size }
   claim @held_bytes <= old @held_bytes + (if succeeds { result } else { 0 })
+  claim cost.memory()
+    <= 4 * (old @held_bytes + old @partial_frame.size)
+      + 600 * (old @inboxes.size + old @ready.size + (if succeeds { result } else { 1 }))
+
+  claim every so_far: Reading {
+    if (old self).keeps_up_with(so_far) {
+      (if succeeds { @keeps_up_with(so_far.after(bytes[..result])) })
+        and if fails damage { @stops_at(damage, so_far.after(bytes)) }
+    }
+  }
 
   if @piece is some(piece) {
     used = min(piece.remaining, bytes.size)
+    prove every so_far: Reading {
+      if @keeps_up_with(so_far) {
+        so_far.after(bytes[..used]) == so_far.after_content(piece.rest(), bytes[..used])
+      }
+    } by {
+      reading.reads_content(so_far, bytes[..used])
+    }
+
     @fill(piece, bytes[..used])
     return used
   }
+
+  prove every so_far: Reading {
+    if @keeps_up_with(so_far) {
+      so_far.reads_frame(bytes, bytes.size) and so_far.reads_frame(bytes, 1)
+    }
+  } by {
+    reading.reads_frame(so_far, bytes, bytes.size)
+    reading.reads_frame(so_far, bytes, 1)
+  }
+
+  prove bytes[..bytes.size] == bytes and bytes[..1] == [bytes[0]]
 
   if @partial_frame.is_empty() and wire.read(bytes) is some((frame, used)) {
     @apply(frame)
@@ -103,6 +175,13 @@ fn Receiver.read_some(edit self, bytes: [u8]) -> Size fails Damage {
 fn Receiver.apply(edit self, frame: Frame) fails Damage {
   proved require @piece is none
 
+  claim every so_far: Reading {
+    if (old self).keeps_up_with(so_far) {
+      (if succeeds { @keeps_up_with(so_far.after_frame(frame)) })
+        and if fails damage { @stops_at(damage, so_far.after_frame(frame)) }
+    }
+  }
+
   match frame {
     :piece(header) => @begin_piece(header)
     :piece_size(size) => @piece_size = size
@@ -113,6 +192,10 @@ fn Receiver.apply(edit self, frame: Frame) fails Damage {
 // A notice for a channel that has no open message does no harm, and is ignored.
 fn Receiver.abandon(edit self, channel: Channel) {
   proved require @piece is none
+
+  claim every so_far: Reading {
+    if (old self).keeps_up_with(so_far) { @keeps_up_with(so_far.after_abandoning(channel)) }
+  }
 
   claim every other: Channel {
     other == channel or @inboxes.get(other) == (old @inboxes).get(other)
@@ -131,6 +214,13 @@ fn Receiver.abandon(edit self, channel: Channel) {
 fn Receiver.begin_piece(edit self, header: Header) fails Damage {
   proved require @piece is none
 
+  claim every so_far: Reading {
+    if (old self).keeps_up_with(so_far) {
+      (if succeeds { @keeps_up_with(so_far.after_header(header)) })
+        and if fails damage { @stops_at(damage, so_far.after_header(header)) }
+    }
+  }
+
   channel = header.channel
   edit inbox = @inboxes.get_or_insert(channel, Inbox.new(channel))
   inbox.begin_piece(header)
@@ -143,6 +233,12 @@ fn Receiver.begin_piece(edit self, header: Header) fails Damage {
 fn Receiver.fill(edit self, piece: Piece, bytes: [u8]) {
   proved require has_room(@inboxes, piece) and bytes.size <= piece.remaining
   proved require @piece is none or @piece == piece
+
+  claim every so_far: Reading {
+    if (old self).keeps_up_with(so_far) {
+      @keeps_up_with(so_far.after_content(piece.rest(), bytes))
+    }
+  }
 
   edit inbox = @inboxes.get(piece.channel) else never
   @held_bytes = Size.of(@held_bytes + bytes.size) else holds_too_much()
@@ -163,3 +259,37 @@ spec fn has_room(inboxes: Map<Channel, Inbox>, piece: Piece) -> Bool {
     and inbox.is_open()
     and piece.remaining <= inbox.missing()
 }
+
+// Whether the receiver has made the same of its bytes as a Reading has.
+internal spec fn Receiver.follows(self, so_far: Reading) -> Bool {
+  if @damage is some(damage) { @stops_at(damage, so_far) } else { @keeps_up_with(so_far) }
+}
+
+spec fn Receiver.keeps_up_with(self, so_far: Reading) -> Bool {
+  so_far.damage is none
+    and @holds_reports(so_far)
+    and @piece_size == so_far.piece_size
+    and @piece.map(piece => piece.rest()) == so_far.piece
+    and @partial_frame == so_far.partial_frame
+    and wire.first_frame(@partial_frame) is :incomplete
+    and every channel: Channel { @track(channel) == so_far.track(channel) }
+}
+
+spec fn Receiver.stops_at(self, damage: Damage, so_far: Reading) -> Bool {
+  so_far.damage == damage and @holds_reports(so_far)
+}
+
+spec fn Receiver.holds_reports(self, so_far: Reading) -> Bool {
+  so_far.returned_count >= 0
+    and so_far.returned_count + @ready.size == so_far.reports.size
+    and every i, event in @ready.items() {
+      Report.of(event) == so_far.reports[so_far.returned_count + i]
+    }
+}
+
+spec fn Receiver.track(self, channel: Channel) -> Track {
+  inbox = @inboxes.get(channel) else return Track { channel }
+  Track { channel, history: inbox.history, body: inbox.body }
+}
+
+spec fn Piece.rest(self) -> Rest { Rest { channel: @channel, remaining: @remaining } }

@@ -1,13 +1,13 @@
 part of reading
 
-proof fn content_joins(reading: Reading, piece: Rest, first: [u8], second: [u8]) {
+proof fn content_joins(so_far: Reading, piece: Rest, first: [u8], second: [u8]) {
   require first.size < piece.remaining
 
   spec rest = Rest { ..piece, remaining: piece.remaining - first.size }
-  claim reading.after_content(piece, first).after_content(rest, second)
-    == reading.after_content(piece, first + second)
+  claim so_far.after_content(piece, first).after_content(rest, second)
+    == so_far.after_content(piece, first + second)
 
-  body = reading.track(piece.channel).body else []
+  body = so_far.track(piece.channel).body else []
   prove (body + first) + second == body + (first + second)
 }
 
@@ -20,4 +20,56 @@ proof fn latest_track_wins(tracks: [Track], first: Track, second: Track) {
   unfold with_track(tracks, first)
   unfold with_track(tracks, second)
   unfold with_track(with_track(tracks, first), second)
+}
+
+pub proof fn reads_content(so_far: Reading, bytes: [u8]) {
+  claim if so_far.damage is none
+      and so_far.piece is some(piece)
+      and 1 <= bytes.size <= piece.remaining {
+    so_far.after(bytes) == so_far.after_content(piece, bytes)
+  }
+
+  unfold so_far.after(bytes) 2
+  prove bytes[..bytes.size] == bytes
+}
+
+// What a look at the first `size` of some bytes says about reading them.
+pub spec fn Reading.reads_frame(self, bytes: [u8], size: Int) -> Bool {
+  require 1 <= size <= bytes.size
+
+  input = @partial_frame + bytes[..size]
+  cleared = Reading { ..self, partial_frame: [] }
+  match wire.first_frame(input) {
+    :found(frame, end) => @partial_frame.size < end
+      and @after(bytes[..end - @partial_frame.size]) == cleared.after_frame(frame)
+      and if cleared.after_frame(frame).damage is not none {
+        @after(bytes) == cleared.after_frame(frame)
+      }
+    :incomplete => @after(bytes[..size]) == Reading { ..self, partial_frame: input }
+    :damaged(damage) => @after(bytes) == Reading { ..cleared, damage }
+  }
+}
+
+pub proof fn reads_frame(so_far: Reading, bytes: [u8], size: Int) {
+  require 1 <= size <= bytes.size
+
+  spec partial = so_far.partial_frame
+  claim if so_far.damage is none
+      and so_far.piece is none
+      and wire.first_frame(partial) is :incomplete {
+    so_far.reads_frame(bytes, size)
+  }
+
+  input = partial + bytes[..size]
+  prove input + bytes[size..] == partial + bytes
+  wire.frame_is_settled(partial, bytes[..size])
+  wire.frame_is_settled(input, bytes[size..])
+  unfold so_far.after(bytes) 2
+  unfold so_far.after(bytes[..size])
+  if wire.first_frame(input) is :found(_, end) and end > partial.size {
+    used = end - partial.size
+    prove (partial + bytes[..used]) + bytes[used..size] == input
+    wire.frame_is_settled(partial + bytes[..used], bytes[used..size])
+    unfold so_far.after(bytes[..used]) 2
+  }
 }
