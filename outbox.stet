@@ -2,6 +2,7 @@
 import sorted { Entry, SortedMap }
 import ./header { Header, History, Label }
 import ./message { Channel, Message }
+import ./reading { Reading, Report, Track, Turn }
 import ./wire { PieceSize }
 
 // A message whose first `offset` bytes have been cut into pieces.
@@ -39,6 +40,7 @@ pub fn Outbox.add(edit self, number: Int, take message: Message) {
   claim @pending() == (old self).pending() + [Entry { key: number, value: old message }]
   claim @queued() == (old self).queued() + (old message).body.size
   claim @has_numbers_below(number + 1) and not @is_empty()
+  claim @track() == (old self).track() and @started_number() == (old self).started_number()
 
   _ = @waiting.put(number, message)
 }
@@ -59,6 +61,12 @@ pub fn Outbox.abandon(edit self, number: Int, edit out: List<u8>) -> Size? {
   }
 
   claim if (old self).is_empty() { @is_empty() }
+  claim if (old self).started_number() == number {
+    out == old out + wire.encoding(:abandon(@channel))
+      and @track() == Track { ..(old self).track(), body: none }
+  } else {
+    out == old out and @track() == (old self).track()
+  }
 
   if @started?.number != number { return @waiting.remove(number)?.body.size }
   started = @started.take() else never
@@ -68,6 +76,14 @@ pub fn Outbox.abandon(edit self, number: Int, edit out: List<u8>) -> Size? {
 
 // Appends the next piece, if there is one, and returns how many of a message's bytes it holds.
 pub fn Outbox.write_piece(edit self, edit out: List<u8>, piece_size: PieceSize) -> Size {
+  spec before = old self
+  claim out == old out + before.next_piece(piece_size)
+  claim if not before.is_empty() {
+    @track() == before.track_after_piece(piece_size)
+      and @pending()
+        == if before.ends_message(piece_size) { before.pending()[1..] } else { before.pending() }
+  }
+
   // All that it adds to the message's own bytes is the shortest header.
   claim if (old self).shortest_header() is some(shortest) {
     out.size == old out.size + wire.encoding(:piece(shortest)).size + result
@@ -136,4 +152,77 @@ spec fn Outbox.shortest_header(self) -> Header? {
 pub spec fn Outbox.sent_part(self) -> [u8]? {
   started = try @started
   started.body[..started.offset]
+}
+
+// The number of the message that has begun and isn't finished.
+pub spec fn Outbox.started_number(self) -> Int? { @started?.number }
+
+// What the receiver knows of this channel, once it has read all that's been written.
+pub spec fn Outbox.track(self) -> Track {
+  started = @started else return Track { channel: @channel, history: @history }
+  Track { channel: @channel, history: @history, body: started.body[..started.offset] }
+}
+
+// The bytes of the oldest pending message that are still to be cut.
+spec fn Outbox.uncut(self) -> [u8] {
+  if @started is some(started) { return started.body[started.offset..] }
+  entry = @waiting.entries().first() else return []
+  entry.value.body
+}
+
+pub spec fn Outbox.ends_message(self, piece_size: PieceSize) -> Bool { @uncut().size <= piece_size }
+
+spec fn Outbox.next_content(self, piece_size: PieceSize) -> [u8] {
+  @uncut()[..min(@uncut().size, piece_size)]
+}
+
+pub spec fn Outbox.next_piece(self, piece_size: PieceSize) -> List<u8> {
+  header = @shortest_header() else return []
+  wire.encoding(:piece(header)) + @next_content(piece_size)
+}
+
+pub spec fn Outbox.track_after_piece(self, piece_size: PieceSize) -> Track {
+  var history = @history
+  if @started is none and @waiting.entries().first() is some(entry) {
+    history.record(Label {
+      kind: entry.value.kind,
+      size: entry.value.body.size,
+      time: entry.value.time,
+    })
+  }
+
+  if @ends_message(piece_size) { return Track { channel: @channel, history } }
+  Track { channel: @channel, history, body: (@track().body else []) + @next_content(piece_size) }
+}
+
+// A piece is read as the next bytes of the oldest pending message, and the last one reports that
+// message exactly as it was queued.
+pub proof fn piece_is_read(outbox: Outbox, so_far: Reading) {
+  require not outbox.is_empty() and so_far.is_between_frames()
+  require so_far.track(outbox.channel) == outbox.track()
+
+  spec size = so_far.piece_size
+  claim so_far.after(outbox.next_piece(size)) == Reading {
+    ..so_far,
+    reports: if outbox.ends_message(size) {
+      so_far.reports + [Report.whole(outbox.pending()[0].value)]
+    } else {
+      so_far.reports
+    },
+    turns: so_far.turns + [Turn { channel: outbox.channel, piece_size: size }],
+    tracks: reading.with_track(so_far.tracks, outbox.track_after_piece(size)),
+  }
+
+  if outbox.shortest_header() is some(header) {
+    content = outbox.next_content(size)
+    reading.reads_encoding(so_far, :piece(header))
+    reading.reads_content(so_far.after_header(header), content)
+    reading.ignores_cuts(so_far, wire.encoding(:piece(header)), content)
+    unfold so_far.after_header(header).after(content)
+    if outbox.started is some(started) {
+      prove if outbox.ends_message(size) {
+        started.body[..started.offset] + content == started.body
+      }
+    }
+  }
 }

@@ -132,6 +132,10 @@ pub spec fn Reading.after_abandoning(self, channel: Channel) -> Reading {
   }
 }
 
+pub spec fn Reading.is_between_frames(self) -> Bool {
+  @damage is none and @piece is none and @partial_frame.size == 0
+}
+
 // Whether the stream could end here.
 pub spec fn Reading.is_at_rest(self) -> Bool {
   @partial_frame.size == 0 and every channel: Channel { @track(channel).body is none }

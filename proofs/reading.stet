@@ -73,3 +73,12 @@ pub proof fn reads_frame(so_far: Reading, bytes: [u8], size: Int) {
     unfold so_far.after(bytes[..used]) 2
   }
 }
+
+pub proof fn reads_encoding(so_far: Reading, frame: Frame) {
+  claim if so_far.is_between_frames() {
+    so_far.after(wire.encoding(frame)) == so_far.after_frame(frame)
+  }
+
+  wire.finds_encoding(frame, [])
+  unfold so_far.after(wire.encoding(frame)) 2
+}
