@@ -197,25 +197,33 @@ pub spec fn Outbox.track_after_piece(self, piece_size: PieceSize) -> Track {
 
 // A piece is read as the next bytes of the oldest pending message, and the last one reports that
 // message exactly as it was queued.
+pub spec fn Outbox.after_turn(self, was: Reading, piece_size: PieceSize) -> Reading {
+  oldest = @pending().first() else return was
+  Reading {
+    ..was,
+    reports: if @ends_message(piece_size) {
+      was.reports + [Report.whole(oldest.value)]
+    } else {
+      was.reports
+    },
+    turns: was.turns + [Turn { channel: @channel, piece_size }],
+    piece_size,
+    tracks: reading.with_track(was.tracks, @track_after_piece(piece_size)),
+  }
+}
+
 pub proof fn piece_is_read(outbox: Outbox, so_far: Reading) {
   require not outbox.is_empty() and so_far.is_between_frames()
   require so_far.track(outbox.channel) == outbox.track()
 
   spec size = so_far.piece_size
-  claim so_far.after(outbox.next_piece(size)) == Reading {
-    ..so_far,
-    reports: if outbox.ends_message(size) {
-      so_far.reports + [Report.whole(outbox.pending()[0].value)]
-    } else {
-      so_far.reports
-    },
-    turns: so_far.turns + [Turn { channel: outbox.channel, piece_size: size }],
-    tracks: reading.with_track(so_far.tracks, outbox.track_after_piece(size)),
-  }
+  claim so_far.after(outbox.next_piece(size)) == outbox.after_turn(so_far, size)
 
   if outbox.shortest_header() is some(header) {
     content = outbox.next_content(size)
     reading.reads_encoding(so_far, :piece(header))
+    prove so_far.after_header(header).damage is none
+    prove (so_far.after_header(header).piece?.remaining else 0) == content.size
     reading.reads_content(so_far.after_header(header), content)
     reading.ignores_cuts(so_far, wire.encoding(:piece(header)), content)
     unfold so_far.after_header(header).after(content)

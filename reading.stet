@@ -26,6 +26,10 @@ pub spec fn Report.whole(message: Message) -> Report {
   Report { channel: message.channel, kind: message.kind, time: message.time, body: message.body }
 }
 
+pub spec fn Report.abandoned(message: Message) -> Report {
+  Report { ..Report.whole(message), body: none }
+}
+
 // What a channel said last, and the bytes of its open message, if it has one.
 pub spec data Track { channel: Channel, history: History = History {}, body: List<u8>? = none }
 
@@ -130,6 +134,10 @@ pub spec fn Reading.after_abandoning(self, channel: Channel) -> Reading {
     reports: @reports + [report],
     tracks: with_track(@tracks, Track { channel, history }),
   }
+}
+
+pub spec fn Reading.reports_on(self, channel: Channel) -> List<Report> {
+  @reports.filter(report => report.channel == channel)
 }
 
 pub spec fn Reading.is_between_frames(self) -> Bool {

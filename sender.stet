@@ -1,7 +1,10 @@
 // The sending end of a stream, which gives its channels turns.
+part proofs/sender
+
 import sorted { Entry }
 import ./message { Channel, Message }
 import ./outbox { Outbox }
+import ./reading { Reading, Report, Track }
 import ./wire { PieceSize }
 
 // Names a message, so that it can be abandoned. Use it only with the Sender that it came from.
@@ -32,13 +35,28 @@ pub type Sender {
     @line.items().count_of(channel) == if @lanes.get(channel)?.is_in_line == true { 1 } else { 0 }
   }
 
-pub fn Sender.new() -> Sender { Sender {} }
+pub fn Sender.new() -> Sender {
+  claim result.leads(Reading {}) and result.is_idle()
+
+  Sender {}
+}
 
 // Queues a message behind the others on its channel.
 pub fn Sender.send(edit self, take message: Message) -> ignorable Ticket {
   claim result.channel == (old message).channel
   claim @pending(result.channel)
     == (old self).pending(result.channel) + [Entry { key: result.number, value: old message }]
+
+  // The ticket is a new one, and the other channels and the bytes are left alone.
+  claim result.number == old @message_count and @message_count == result.number + 1
+  claim every other: Channel {
+    other == result.channel or @pending(other) == (old self).pending(other)
+  }
+
+  claim @unsent() == (old self).unsent()
+  claim every so_far: Reading {
+    if (old self).leads(so_far) { @leads(so_far) }
+  }
 
   channel = message.channel
   ticket = Ticket { channel, number: @message_count }
@@ -64,6 +82,19 @@ pub fn Sender.abandon(edit self, ticket: Ticket) -> Bool {
     not result and @pending(ticket.channel) == before
   }
 
+  // The receiver will hear of it just if it has begun, and right after what's already settled.
+  claim every so_far: Reading {
+    if (old self).leads(so_far) {
+      was = (old self).settled(so_far)
+      has_begun =
+        before.first()?.key == ticket.number and was.track(ticket.channel).body is not none
+      @leads(so_far)
+        and @settled(so_far).turns == was.turns
+        and @settled(so_far).reports
+          == was.reports + if has_begun { [Report.abandoned(before[0].value)] } else { [] }
+    }
+  }
+
   // No other channel loses a message, its history or its turn, and no bytes are taken back.
   claim every other: Channel {
     other == ticket.channel or identical(@lanes.get(other), (old @lanes).get(other))
@@ -80,18 +111,47 @@ pub fn Sender.abandon(edit self, ticket: Ticket) -> Bool {
   var notice = List<u8>()
   dropped = lane.outbox.abandon(ticket.number, edit notice) else return false
   @queued_bytes -= dropped
+  prove every so_far: Reading {
+    so_far.after((old self).unsent() + notice) == (old self).settled(so_far).after(notice)
+  } by {
+    reading.ignores_cuts(so_far, (old self).unsent(), notice)
+  }
+
+  prove every was: Reading {
+    if (old self).is_in_step(was) {
+      was.after(notice) == if notice.size == 0 { was } else { was.after_abandoning(ticket.channel) }
+    }
+  } by {
+    reading.reads_encoding(was, :abandon(ticket.channel))
+    if notice.size == 0 { unfold was.after(notice) }
+  }
+
+  spec unsent = (old self).unsent() + notice
   @backlog.add(notice)
+  prove @unsent() == unsent
   true
 }
 
 // Whether next_bytes has nothing more to return.
 pub fn Sender.is_idle(self) -> Bool {
+  claim if result {
+    @unsent().size == 0 and every channel: Channel { @pending(channel).size == 0 }
+  }
+
+  claim if not result {
+    @unsent().size > 0 or any channel in @line.items() { @pending(channel).size > 0 }
+  }
+
   @backlog.is_empty() and @line.all(channel => @lanes[channel].outbox.is_empty())
 }
 
 // Sets the size of the pieces that haven't begun, even those of a message that has. Smaller pieces
 // let short messages through sooner, and larger ones need fewer headers.
-pub fn Sender.set_piece_size(edit self, size: PieceSize) { @piece_size = size }
+pub fn Sender.set_piece_size(edit self, size: PieceSize) {
+  claim identical(self, Sender { ..old self, piece_size: size })
+
+  @piece_size = size
+}
 
 // Returns the stream's next `limit` bytes, or fewer if that's all there is to send. They may end
 // anywhere, even inside a header, and every one of them has to reach the receiver.
@@ -101,15 +161,35 @@ pub fn Sender.set_piece_size(edit self, size: PieceSize) { @piece_size = size }
 pub fn Sender.next_bytes(edit self, limit: Size) -> List<u8> {
   claim result.size == limit or (result.size < limit and @is_idle())
   claim terminates
+  claim @piece_size == old @piece_size and @message_count == old @message_count
+  claim @has_only_finished_messages_of(old self)
+
+  // The bytes are never damaged, and they only move messages from the queues into the stream.
+  claim every so_far: Reading {
+    if (old self).leads(so_far) {
+      @leads(so_far.after(result))
+        and @keeps_promises(@settled(so_far.after(result)), old self, (old self).settled(so_far))
+    }
+  }
 
   var out = @backlog.take_up_to(limit)
   while out.size < limit and not @line.is_empty() {
     decreases (max(limit - out.size, 0), @line.size)
+    invariant @unsent().size == 0 or out.size == limit
+    invariant @has_only_finished_messages_of(old self)
+    invariant every so_far: Reading {
+      if (old self).leads(so_far) {
+        now = so_far.after(out + @unsent())
+        @is_in_step(now) and @keeps_promises(now, old self, (old self).settled(so_far))
+      }
+    }
 
     @take_turn(edit out)
   }
 
+  spec all = out + @unsent()
   if out.size > limit { @backlog.add(out.split_off(limit)) }
+  prove out + @unsent() == all
   out
 }
 
@@ -121,9 +201,17 @@ fn Sender.take_turn(edit self, edit out: List<u8>) {
   spec before = old @line.items()
   claim @line.items() == before[1..] or @line.items() == before[1..] + [before[0]]
   claim out.size > old out.size or (out == old out and @line.size < old @line.size)
+  claim @has_only_finished_messages_of(old self)
+  claim every so_far: Reading {
+    if (old self).is_in_step(so_far.after(old out)) {
+      @is_in_step(so_far.after(out))
+        and @keeps_promises(so_far.after(out), old self, so_far.after(old out))
+    }
+  }
 
   channel = @line.pop_front() else never
   edit lane = @lanes[channel]
+  spec cutter = lane.outbox
   if @announced_size != @piece_size and not lane.outbox.is_empty() {
     wire.write(edit out, :piece_size(@piece_size))
     @announced_size = @piece_size
@@ -132,11 +220,68 @@ fn Sender.take_turn(edit self, edit out: List<u8>) {
   @queued_bytes -= lane.outbox.write_piece(edit out, @piece_size)
   lane.is_in_line = not lane.outbox.is_empty()
   if lane.is_in_line { @line.push_back(channel) }
+
+  prove out == old out + turn_bytes(cutter, old @announced_size, @piece_size)
+  prove every so_far: Reading {
+    if (old self).is_in_step(so_far.after(old out)) {
+      so_far.after(out) == cutter.after_turn(so_far.after(old out), @piece_size)
+    }
+  } by {
+    reading.ignores_cuts(so_far, old out, turn_bytes(cutter, old @announced_size, @piece_size))
+    turn_is_read(cutter, so_far.after(old out), @piece_size)
+  }
+
+  prove every was: Reading {
+    if (old self).is_in_step(was) {
+      @is_in_step(cutter.after_turn(was, @piece_size))
+        and @keeps_promises(cutter.after_turn(was, @piece_size), old self, was)
+    }
+  }
 }
 
 // A channel's messages that have pieces left, with their tickets' numbers.
-spec fn Sender.pending(self, channel: Channel) -> List<Entry<Int, Message>> {
+internal spec fn Sender.pending(self, channel: Channel) -> List<Entry<Int, Message>> {
   if @lanes.get(channel) is some(lane) { lane.outbox.pending() } else { [] }
+}
+
+// Whether a Reading has been given just the bytes that this sender has returned.
+internal spec fn Sender.leads(self, so_far: Reading) -> Bool { @is_in_step(@settled(so_far)) }
+
+// What that Reading will be, once it also has the bytes whose place in the stream is settled.
+internal spec fn Sender.settled(self, so_far: Reading) -> Reading { so_far.after(@unsent()) }
+
+internal spec fn Sender.unsent(self) -> [u8] { @backlog.unsent() }
+
+spec fn Sender.is_in_step(self, settled: Reading) -> Bool {
+  settled.is_between_frames()
+    and settled.piece_size == @announced_size
+    and every channel: Channel { settled.track(channel) == @track(channel) }
+}
+
+spec fn Sender.track(self, channel: Channel) -> Track {
+  if @lanes.get(channel) is some(lane) { lane.outbox.track() } else { Track { channel } }
+}
+
+// All of a channel's events, from the start of the stream until its queue is empty.
+internal spec fn Sender.promised(self, settled: Reading, channel: Channel) -> List<Report> {
+  settled.reports_on(channel) + @pending(channel).map(entry => Report.whole(entry.value))
+}
+
+// Every channel is promised the same events as earlier, and new pieces have the size that was set.
+internal spec fn Sender.keeps_promises(self, now: Reading, earlier: Sender, was: Reading) -> Bool {
+  was.turns.is_prefix_of(now.turns)
+    and (every i in was.turns.size..now.turns.size {
+      now.turns[i].piece_size == earlier.piece_size
+    })
+    and every channel: Channel { @promised(now, channel) == earlier.promised(was, channel) }
+}
+
+// Each channel has lost only its oldest messages, and the rest keep their tickets.
+internal spec fn Sender.has_only_finished_messages_of(self, earlier: Sender) -> Bool {
+  every channel: Channel {
+    finished = earlier.pending(channel).size - @pending(channel).size
+    finished >= 0 and @pending(channel) == earlier.pending(channel)[finished..]
+  }
 }
 
 // Bytes whose place in the stream is settled, but that the caller hasn't asked for yet.

@@ -75,6 +75,7 @@ pub proof fn reads_frame(so_far: Reading, bytes: [u8], size: Int) {
 }
 
 pub proof fn reads_encoding(so_far: Reading, frame: Frame) {
+  about so_far.after(wire.encoding(frame))
   claim if so_far.is_between_frames() {
     so_far.after(wire.encoding(frame)) == so_far.after_frame(frame)
   }
