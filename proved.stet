@@ -1,4 +1,6 @@
 // Laws that involve several modules. Each makes the real calls, and users can't import this file.
+part proved_connection
+
 import ./header { History, Label }
 import ./inbox { Inbox }
 import ./message { Channel, Message }

@@ -56,6 +56,7 @@ pub spec fn Reading.after(self, bytes: [u8]) -> Reading {
 
   decreases @partial_frame.size + bytes.size
   claim @reports.is_prefix_of(result.reports) and result.returned_count == @returned_count
+  claim if @damage is not none or bytes.size == 0 { result == self }
 
   if bytes.size == 0 or @damage is not none { return self }
   if @piece is some(piece) and piece.remaining > 0 {

@@ -250,6 +250,10 @@ internal spec fn Sender.leads(self, so_far: Reading) -> Bool { @is_in_step(@sett
 // What that Reading will be, once it also has the bytes whose place in the stream is settled.
 internal spec fn Sender.settled(self, so_far: Reading) -> Reading { so_far.after(@unsent()) }
 
+internal spec fn Sender.next_number(self) -> Int { @message_count }
+
+internal spec fn Ticket.place(self) -> (Channel, Int) { (@channel, @number) }
+
 internal spec fn Sender.unsent(self) -> [u8] { @backlog.unsent() }
 
 spec fn Sender.is_in_step(self, settled: Reading) -> Bool {

@@ -83,3 +83,31 @@ pub proof fn reads_encoding(so_far: Reading, frame: Frame) {
   wire.finds_encoding(frame, [])
   unfold so_far.after(wire.encoding(frame)) 2
 }
+
+pub proof fn ignores_returned_count(so_far: Reading, returned_count: Int, bytes: [u8]) {
+  decreases so_far.partial_frame.size + bytes.size
+  claim Reading { ..so_far, returned_count }.after(bytes)
+    == Reading { ..so_far.after(bytes), returned_count }
+
+  unfold so_far.after(bytes)
+  unfold Reading { ..so_far, returned_count }.after(bytes)
+  if bytes.size == 0 or so_far.damage is not none { return }
+  if so_far.piece is some(piece) and piece.remaining > 0 {
+    used = min(piece.remaining, bytes.size)
+    ignores_returned_count(
+      so_far.after_content(piece, bytes[..used]),
+      returned_count,
+      bytes[used..],
+    )
+    return
+  }
+
+  input = so_far.partial_frame + bytes
+  if wire.first_frame(input) is :found(frame, size) {
+    ignores_returned_count(
+      Reading { ..so_far, partial_frame: [] }.after_frame(frame),
+      returned_count,
+      input[size..],
+    )
+  }
+}
