@@ -3,7 +3,7 @@
 part of proved
 
 import ./message { Event }
-import ./reading { Reading, Report }
+import ./reading { Reading, Report, Turn }
 import ./receiver { Receiver }
 import ./sender { Sender, Ticket }
 
@@ -18,12 +18,20 @@ pub type Connection {
   pushed: ProofOnly<List<u8>>,     // All that the receiver has been given.
   heard: ProofOnly<List<Report>>,  // All that its `next` has returned.
   owed: ProofOnly<List<Owed>>,     // The watched channel's messages, in the order of sending.
+  // The pieces that had begun when the wait was last timed from.
+  before_wait: ProofOnly<List<Turn>>,
 }
   claim @receiver.follows(Reading { ..@received(), returned_count: @heard.size })
   claim @heard.is_prefix_of(@received().reports)
   claim @sender.leads(@sent())
   claim @owed.map(owed => owed.report) == @sender.promised(@settled(), @watched)
   claim are_numbered(@owed, @sender, @watched)
+
+  // At most n new pieces of any other channel come before the watched channel's nth.
+  claim @before_wait.is_prefix_of(@settled().turns)
+  claim every other: Channel {
+    waits_fairly(@sender, @settled().turns, @before_wait.size, other, @watched)
+  }
 
 pub fn Connection.new(watched: Channel) -> Connection {
   Connection {
@@ -34,10 +42,19 @@ pub fn Connection.new(watched: Channel) -> Connection {
     pushed: proof_only([]),
     heard: proof_only([]),
     owed: proof_only([]),
+    before_wait: proof_only([]),
   }
 }
 
+// The wait is timed from when the channel last got something to send, or from any later moment.
+pub fn Connection.time_from_now(edit self) { @before_wait = proof_only(@settled().turns) }
+
 pub fn Connection.send(edit self, message: Message) -> Ticket {
+  if message.channel == @watched {
+    @before_wait =
+      proof_only(if @sender.is_waiting(@watched) { @before_wait } else { @settled().turns })
+  }
+
   ticket = @sender.send(message)
   if message.channel == @watched {
     @owed = proof_only(@owed + [Owed { number: ticket.place().1, report: Report.whole(message) }])
@@ -69,8 +86,16 @@ spec fn stopped(owed: [Owed], number: Int, has_begun: Bool) -> List<Owed> {
 pub fn Connection.set_piece_size(edit self, size: PieceSize) { @sender.set_piece_size(size) }
 
 pub fn Connection.write(edit self, limit: Size) {
+  spec was = @settled().turns
+  spec sent = @sent()
+  spec start = @before_wait.size
   bytes = @sender.next_bytes(limit)
-  prove @sent().after(bytes) == Reading {}.after(@pushed + (@in_flight + bytes))
+  spec now = @sender.settled(sent.after(bytes)).turns
+  prove sent.after(bytes) == Reading {}.after(@pushed + (@in_flight + bytes))
+  prove every other: Channel { waits_fairly(@sender, now, start, other, @watched) } by {
+    wait_goes_on(@sender, now, old @sender, was, start, other, @watched)
+  }
+
   @in_flight.extend(bytes)
 }
 
@@ -102,6 +127,22 @@ pub fn Connection.next(edit self) -> Event? {
   event
 }
 
+// The bound holds for each piece that the channel has had since `start`, and for one that it's
+// still waiting for.
+spec fn waits_fairly(
+  sender: Sender,
+  turns: [Turn],
+  start: Int,
+  other: Channel,
+  channel: Channel,
+) -> Bool {
+  0 <= start <= turns.size
+    and (every i in start..turns.size {
+      if turns[i].channel == channel { reading.extra_turns(turns[start..i], other, channel) <= 1 }
+    })
+    and if sender.is_waiting(channel) { sender.lead(turns[start..], other, channel) <= 1 }
+}
+
 spec fn Connection.heard_on_watched(self) -> List<Report> {
   @heard.filter(report => report.channel == @watched)
 }
@@ -121,4 +162,30 @@ spec fn are_numbered(owed: [Owed], sender: Sender, channel: Channel) -> Bool {
     and every j in 0..owed.size {
       every i in 0..j { owed[i].number < owed[j].number }
     }
+}
+
+proof fn wait_goes_on(
+  later: Sender,
+  now: [Turn],
+  earlier: Sender,
+  was: [Turn],
+  start: Int,
+  other: Channel,
+  channel: Channel,
+) {
+  require was.is_prefix_of(now) and later.takes_fair_turns(now, earlier, was)
+  require later.has_only_finished_messages_of(earlier)
+  require waits_fairly(earlier, was, start, other, channel)
+
+  claim waits_fairly(later, now, start, other, channel)
+
+  prove was == now[..start] + was[start..] and now == now[..start] + now[start..]
+  prove every i in start..was.size { now[start..i] == was[start..i] }
+  prove every i in start..now.size {
+    reading.extra_turns(now[..i], other, channel)
+      == reading.extra_turns(now[..start], other, channel)
+        + reading.extra_turns(now[start..i], other, channel)
+  } by {
+    prove now[..i] == now[..start] + now[start..i]
+  }
 }

@@ -36,6 +36,11 @@ pub spec data Track { channel: Channel, history: History = History {}, body: Lis
 // A piece whose header has been read, and the piece size that it was read with.
 pub spec data Turn { channel: Channel, piece_size: PieceSize }
 
+// How many more of the pieces are the other channel's than this one's.
+pub spec fn extra_turns(turns: [Turn], other: Channel, channel: Channel) -> Int {
+  turns.count(turn => turn.channel == other) - turns.count(turn => turn.channel == channel)
+}
+
 // A piece that still lacks some bytes.
 pub spec data Rest { channel: Channel, remaining: Int }
 

@@ -4,7 +4,7 @@ part proofs/sender
 import sorted { Entry }
 import ./message { Channel, Message }
 import ./outbox { Outbox }
-import ./reading { Reading, Report, Track }
+import ./reading { Reading, Report, Track, Turn }
 import ./wire { PieceSize }
 
 // Names a message, so that it can be abandoned. Use it only with the Sender that it came from.
@@ -53,6 +53,14 @@ pub fn Sender.send(edit self, take message: Message) -> ignorable Ticket {
     other == result.channel or @pending(other) == (old self).pending(other)
   }
 
+  claim every channel: Channel {
+    every other: Channel {
+      if (old self).is_waiting(channel) {
+        @is_ahead(other, channel) == (old self).is_ahead(other, channel)
+      }
+    }
+  }
+
   claim @unsent() == (old self).unsent()
   claim every so_far: Reading {
     if (old self).leads(so_far) { @leads(so_far) }
@@ -67,6 +75,7 @@ pub fn Sender.send(edit self, take message: Message) -> ignorable Ticket {
   if not lane.is_in_line {
     lane.is_in_line = true
     @line.push_back(channel)
+    proof joins_behind(old @line.items(), channel)
   }
 
   ticket
@@ -164,6 +173,17 @@ pub fn Sender.next_bytes(edit self, limit: Size) -> List<u8> {
   claim @piece_size == old @piece_size and @message_count == old @message_count
   claim @has_only_finished_messages_of(old self)
 
+  // A channel's wait is bounded, as `takes_fair_turns` says.
+  claim every so_far: Reading {
+    if (old self).leads(so_far) {
+      @takes_fair_turns(
+        @settled(so_far.after(result)).turns,
+        old self,
+        (old self).settled(so_far).turns,
+      )
+    }
+  }
+
   // The bytes are never damaged, and they only move messages from the queues into the stream.
   claim every so_far: Reading {
     if (old self).leads(so_far) {
@@ -180,7 +200,10 @@ pub fn Sender.next_bytes(edit self, limit: Size) -> List<u8> {
     invariant every so_far: Reading {
       if (old self).leads(so_far) {
         now = so_far.after(out + @unsent())
-        @is_in_step(now) and @keeps_promises(now, old self, (old self).settled(so_far))
+        was = (old self).settled(so_far)
+        @is_in_step(now)
+          and @keeps_promises(now, old self, was)
+          and @takes_fair_turns(now.turns, old self, was.turns)
       }
     }
 
@@ -206,6 +229,7 @@ fn Sender.take_turn(edit self, edit out: List<u8>) {
     if (old self).is_in_step(so_far.after(old out)) {
       @is_in_step(so_far.after(out))
         and @keeps_promises(so_far.after(out), old self, so_far.after(old out))
+        and @takes_fair_turns(so_far.after(out).turns, old self, so_far.after(old out).turns)
     }
   }
 
@@ -221,22 +245,14 @@ fn Sender.take_turn(edit self, edit out: List<u8>) {
   lane.is_in_line = not lane.outbox.is_empty()
   if lane.is_in_line { @line.push_back(channel) }
 
-  prove out == old out + turn_bytes(cutter, old @announced_size, @piece_size)
-  prove every so_far: Reading {
-    if (old self).is_in_step(so_far.after(old out)) {
-      so_far.after(out) == cutter.after_turn(so_far.after(old out), @piece_size)
-    }
-  } by {
-    reading.ignores_cuts(so_far, old out, turn_bytes(cutter, old @announced_size, @piece_size))
-    turn_is_read(cutter, so_far.after(old out), @piece_size)
+  spec added = turn_bytes(cutter, old @announced_size, @piece_size)
+  prove out == old out + added
+  prove @is_one_turn_after(old self)
+  prove every so_far: Reading { so_far.after(out) == so_far.after(old out).after(added) } by {
+    reading.ignores_cuts(so_far, old out, added)
   }
 
-  prove every was: Reading {
-    if (old self).is_in_step(was) {
-      @is_in_step(cutter.after_turn(was, @piece_size))
-        and @keeps_promises(cutter.after_turn(was, @piece_size), old self, was)
-    }
-  }
+  proof turn_keeps_rules(self, old self)
 }
 
 // A channel's messages that have pieces left, with their tickets' numbers.
@@ -286,6 +302,41 @@ internal spec fn Sender.has_only_finished_messages_of(self, earlier: Sender) -> 
     finished = earlier.pending(channel).size - @pending(channel).size
     finished >= 0 and @pending(channel) == earlier.pending(channel)[finished..]
   }
+}
+
+// While a channel waits, no other one's lead over it grows: neither by now, nor by the start of any
+// of its own pieces.
+internal spec fn Sender.takes_fair_turns(self, now: [Turn], earlier: Sender, was: [Turn]) -> Bool {
+  every channel: Channel {
+    every other: Channel {
+      lead = earlier.lead(was, other, channel)
+      (if @is_waiting(channel) { @lead(now, other, channel) <= lead })
+        and every i in was.size..now.size {
+          if now[i].channel == channel {
+            earlier.is_waiting(channel) and reading.extra_turns(now[..i], other, channel) <= lead
+          }
+        }
+    }
+  }
+}
+
+// How many more pieces the other channel has had, and one more if its next turn comes first.
+internal spec fn Sender.lead(self, turns: [Turn], other: Channel, channel: Channel) -> Int {
+  reading.extra_turns(turns, other, channel) + if @is_ahead(other, channel) { 1 } else { 0 }
+}
+
+internal spec fn Sender.is_waiting(self, channel: Channel) -> Bool { @pending(channel).size > 0 }
+
+spec fn Sender.is_ahead(self, other: Channel, channel: Channel) -> Bool {
+  comes_before(@line.items(), other, channel)
+}
+
+spec fn comes_before(line: [Channel], other: Channel, channel: Channel) -> Bool {
+  claim if result { line.count_of(other) > 0 and other != channel }
+
+  line.size > 0
+    and line[0] != channel
+    and (line[0] == other or comes_before(line[1..], other, channel))
 }
 
 // Bytes whose place in the stream is settled, but that the caller hasn't asked for yet.
