@@ -221,6 +221,10 @@ pub fn Sender.next_bytes(edit self, limit: Size) -> List<u8> {
 fn Sender.take_turn(edit self, edit out: List<u8>) {
   require not @line.is_empty()
 
+  // It adds just a piece with the shortest header, and a notice if the piece size has changed.
+  spec added = turn_bytes((old self).first_outbox(), old @announced_size, old @piece_size)
+  claim out == old out + added
+
   spec before = old @line.items()
   claim @line.items() == before[1..] or @line.items() == before[1..] + [before[0]]
   claim out.size > old out.size or (out == old out and @line.size < old @line.size)
@@ -235,7 +239,6 @@ fn Sender.take_turn(edit self, edit out: List<u8>) {
 
   channel = @line.pop_front() else never
   edit lane = @lanes[channel]
-  spec cutter = lane.outbox
   if @announced_size != @piece_size and not lane.outbox.is_empty() {
     wire.write(edit out, :piece_size(@piece_size))
     @announced_size = @piece_size
@@ -245,7 +248,6 @@ fn Sender.take_turn(edit self, edit out: List<u8>) {
   lane.is_in_line = not lane.outbox.is_empty()
   if lane.is_in_line { @line.push_back(channel) }
 
-  spec added = turn_bytes(cutter, old @announced_size, @piece_size)
   prove out == old out + added
   prove @is_one_turn_after(old self)
   prove every so_far: Reading { so_far.after(out) == so_far.after(old out).after(added) } by {
@@ -253,6 +255,18 @@ fn Sender.take_turn(edit self, edit out: List<u8>) {
   }
 
   proof turn_keeps_rules(self, old self)
+}
+
+// What a channel's turn adds to the stream.
+spec fn turn_bytes(cutter: Outbox, announced_size: PieceSize, size: PieceSize) -> List<u8> {
+  if cutter.is_empty() or announced_size == size { return cutter.next_piece(size) }
+  wire.encoding(:piece_size(size)) + cutter.next_piece(size)
+}
+
+spec fn Sender.first_outbox(self) -> Outbox {
+  require @line.size > 0 and @lanes.has(@line.items()[0])
+
+  @lanes[@line.items()[0]].outbox
 }
 
 // A channel's messages that have pieces left, with their tickets' numbers.

@@ -1,11 +1,5 @@
 part of sender
 
-// What a channel's turn adds to the stream.
-spec fn turn_bytes(cutter: Outbox, announced_size: PieceSize, size: PieceSize) -> List<u8> {
-  if cutter.is_empty() or announced_size == size { return cutter.next_piece(size) }
-  wire.encoding(:piece_size(size)) + cutter.next_piece(size)
-}
-
 proof fn turn_is_read(cutter: Outbox, was: Reading, size: PieceSize) {
   spec bytes = turn_bytes(cutter, was.piece_size, size)
   claim if was.is_between_frames() and was.track(cutter.channel) == cutter.track() {
@@ -34,12 +28,6 @@ proof fn joins_behind(line: [Channel], last: Channel) {
     prove (line + [last])[1..] == line[1..] + [last]
     joins_behind(line[1..], last)
   }
-}
-
-spec fn Sender.first_outbox(self) -> Outbox {
-  require @line.size > 0 and @lanes.has(@line.items()[0])
-
-  @lanes[@line.items()[0]].outbox
 }
 
 // What take_turn does to a sender.
