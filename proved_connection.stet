@@ -105,7 +105,6 @@ pub fn Connection.read(edit self, limit: Size) {
   @receiver.push(@in_flight[..size])
   @pushed = proof_only(@pushed + @in_flight[..size])
   @in_flight.remove_range(0, size)
-  prove @pushed + @in_flight == old @pushed + old @in_flight
 }
 
 pub fn Connection.next(edit self) -> Event? {
@@ -180,12 +179,4 @@ proof fn wait_goes_on(
   claim waits_fairly(later, now, start, other, channel)
 
   prove was == now[..start] + was[start..] and now == now[..start] + now[start..]
-  prove every i in start..was.size { now[start..i] == was[start..i] }
-  prove every i in start..now.size {
-    reading.extra_turns(now[..i], other, channel)
-      == reading.extra_turns(now[..start], other, channel)
-        + reading.extra_turns(now[start..i], other, channel)
-  } by {
-    prove now[..i] == now[..start] + now[start..i]
-  }
 }

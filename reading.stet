@@ -190,15 +190,10 @@ pub proof fn ignores_cuts(so_far: Reading, first: [u8], second: [u8]) {
 
   claim so_far.after(first).after(second) == so_far.after(first + second)
 
-  unfold so_far.after(first)
-  unfold so_far.after(first + second)
-  unfold so_far.after(first).after(second)
   if first.size == 0 or second.size == 0 or so_far.damage is not none { return }
 
   if so_far.piece is some(piece) and piece.remaining > 0 {
     if piece.remaining <= first.size {
-      prove (first + second)[..piece.remaining] == first[..piece.remaining]
-      prove (first + second)[piece.remaining..] == first[piece.remaining..] + second
       ignores_cuts(
         so_far.after_content(piece, first[..piece.remaining]),
         first[piece.remaining..],
@@ -206,10 +201,6 @@ pub proof fn ignores_cuts(so_far: Reading, first: [u8], second: [u8]) {
       )
     } else {
       used = min(piece.remaining - first.size, second.size)
-      prove first[..first.size] == first
-      prove (first + second)[..first.size + used] == first + second[..used]
-      prove (first + second)[first.size + used..] == second[used..]
-      unfold so_far.after_content(piece, first).after(first[first.size..])
       content_joins(so_far, piece, first, second[..used])
     }
 
@@ -217,10 +208,8 @@ pub proof fn ignores_cuts(so_far: Reading, first: [u8], second: [u8]) {
   }
 
   input = so_far.partial_frame + first
-  prove so_far.partial_frame + (first + second) == input + second
   wire.frame_is_settled(input, second)
   if wire.first_frame(input) is :found(frame, size) {
-    prove (input + second)[size..] == input[size..] + second
     ignores_cuts(Reading { ..so_far, partial_frame: [] }.after_frame(frame), input[size..], second)
   }
 }

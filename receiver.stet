@@ -134,13 +134,6 @@ fn Receiver.read_some(edit self, bytes: [u8]) -> Size fails Damage {
 
   if @piece is some(piece) {
     used = min(piece.remaining, bytes.size)
-    prove every so_far: Reading {
-      if @keeps_up_with(so_far) {
-        so_far.after(bytes[..used]) == so_far.after_content(piece.rest(), bytes[..used])
-      }
-    } by {
-      reading.reads_content(so_far, bytes[..used])
-    }
 
     @fill(piece, bytes[..used])
     return used

@@ -6,9 +6,6 @@ proof fn content_joins(so_far: Reading, piece: Rest, first: [u8], second: [u8]) 
   spec rest = Rest { ..piece, remaining: piece.remaining - first.size }
   claim so_far.after_content(piece, first).after_content(rest, second)
     == so_far.after_content(piece, first + second)
-
-  body = so_far.track(piece.channel).body else []
-  prove (body + first) + second == body + (first + second)
 }
 
 proof fn latest_track_wins(tracks: [Track], first: Track, second: Track) {
@@ -16,10 +13,6 @@ proof fn latest_track_wins(tracks: [Track], first: Track, second: Track) {
   claim if first.channel == second.channel {
     with_track(with_track(tracks, first), second) == with_track(tracks, second)
   }
-
-  unfold with_track(tracks, first)
-  unfold with_track(tracks, second)
-  unfold with_track(with_track(tracks, first), second)
 }
 
 pub proof fn reads_content(so_far: Reading, bytes: [u8]) {
@@ -28,9 +21,6 @@ pub proof fn reads_content(so_far: Reading, bytes: [u8]) {
       and 1 <= bytes.size <= piece.remaining {
     so_far.after(bytes) == so_far.after_content(piece, bytes)
   }
-
-  unfold so_far.after(bytes) 2
-  prove bytes[..bytes.size] == bytes
 }
 
 // What a look at the first `size` of some bytes says about reading them.
@@ -68,9 +58,7 @@ pub proof fn reads_frame(so_far: Reading, bytes: [u8], size: Int) {
   unfold so_far.after(bytes[..size])
   if wire.first_frame(input) is :found(_, end) and end > partial.size {
     used = end - partial.size
-    prove (partial + bytes[..used]) + bytes[used..size] == input
     wire.frame_is_settled(partial + bytes[..used], bytes[used..size])
-    unfold so_far.after(bytes[..used]) 2
   }
 }
 
@@ -81,7 +69,6 @@ pub proof fn reads_encoding(so_far: Reading, frame: Frame) {
   }
 
   wire.finds_encoding(frame, [])
-  unfold so_far.after(wire.encoding(frame)) 2
 }
 
 pub proof fn ignores_returned_count(so_far: Reading, returned_count: Int, bytes: [u8]) {
@@ -89,8 +76,6 @@ pub proof fn ignores_returned_count(so_far: Reading, returned_count: Int, bytes:
   claim Reading { ..so_far, returned_count }.after(bytes)
     == Reading { ..so_far.after(bytes), returned_count }
 
-  unfold so_far.after(bytes)
-  unfold Reading { ..so_far, returned_count }.after(bytes)
   if bytes.size == 0 or so_far.damage is not none { return }
   if so_far.piece is some(piece) and piece.remaining > 0 {
     used = min(piece.remaining, bytes.size)

@@ -6,9 +6,9 @@ proof fn turn_is_read(cutter: Outbox, was: Reading, size: PieceSize) {
     was.after(bytes) == cutter.after_turn(was, size)
   }
 
-  if cutter.is_empty() {
-    unfold was.after(bytes)
-  } else if was.is_between_frames() and was.track(cutter.channel) == cutter.track() {
+  if not cutter.is_empty()
+      and was.is_between_frames()
+      and was.track(cutter.channel) == cutter.track() {
     reading.reads_encoding(was, :piece_size(size))
     reading.ignores_cuts(was, wire.encoding(:piece_size(size)), cutter.next_piece(size))
     outbox.piece_is_read(cutter, Reading { ..was, piece_size: size })
@@ -24,10 +24,7 @@ proof fn joins_behind(line: [Channel], last: Channel) {
     }
   }
 
-  if line.size > 0 {
-    prove (line + [last])[1..] == line[1..] + [last]
-    joins_behind(line[1..], last)
-  }
+  if line.size > 0 { joins_behind(line[1..], last) }
 }
 
 // What take_turn does to a sender.

@@ -20,7 +20,6 @@ pub proof fn frame_is_settled(bytes: [u8], more: [u8]) {
   }
 
   unfold first_frame(bytes)
-  unfold first_frame(bytes + more)
   prove every at in 0..=bytes.size { is_settled(bytes, more, at) } by {
     number_is_settled(bytes, more, at)
   }
@@ -37,9 +36,6 @@ proof fn number_is_settled(bytes: [u8], more: [u8], at: Int) {
   require 0 <= at <= bytes.size
   claim is_settled(bytes, more, at)
 
-  unfold number_at(bytes, at)
-  unfold number_at(bytes + more, at)
-  prove (bytes + more)[at..] == bytes[at..] + more
   end_is_settled(bytes[at..], more, 0)
   value_is_settled(bytes[at..], more, leb128.end(bytes[at..], 0))
 }
@@ -68,11 +64,7 @@ proof fn value_is_settled(bytes: [u8], more: [u8], size: Int) {
 pub proof fn finds_encoding(frame: Frame, following: [u8]) {
   claim first_frame(encoding(frame) + following) == :found(frame, encoding(frame).size)
 
-  bytes = encoding(frame) + following
-  unfold first_frame(bytes)
   if frame is :piece(header) { finds_header(header, following) }
-  if frame is :piece_size(size) { finds_number_at(bytes, 1, u64(size)) }
-  if frame is :abandon(channel) { finds_number_at(bytes, 1, channel) }
 }
 
 proof fn finds_header(header: Header, following: [u8]) {
@@ -93,7 +85,4 @@ proof fn finds_header(header: Header, following: [u8]) {
 proof fn finds_number_at(bytes: [u8], at: Int, n: u64) {
   require appears_at(bytes, varint(n), at)
   claim number_at(bytes, at) == :found(n, at + varint(n).size)
-
-  leb128.reads_back(bytes[at..], n)
-  unfold number_at(bytes, at)
 }
