@@ -27,7 +27,9 @@ pub type Connection {
   claim @owed.map(owed => owed.report) == @sender.promised(@settled(), @watched)
   claim are_numbered(@owed, @sender, @watched)
 
-  // At most n new pieces of any other channel come before the watched channel's nth.
+  // At most n new pieces of any other channel come before the watched channel's nth, and at
+  // most one piece that isn't new.
+  claim @sender.pieces_in_progress(@sent()) <= 1
   claim @before_wait.is_prefix_of(@settled().turns)
   claim every other: Channel {
     waits_fairly(@sender, @settled().turns, @before_wait.size, other, @watched)

@@ -61,6 +61,7 @@ pub spec fn Reading.after(self, bytes: [u8]) -> Reading {
 
   decreases @partial_frame.size + bytes.size
   claim @reports.is_prefix_of(result.reports) and result.returned_count == @returned_count
+  claim result.whole_pieces() >= @whole_pieces()
   claim if @damage is not none or bytes.size == 0 { result == self }
 
   if bytes.size == 0 or @damage is not none { return self }
@@ -144,6 +145,10 @@ pub spec fn Reading.after_abandoning(self, channel: Channel) -> Reading {
 
 pub spec fn Reading.reports_on(self, channel: Channel) -> List<Report> {
   @reports.filter(report => report.channel == channel)
+}
+
+pub spec fn Reading.whole_pieces(self) -> Int {
+  @turns.size - if @piece is none { 0 } else { 1 }
 }
 
 pub spec fn Reading.is_between_frames(self) -> Bool {

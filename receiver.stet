@@ -134,7 +134,6 @@ fn Receiver.read_some(edit self, bytes: [u8]) -> Size fails Damage {
 
   if @piece is some(piece) {
     used = min(piece.remaining, bytes.size)
-
     @fill(piece, bytes[..used])
     return used
   }

@@ -184,6 +184,13 @@ pub fn Sender.next_bytes(edit self, limit: Size) -> List<u8> {
     }
   }
 
+  // No piece is cut before it's needed, since a new message would have to wait for it.
+  claim every so_far: Reading {
+    if (old self).leads(so_far) and (old self).pieces_in_progress(so_far) <= 1 {
+      @pieces_in_progress(so_far.after(result)) <= 1
+    }
+  }
+
   // The bytes are never damaged, and they only move messages from the queues into the stream.
   claim every so_far: Reading {
     if (old self).leads(so_far) {
@@ -207,7 +214,22 @@ pub fn Sender.next_bytes(edit self, limit: Size) -> List<u8> {
       }
     }
 
+    invariant every so_far: Reading {
+      if (old self).leads(so_far) and (old self).pieces_in_progress(so_far) <= 1 {
+        so_far.after(out + @unsent()).turns.size
+          <= so_far.after(out[..min(limit, out.size)]).whole_pieces() + 1
+      }
+    }
+
+    spec start = out
     @take_turn(edit out)
+    spec shown = out[start.size..min(limit, out.size)]
+    prove start + shown == out[..min(limit, out.size)]
+    prove every so_far: Reading {
+      so_far.after(start + shown).whole_pieces() >= so_far.after(start).whole_pieces()
+    } by {
+      reading.ignores_cuts(so_far, start, shown)
+    }
   }
 
   spec all = out + @unsent()
@@ -234,6 +256,7 @@ fn Sender.take_turn(edit self, edit out: List<u8>) {
       @is_in_step(so_far.after(out))
         and @keeps_promises(so_far.after(out), old self, so_far.after(old out))
         and @takes_fair_turns(so_far.after(out).turns, old self, so_far.after(old out).turns)
+        and so_far.after(out).turns.size <= so_far.after(old out).turns.size + 1
     }
   }
 
@@ -279,6 +302,11 @@ internal spec fn Sender.leads(self, so_far: Reading) -> Bool { @is_in_step(@sett
 
 // What that Reading will be, once it also has the bytes whose place in the stream is settled.
 internal spec fn Sender.settled(self, so_far: Reading) -> Reading { so_far.after(@unsent()) }
+
+// How many pieces have been cut, and haven't been returned in full.
+internal spec fn Sender.pieces_in_progress(self, so_far: Reading) -> Int {
+  @settled(so_far).turns.size - so_far.whole_pieces()
+}
 
 internal spec fn Sender.next_number(self) -> Int { @message_count }
 

@@ -59,6 +59,7 @@ proof fn turn_keeps_rules(later: Sender, earlier: Sender) {
       later.is_in_step(was.after(added))
         and later.keeps_promises(was.after(added), earlier, was)
         and later.takes_fair_turns(was.after(added).turns, earlier, was.turns)
+        and was.after(added).turns.size <= was.turns.size + 1
     }
   } by {
     turn_is_read(cutter, was, earlier.piece_size)
