@@ -138,6 +138,7 @@ fn Receiver.read_some(edit self, bytes: [u8]) -> Size fails Damage {
     return used
   }
 
+  // Both ways of reading a frame, all at once and a byte at a time, agree with the Reading.
   prove every so_far: Reading {
     if @keeps_up_with(so_far) {
       so_far.reads_frame(bytes, bytes.size) and so_far.reads_frame(bytes, 1)

@@ -52,6 +52,8 @@ pub proof fn reads_frame(so_far: Reading, bytes: [u8], size: Int) {
 
   input = partial + bytes[..size]
   prove input + bytes[size..] == partial + bytes
+
+  // The frame can't end inside the bytes that were incomplete.
   wire.frame_is_settled(partial, bytes[..size])
   wire.frame_is_settled(input, bytes[size..])
   unfold so_far.after(bytes) 2
