@@ -27,5 +27,6 @@
 - A channel that starts sending joins the back of the line. There are no priorities.
 - A message may be empty.
 - The receiver accepts a header or a number that's longer than it has to be, and ignores a notice that
-  abandons nothing. But it refuses a message's later piece if its header states or steps any field.
+  abandons nothing. But it refuses a message's later piece if its header states or steps any field,
+  even to the value that it already has.
 - A ticket only means something to the Sender that returned it. Another may abandon the wrong message.

@@ -81,22 +81,43 @@ with a kind, size, time and step of 0, and a message that has begun counts even 
 | `0x1f`, channel | The channel's incomplete message is abandoned. |
 
 ## What's proved
-- **A channel delivers its messages whole and in order,** with their exact kinds and times, whatever
-  size each piece has and whichever messages are abandoned. This is proved for one channel's two ends,
-  a piece at a time (proved.stet).
+The first three hold for a real Sender and Receiver, after any series of calls on any channels, with
+any piece sizes, and wherever the stream is cut. proved_connection.stet joins the two ends and states
+them. They suppose that all of the sender's bytes reach the receiver in order, and no others do.
+
+- **Messages arrive once, whole and in order,** with their exact kinds and times. What `next` has
+  returned on a channel is always the start of what was sent there and not stopped. It's all of it once
+  the sender is idle, its bytes have been pushed and `next` returns none. Then `finish` succeeds, and
+  `next` never fails.
+- **Abandoning costs just that message.** If it had begun, it's reported as `:abandoned`, once and in
+  its place on its channel. Otherwise nothing is heard of it. `abandon` returns true just when the
+  message has a piece that hasn't begun, and no other channel's messages, history or place in line changes.
+- **A message's wait is bounded.** While a channel has something to send, its next n pieces wait for at
+  most n new pieces of each other channel, and for the one piece in progress. Each new piece is cut to
+  the size that was last set. This counts pieces, and not the notices between them.
+- **The receiver reports just what its bytes mean,** even if no Sender wrote them: the same events in the
+  same order, and then the same damage, however they're cut. reading.stet and the end of wire.stet say
+  what bytes mean. A later piece that states or steps any field is damage.
 - **A message's first header is as short as any bytes** from which the receiver would get the same
-  channel, kind, size and time. Its later headers name only the channel.
-- **Abandoning a message removes just that one from its channel.** At the sender, no other channel's
-  messages, history or place in line changes, and no bytes are taken back. At the receiver, acting on
-  the notice changes no other channel.
-- `next_bytes` returns exactly what was asked for, or less when the sender is idle. A channel that has
-  something to send is in line just once, and after its turn it goes to the back or leaves.
+  channel, kind, size and time. Its later headers name only the channel. A channel's turn adds nothing
+  but its piece, and a notice if the piece size has changed.
+- `next_bytes` returns exactly what was asked for, or less when the sender is idle.
 - No bytes make `push` panic or loop forever, short of running out of memory, and `held_bytes` grows
   by no more than was pushed.
+- **A stated size reserves no memory.** Opening a message allocates nothing for its bytes, and adding
+  to it takes at most twice what has come, plus 64 bytes. A whole `push` takes at most four times the
+  bytes that are held, plus 600 for each channel, unread event and byte pushed. These limits are for
+  one call, in Stet's model of memory.
 
 ## What's only tested
-Joining the channels into one stream and taking it apart again is only tested: handing each piece and
-notice to its channel, telling the receiver of a new piece size, and cutting the stream anywhere. So are
-the bound on a short message's wait, and which damage is reported. tests/ runs both ends through
-generated calls, compares every byte with a plain sender that tries all the possible headers, and checks
-what arrives. test/large.sh runs a message of 256 MiB, five million short ones, and 500,000 channels.
+- **That the format is the one above.** The claims share the code that fills in an inherited field
+  (`History.resolve` and `History.record`), so a slip there that both ends agreed on would still deliver
+  every message. tests/ runs both ends through generated calls, and compares every byte and event with
+  a plain sender that's written from the description and tries all the possible headers.
+- That the channels take their turns in exactly the plain sender's order, and that asking for the stream
+  in other amounts gives the same bytes.
+- That calling `next_bytes` often enough leaves the sender idle.
+- That the receiver's memory over many pushes stays in proportion to the bytes that have come, and that
+  `channel_count()` is right.
+- Speed and real sizes. test/large.sh runs a message of 256 MiB, five million short ones, and 500,000
+  channels.
