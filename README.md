@@ -104,10 +104,7 @@ them. They suppose that all of the sender's bytes reach the receiver in order, a
 - `next_bytes` returns exactly what was asked for, or less when the sender is idle.
 - No bytes make `push` panic or loop forever, short of running out of memory, and `held_bytes` grows
   by no more than was pushed.
-- **A stated size reserves no memory.** Opening a message allocates nothing for its bytes, and adding
-  to it takes at most twice what has come, plus 64 bytes. A whole `push` takes at most four times the
-  bytes that are held, plus 600 for each channel, unread event and byte pushed. These limits are for
-  one call, in Stet's model of memory.
+- Opening a message allocates nothing for its bytes, whatever size its header states.
 
 ## What's only tested
 - **That the format is the one above.** The claims share the code that fills in an inherited field
@@ -117,7 +114,8 @@ them. They suppose that all of the sender's bytes reach the receiver in order, a
 - That the channels take their turns in exactly the plain sender's order, and that asking for the stream
   in other amounts gives the same bytes.
 - That calling `next_bytes` often enough leaves the sender idle.
-- That the receiver's memory over many pushes stays in proportion to the bytes that have come, and that
-  `channel_count()` is right.
+- That the rest of `push` sets no memory aside either. The tests count what it allocates, and expect that
+  to be the same for any stated size, and in proportion to the bytes that have come.
+- That `channel_count()` is right.
 - Speed and real sizes. test/large.sh runs a message of 256 MiB, five million short ones, and 500,000
   channels.

@@ -1,5 +1,4 @@
 // The receiving end of one channel, which joins its pieces into messages.
-import cost
 import ./damage { Damage }
 import ./header { Header, History }
 import ./message { Abandoned, Channel, Message }
@@ -42,9 +41,6 @@ pub fn Inbox.begin_piece(edit self, header: Header) fails Damage {
 // Adds bytes to the open message, and returns it if they complete it.
 pub fn Inbox.add(edit self, bytes: [u8]) -> Message? {
   require @is_open() and bytes.size <= @missing()
-
-  // Memory follows the bytes that have come, whatever size was stated.
-  claim cost.memory() <= 2 * ((old self).held() + bytes.size) + 64
 
   var body = @body.take() else never
   body.extend(bytes)

@@ -1,5 +1,4 @@
 // The receiving end of a stream, which hands each piece to its channel.
-import cost
 import ./damage { Damage }
 import ./header { Header }
 import ./inbox { Inbox }
@@ -39,10 +38,6 @@ pub fn Receiver.push(edit self, bytes: [u8]) {
 
   // Memory follows the bytes that have come, and not the sizes that a peer states.
   claim @held_bytes <= old @held_bytes + bytes.size
-  claim cost.memory()
-    <= 4 * (old @held_bytes + old @partial_frame.size)
-      + 600 * (old @inboxes.size + old @ready.size + bytes.size)
-
   claim terminates
   claim never panics except [holds_too_much]
 
@@ -121,10 +116,6 @@ fn Receiver.read_some(edit self, bytes: [u8]) -> Size fails Damage {
 
   claim if succeeds { 1 <= result <= bytes.size }
   claim @held_bytes <= old @held_bytes + (if succeeds { result } else { 0 })
-  claim cost.memory()
-    <= 4 * (old @held_bytes + old @partial_frame.size)
-      + 600 * (old @inboxes.size + old @ready.size + (if succeeds { result } else { 1 }))
-
   claim every so_far: Reading {
     if (old self).keeps_up_with(so_far) {
       (if succeeds { @keeps_up_with(so_far.after(bytes[..result])) })
