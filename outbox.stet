@@ -221,16 +221,18 @@ pub proof fn piece_is_read(outbox: Outbox, so_far: Reading) {
 
   if outbox.shortest_header() is some(header) {
     content = outbox.next_content(size)
-    reading.reads_encoding(so_far, :piece(header))
-    prove so_far.after_header(header).damage is none
-    prove (so_far.after_header(header).piece?.remaining else 0) == content.size
-    reading.reads_content(so_far.after_header(header), content)
-    reading.ignores_cuts(so_far, wire.encoding(:piece(header)), content)
-    unfold so_far.after_header(header).after(content)
-    if outbox.started is some(started) {
-      prove if outbox.ends_message(size) {
-        started.body[..started.offset] + content == started.body
-      }
+    body = (outbox.track().body else []) + content
+    history = outbox.track_after_piece(size).history
+    message = outbox.pending()[0].value
+    prove history.last.size == message.body.size
+      and history.last.kind == message.kind
+      and history.last.time == message.time
+    prove if outbox.ends_message(size) {
+      body == message.body
+    } else {
+      body.size < message.body.size
     }
+
+    reading.reads_piece(so_far, header, history, content)
   }
 }

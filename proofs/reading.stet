@@ -98,3 +98,30 @@ pub proof fn ignores_returned_count(so_far: Reading, returned_count: Int, bytes:
     )
   }
 }
+
+// Reads a whole piece, whose header leaves its channel with the given history.
+pub proof fn reads_piece(so_far: Reading, header: Header, history: History, content: [u8]) {
+  spec channel = header.channel
+  spec held = so_far.track(channel).body else []
+
+  require so_far.is_between_frames() and so_far.after_header(header).damage is none
+  require so_far.after_header(header).track(channel).history == history
+  require content.size == min(history.last.size - held.size, so_far.piece_size)
+
+  spec begun = Reading {
+    ..so_far,
+    turns: so_far.turns + [Turn { channel, piece_size: so_far.piece_size }],
+    tracks: with_track(so_far.tracks, Track { channel, history, body: held }),
+  }
+
+  spec piece = Rest { channel, remaining: content.size }
+  claim so_far.after(wire.encoding(:piece(header)) + content) == begun.after_content(piece, content)
+
+  reads_encoding(so_far, :piece(header))
+  ignores_cuts(so_far, wire.encoding(:piece(header)), content)
+  prove so_far.after_header(header) == begun.after_content(piece, [])
+  if content.size > 0 {
+    reads_content(so_far.after_header(header), content)
+    content_joins(begun, piece, [], content)
+  }
+}
