@@ -136,7 +136,7 @@ fn Receiver.read_some(edit self, bytes: [u8]) -> Size fails Damage {
     }
   } by {
     reading.reads_frame(so_far, bytes, bytes.size)
-    reading.reads_frame(so_far, bytes, 1)
+    reading.reads_frame(so_far, bytes, 1)  // For a frame that is split between pushes.
   }
 
   prove bytes[..bytes.size] == bytes and bytes[..1] == [bytes[0]]

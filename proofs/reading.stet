@@ -120,8 +120,4 @@ pub proof fn reads_piece(so_far: Reading, header: Header, history: History, cont
   reads_encoding(so_far, :piece(header))
   ignores_cuts(so_far, wire.encoding(:piece(header)), content)
   prove so_far.after_header(header) == begun.after_content(piece, [])
-  if content.size > 0 {
-    reads_content(so_far.after_header(header), content)
-    content_joins(begun, piece, [], content)
-  }
 }
