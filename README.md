@@ -91,7 +91,7 @@ them. They suppose that all of the sender's bytes reach the receiver in order, a
   `next` never fails.
 - **Abandoning costs just that message.** If it had begun, it's reported as `:abandoned`, once and in
   its place on its channel. Otherwise nothing is heard of it. `abandon` returns true just when the
-  message has a piece that hasn't begun, and no other channel's messages, history or place in line changes.
+  message still has a piece to be cut, and no other channel's messages, history or place in line changes.
 - **A message's wait is bounded.** While a channel has something to send, its next n pieces wait for at
   most n new pieces of each other channel, and for the one piece in progress. Each new piece is cut to
   the size that was last set. This counts pieces, and not the notices between them.
