@@ -81,7 +81,21 @@ fn abandon_queue(count: Int) {
   Console.print("abandoning: {count} messages in {(Clock.monotonic() - start).ms()} ms")
 }
 
+// Gives up a message on each of many channels, and asks after each whether there's anything to
+// send.
+fn abandon_channels(count: Int) {
+  var sender = Sender.new()
+  start = Clock.monotonic()
+  for channel in 0..count {
+    ticket = sender.send(Message { channel: u64(channel), kind: 1, time: 0, body: [1] })
+    if not (sender.abandon(ticket) and sender.is_idle()) { panic("channel {channel} is busy") }
+  }
+
+  Console.print("abandoning: {count} channels in {(Clock.monotonic() - start).ms()} ms")
+}
+
 fn main() {
   for load in loads { run(load) }
   abandon_queue(1_000_000)
+  abandon_channels(500_000)
 }
