@@ -21,10 +21,12 @@ pub type Sender {
   announced_size: PieceSize = wire.default_piece_size,  // The piece size that the receiver knows.
   lanes: Map<Channel, Lane> = Map(),
   line: Deque<Channel> = Deque(),  // The channels that are waiting for a turn, each just once.
+  busy_count: Int = 0,             // How many of them have something to send.
   message_count: Int = 0,
   backlog: Backlog = Backlog {},
 }
   claim @queued_bytes == @lanes.values().sum(lane => lane.outbox.queued())
+  claim @busy_count == @lanes.values().count(lane => not lane.outbox.is_empty())
   claim every channel, lane in @lanes {
     lane.outbox.channel == channel and lane.outbox.has_numbers_below(@message_count)
   }
@@ -70,6 +72,7 @@ pub fn Sender.send(edit self, take message: Message) -> ignorable Ticket {
   ticket = Ticket { channel, number: @message_count }
   edit lane = @lanes.get_or_insert_by(channel, () => Lane { outbox: Outbox.new(channel) })
   @queued_bytes = Size.of(@queued_bytes + message.body.size) else panic("the queue fits in memory")
+  if lane.outbox.is_empty() { @busy_count += 1 }
   lane.outbox.add(ticket.number, message)
   @message_count += 1
   if not lane.is_in_line {
@@ -120,6 +123,7 @@ pub fn Sender.abandon(edit self, ticket: Ticket) -> Bool {
   var notice = List<u8>()
   dropped = lane.outbox.abandon(ticket.number, edit notice) else return false
   @queued_bytes -= dropped
+  if lane.outbox.is_empty() { @busy_count -= 1 }
   prove every so_far: Reading {
     so_far.after((old self).unsent() + notice) == (old self).settled(so_far).after(notice)
   } by {
@@ -151,7 +155,7 @@ pub fn Sender.is_idle(self) -> Bool {
     @unsent().size > 0 or any channel in @line.items() { @pending(channel).size > 0 }
   }
 
-  @backlog.is_empty() and @line.all(channel => @lanes[channel].outbox.is_empty())
+  @backlog.is_empty() and @busy_count == 0
 }
 
 // Sets the size of the pieces that haven't begun, even those of a message that has. Smaller pieces
@@ -262,14 +266,15 @@ fn Sender.take_turn(edit self, edit out: List<u8>) {
 
   channel = @line.pop_front() else never
   edit lane = @lanes[channel]
-  if @announced_size != @piece_size and not lane.outbox.is_empty() {
+  was_busy = not lane.outbox.is_empty()
+  if was_busy and @announced_size != @piece_size {
     wire.write(edit out, :piece_size(@piece_size))
     @announced_size = @piece_size
   }
 
   @queued_bytes -= lane.outbox.write_piece(edit out, @piece_size)
   lane.is_in_line = not lane.outbox.is_empty()
-  if lane.is_in_line { @line.push_back(channel) }
+  if lane.is_in_line { @line.push_back(channel) } else if was_busy { @busy_count -= 1 }
 
   prove out == old out + added
   prove @is_one_turn_after(old self)
