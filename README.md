@@ -97,7 +97,8 @@ them. They suppose that all of the sender's bytes reach the receiver in order, a
   the size that was last set. This counts pieces, and not the notices between them.
 - **The receiver reports just what its bytes mean,** even if no Sender wrote them: the same events in the
   same order, and then the same damage, however they're cut. reading.stet and the end of wire.stet say
-  what bytes mean. A later piece that states or steps any field is damage.
+  what bytes mean, and header.stet's claims say how a field is inherited. A later piece that states or
+  steps any field is damage.
 - **A message's first header is as short as any bytes** from which the receiver would get the same
   channel, kind, size and time. Its later headers name only the channel. A channel's turn adds nothing
   but its piece, and a notice if the piece size has changed.
@@ -107,10 +108,9 @@ them. They suppose that all of the sender's bytes reach the receiver in order, a
 - Opening a message allocates nothing for its bytes, whatever size its header states.
 
 ## What's only tested
-- **That the format is the one above.** The claims share the code that fills in an inherited field
-  (`History.resolve` and `History.record`), so a slip there that both ends agreed on would still deliver
-  every message. tests/ runs both ends through generated calls, and compares every byte and event with
-  a plain sender that's written from the description and tries all the possible headers.
+- **That the claims' definition of the format is the one above.** tests/ runs both ends through generated
+  calls, and compares every byte and event with a plain sender that's written from the description and
+  tries all the possible headers.
 - That the channels take their turns in exactly the plain sender's order, and that asking for the stream
   in other amounts gives the same bytes.
 - That calling `next_bytes` often enough leaves the sender idle.
@@ -118,4 +118,4 @@ them. They suppose that all of the sender's bytes reach the receiver in order, a
   to be the same for any stated size, and in proportion to the bytes that have come.
 - That `channel_count()` is right.
 - Speed and real sizes. test/large.sh runs a message of 256 MiB, five million short ones, and 500,000
-  channels.
+  channels. test/growth.sh checks that no series of three calls gets slower as it's repeated.
