@@ -102,7 +102,8 @@ them. They suppose that all of the sender's bytes reach the receiver in order, a
 - **A message's first header is as short as any bytes** from which the receiver would get the same
   channel, kind, size and time. Its later headers name only the channel. A channel's turn adds nothing
   but its piece, and a notice if the piece size has changed.
-- `next_bytes` returns exactly what was asked for, or less when the sender is idle.
+- `next_bytes` returns exactly what was asked for, or less when the sender is idle. Calling it often
+  enough, for a byte or more, leaves the sender idle.
 - No bytes make `push` panic or loop forever, short of running out of memory, and `held_bytes` grows
   by no more than was pushed.
 - Opening a message allocates nothing for its bytes, whatever size its header states.
@@ -113,7 +114,6 @@ them. They suppose that all of the sender's bytes reach the receiver in order, a
   tries all the possible headers.
 - That the channels take their turns in exactly the plain sender's order, and that asking for the stream
   in other amounts gives the same bytes.
-- That calling `next_bytes` often enough leaves the sender idle.
 - That the rest of `push` sets no memory aside either. The tests count what it allocates, and expect that
   to be the same for any stated size, and in proportion to the bytes that have come.
 - That `channel_count()` is right.

@@ -90,6 +90,7 @@ pub fn Outbox.write_piece(edit self, edit out: List<u8>, piece_size: PieceSize) 
   }
 
   claim @queued() == (old self).queued() - result
+  claim if before.is_empty() { @work_left() == 0 } else { @work_left() < before.work_left() }
   claim every limit: Int {
     if (old self).has_numbers_below(limit) { @has_numbers_below(limit) }
   }
@@ -125,6 +126,13 @@ pub spec fn Outbox.queued(self) -> Int {
 
   (if @started is some(started) { started.body.size - started.offset } else { 0 })
     + @waiting.entries().sum(entry => entry.value.body.size)
+}
+
+// The most pieces that the messages could still take. An empty one takes a piece too.
+pub spec fn Outbox.work_left(self) -> Int {
+  claim result >= 0
+
+  @queued() + @pending().size
 }
 
 pub spec fn Outbox.has_numbers_below(self, limit: Int) -> Bool {

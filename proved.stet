@@ -31,6 +31,21 @@ pub fn is_never_beaten(history: History, channel: Channel, label: Label, rival: 
   bytes.size <= rival_size
 }
 
+// Asking for bytes often enough leaves any sender idle, however few are asked for each time.
+pub fn drain(edit sender: Sender, limit: Size) {
+  proved require limit >= 1
+
+  claim terminates
+  claim sender.is_idle()
+
+  while not sender.is_idle() {
+    // Each call cuts a piece, shortens the backlog, or comes up short and leaves the sender idle.
+    decreases (sender.work_left(), sender.unsent().size, if sender.is_idle() { 0 } else { 1 })
+
+    _ = sender.next_bytes(limit)
+  }
+}
+
 // The two ends of a channel agree on what it said last, and on how far its open message has come.
 spec fn are_in_step(outbox: Outbox, inbox: Inbox) -> Bool {
   outbox.channel == inbox.channel

@@ -177,6 +177,10 @@ pub fn Sender.next_bytes(edit self, limit: Size) -> List<u8> {
   claim @piece_size == old @piece_size and @message_count == old @message_count
   claim @has_only_finished_messages_of(old self)
 
+  // It never just pads the stream: it either cuts a piece, or returns bytes that were waiting.
+  claim @work_left() < (old self).work_left()
+    or (@work_left() == (old self).work_left() and result + @unsent() == (old self).unsent())
+
   // A channel's wait is bounded, as `takes_fair_turns` says.
   claim every so_far: Reading {
     if (old self).leads(so_far) {
@@ -208,6 +212,9 @@ pub fn Sender.next_bytes(edit self, limit: Size) -> List<u8> {
     decreases (max(limit - out.size, 0), @line.size)
     invariant @unsent().size == 0 or out.size == limit
     invariant @has_only_finished_messages_of(old self)
+    invariant @work_left() < (old self).work_left()
+      or (@work_left() == (old self).work_left() and out + @unsent() == (old self).unsent())
+
     invariant every so_far: Reading {
       if (old self).leads(so_far) {
         now = so_far.after(out + @unsent())
@@ -254,6 +261,9 @@ fn Sender.take_turn(edit self, edit out: List<u8>) {
   spec before = old @line.items()
   claim @line.items() == before[1..] or @line.items() == before[1..] + [before[0]]
   claim out.size > old out.size or (out == old out and @line.size < old @line.size)
+  claim @work_left() < (old self).work_left()
+    or (@work_left() == (old self).work_left() and out == old out)
+
   claim @has_only_finished_messages_of(old self)
   claim every so_far: Reading {
     if (old self).is_in_step(so_far.after(old out)) {
@@ -311,6 +321,12 @@ internal spec fn Sender.settled(self, so_far: Reading) -> Reading { so_far.after
 // How many pieces have been cut, and haven't been returned in full.
 internal spec fn Sender.pieces_in_progress(self, so_far: Reading) -> Int {
   @settled(so_far).turns.size - so_far.whole_pieces()
+}
+
+internal spec fn Sender.work_left(self) -> Int {
+  claim result >= 0
+
+  @lanes.values().sum(lane => lane.outbox.work_left())
 }
 
 internal spec fn Sender.next_number(self) -> Int { @message_count }
