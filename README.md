@@ -105,7 +105,7 @@ them. They suppose that all of the sender's bytes reach the receiver in order, a
 - `next_bytes` returns exactly what was asked for, or less when the sender is idle. Calling it often
   enough, for a byte or more, leaves the sender idle.
 - No bytes make `push` panic or loop forever, short of running out of memory, and `held_bytes` grows
-  by no more than was pushed.
+  by no more than was pushed. Nor do `next`, `finish`, `next_bytes` or `abandon` panic.
 - Opening a message allocates nothing for its bytes, whatever size its header states.
 
 ## What's only tested

@@ -66,6 +66,8 @@ pub fn Receiver.push(edit self, bytes: [u8]) {
 // Returns the next event, or none until more bytes are pushed. If the stream is damaged,
 // it first returns all that came before the damage, and from then on it fails.
 pub fn Receiver.next(edit self) -> Event? fails Damage {
+  claim never panics
+
   // Each event is returned once and in its place, and only then is any damage reported.
   claim every so_far: Reading {
     if (old self).follows(so_far) {
@@ -88,6 +90,7 @@ pub fn Receiver.next(edit self) -> Event? fails Damage {
 
 // Call this when the stream has ended. It fails if that left a message incomplete.
 pub fn Receiver.finish(self) fails Damage {
+  claim never panics
   claim every so_far: Reading {
     if @follows(so_far) {
       if so_far.damage is some(damage) {

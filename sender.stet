@@ -87,6 +87,8 @@ pub fn Sender.send(edit self, take message: Message) -> ignorable Ticket {
 // Gives up a message, and returns true if that stopped it. It's false if the message's last piece
 // has begun, in which case it arrives whole, or if it had been abandoned already.
 pub fn Sender.abandon(edit self, ticket: Ticket) -> Bool {
+  claim never panics
+
   spec before = (old self).pending(ticket.channel)
   claim if before.find_where(entry => entry.key == ticket.number) is some(index) {
     result and @pending(ticket.channel) == before.without(index)
@@ -174,6 +176,7 @@ pub fn Sender.set_piece_size(edit self, size: PieceSize) {
 pub fn Sender.next_bytes(edit self, limit: Size) -> List<u8> {
   claim result.size == limit or (result.size < limit and @is_idle())
   claim terminates
+  claim never panics
   claim @piece_size == old @piece_size and @message_count == old @message_count
   claim @has_only_finished_messages_of(old self)
 
