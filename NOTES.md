@@ -7,7 +7,9 @@
 - **What is "the shortest header"?** It's taken to be the fewest bytes that the format allows, given
   what the piece's own channel said last. A header always names its channel.
 - **What happens to a message that's abandoned too late?** Once its last piece has begun to go out,
-  it arrives whole, and the sender says that it couldn't be abandoned.
+  it arrives whole, and the sender says that it couldn't be abandoned. A piece that has a new size
+  begins with that size's notice, up to 10 bytes before its header. If the two were sent separately,
+  a caller that changed the size between very small writes could send nothing but notices.
 
 ## Rules that must always hold
 1. Every message that I send and don't abandon arrives once and whole, with its exact kind and time,

@@ -45,6 +45,8 @@ A channel and a kind are any u64. A time is any Int, in a unit of your choice, a
 | `set_piece_size(size)` | Sets the size of the pieces that haven't begun. It starts at 1,024. |
 | `is_idle()`, `queued_bytes` | Whether all has been sent, and how many bytes are still to be cut into pieces. |
 
+A piece has begun once `next_bytes` has returned its first byte, or that of the notice of its new size.
+
 | Receiver | What it does |
 |-|-|
 | `push(bytes)` | Takes the stream's next bytes, cut anywhere. |
@@ -94,7 +96,8 @@ them. They suppose that all of the sender's bytes reach the receiver in order, a
   message still has a piece to be cut, and no other channel's messages, history or place in line changes.
 - **A message's wait is bounded.** While a channel has something to send, its next n pieces wait for at
   most n new pieces of each other channel, and for the one piece in progress. Each new piece is cut to
-  the size that was last set. This counts pieces, and not the notices between them.
+  the size that was last set, and only once the caller has asked for more than was cut already. This
+  counts pieces, and not the notices between them.
 - **The receiver reports just what its bytes mean,** even if no Sender wrote them: the same events in the
   same order, and then the same damage, however they're cut. reading.stet and the end of wire.stet say
   what bytes mean, and header.stet's claims say how a field is inherited. A later piece that states or

@@ -85,7 +85,8 @@ pub fn Sender.send(edit self, take message: Message) -> ignorable Ticket {
 }
 
 // Gives up a message, and returns true if that stopped it. It's false if the message's last piece
-// has begun, in which case it arrives whole, or if it had been abandoned already.
+// has begun, in which case it arrives whole, or if it had been abandoned already. A piece that has
+// a new size begins with the notice of that size.
 pub fn Sender.abandon(edit self, ticket: Ticket) -> Bool {
   claim never panics
 
@@ -195,7 +196,9 @@ pub fn Sender.next_bytes(edit self, limit: Size) -> List<u8> {
     }
   }
 
-  // No piece is cut before it's needed, since a new message would have to wait for it.
+  // No piece is cut before it's needed, since a new message would have to wait for it, and it could
+  // no longer be abandoned.
+  claim before Sender.take_turn(_, gathered) { gathered.size < limit }
   claim every so_far: Reading {
     if (old self).leads(so_far) and (old self).pieces_in_progress(so_far) <= 1 {
       @pieces_in_progress(so_far.after(result)) <= 1

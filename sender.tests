@@ -111,6 +111,16 @@ test "it's too late to abandon a message once its last piece has begun" {
   expect sender.next_bytes(everything) == concat([[2], "ab", [0x01], "cd"])
 }
 
+test "a piece that has a new size begins with that size's notice" {
+  var sender = Sender.new()
+  sender.set_piece_size(2)
+  ticket = sender.send(plain(1, "ab"))
+  expect sender.next_bytes(2) == [0x0f, 2]
+  sender.set_piece_size(1)
+  expect not sender.abandon(ticket)
+  expect sender.next_bytes(everything) == concat([[0x41, 2], "ab"])
+}
+
 test "abandoning and sending again doesn't win a channel extra turns" {
   var sender = Sender.new()
   for _ in 0..3 { expect sender.abandon(sender.send(plain(1, "x"))) }
