@@ -175,6 +175,18 @@ test "bytes are held until their message is complete or abandoned" {
   expect receiver.held_bytes == 0 and receiver.channel_count() == 2
 }
 
+test "a channel is counted once, from its first header" {
+  var receiver = Receiver.new()
+  for channel in 0..1000 {
+    var header = List<u8>()
+    wire.write(edit header, :piece(Header { ..Header.bare(u64(channel)), size: channel % 2 }))
+    receiver.push(header)
+    expect receiver.channel_count() == channel + 1
+    receiver.push(concat([run('a', channel % 2), [0x00]]))
+    expect receiver.channel_count() == channel + 1
+  }
+}
+
 test "any bytes give the same answers whole as one at a time" (stream: List<u8>) {
   whole = given(stream)
   var trickled = Receiver.new()

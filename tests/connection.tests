@@ -92,6 +92,9 @@ fn Connection.finish(edit self) {
   @receiver.finish()
   expect @receiver.held_bytes == 0
 
+  used = @arrived.map(message => message.channel) + @abandoned.map(message => message.channel)
+  expect @receiver.channel_count() == Set.of(used).size
+
   wanted = @sent.filter(sent => not sent.was_stopped).map(sent => sent.message)
   expect @arrived.sorted_by(message => message.channel)
     == wanted.sorted_by(message => message.channel)
