@@ -1,6 +1,12 @@
 # Notes
 
 ## Open questions about the spec
+- **Should a large transfer be able to hold up a series of short messages?** Today it can, since a turn
+  is one piece and a short message uses up a whole turn. At 50 kB/s, 160 bytes of voice every 20 ms are
+  16 s late after 100 s beside one transfer, though they need a sixth of the connection. With pieces of
+  256 bytes they're 13 ms late. The alternative is a turn of up to a piece size in bytes, however many
+  messages that is. The format would stay the same, but rule 4 would count bytes and not pieces, and a
+  lone short message could wait longer behind another series.
 - **Does the stream have to match an existing format?** SPEC.md names none, so the package has its
   own. The idea is that of RTMP's chunk stream, but the bytes aren't RTMP's, whose fields would limit
   a message to 16 MB and a time to 32 bits.

@@ -57,6 +57,10 @@ A piece has begun once `next_bytes` has returned its first byte, or that of the 
 A short message waits for the rest of the piece in progress, and for one piece of each other busy
 channel. On its own channel it waits for all that's ahead of it, so give large transfers their own.
 
+**A turn is one piece, however short.** So beside a large transfer, a channel of 32-byte messages gets
+about 3% of the connection, and if it needs more, it falls further behind until the transfer ends. For
+such a series, set a piece size near that of its messages, or join several into one message.
+
 The package sets no limits. Both ends remember every channel that has been used, so reuse their
 numbers. If you don't trust the peer, call `next` until it's none after each `push`, and drop the
 connection when `held_bytes` or `channel_count()` is more than you allow.

@@ -219,3 +219,28 @@ test "a message of several pieces waits for one new piece of each other channel 
     expect shares.sum(share => max(share - pieces * piece_size, 0)) <= piece_size
   }
 }
+
+// The longest wait of a voice channel that needs a sixth of the connection, beside a large
+// transfer.
+fn longest_voice_wait(piece_size: PieceSize, duration: Int) -> Int {
+  var sender = Sender.new(), receiver = Receiver.new(), heard = 0, longest = 0
+  sender.set_piece_size(piece_size)
+  sender.send(marked(1, 50 * duration))
+  for now in 0..duration {
+    if now % 20 == 0 { sender.send(marked(0, 160)) }
+    receiver.push(sender.next_bytes(50))
+    while receiver.next() is some(:message(message)) {
+      if message.channel == 0 { heard += 1 }
+    }
+
+    longest = max(longest, now - 20 * heard)
+  }
+
+  longest
+}
+
+// NOTES.md asks the owner whether turns should be measured in bytes instead.
+test "a steady series keeps up beside a large transfer only if the pieces are small enough" {
+  expect longest_voice_wait(256, 10_000) < 20
+  expect longest_voice_wait(1024, 10_000) > 1500
+}
