@@ -7,6 +7,13 @@
   256 bytes they're 13 ms late. The alternative is a turn of up to a piece size in bytes, however many
   messages that is. The format would stay the same, but rule 4 would count bytes and not pieces, and a
   lone short message could wait longer behind another series.
+- **Should a Sender refuse another Sender's ticket?** Today it can't tell: after a reconnection, an old
+  ticket stops the new message that has the same channel and count, and `abandon` returns true. That
+  breaks rule 3. To tell, each Sender needs an identity: either `Sender.new` takes an id that the caller
+  keeps unique, or it draws a random one, for which every importer has to grant a port.
+- **Should the receiver enforce limits itself?** It has none, and README.md tells the caller what to
+  watch. A caller that doesn't can be made to hold 770 MB by one push of 10 MB, or about 90 bytes for each
+  channel that the peer names. The alternative is limits on `Receiver.new`, with a Damage for each.
 - **Does the stream have to match an existing format?** SPEC.md names none, so the package has its
   own. The idea is that of RTMP's chunk stream, but the bytes aren't RTMP's, whose fields would limit
   a message to 16 MB and a time to 32 bits.
@@ -32,9 +39,9 @@
   the events of the pieces that had begun by then, and before those of any later piece.
 - A new piece size is announced just before the first piece that uses it, so the receiver's
   `piece_size` can lag behind the sender's.
-- A channel that starts sending joins the back of the line. There are no priorities.
+- A channel that starts sending joins the back of the line, unless it's still there: one whose messages
+  were abandoned keeps its place until its turn comes. There are no priorities.
 - A message may be empty.
-- The receiver accepts a header or a number that's longer than it has to be, and ignores a notice that
-  abandons nothing. But it refuses a message's later piece if its header states or steps any field,
-  even to the value that it already has.
-- A ticket only means something to the Sender that returned it. Another may abandon the wrong message.
+- The receiver accepts a header or a number that's longer than it has to be, up to 10 bytes a number,
+  and ignores a notice that abandons nothing. But it refuses a message's later piece if its header
+  states or steps any field, even to the value that it already has.

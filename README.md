@@ -46,6 +46,8 @@ A channel and a kind are any u64. A time is any Int, in a unit of your choice, a
 | `is_idle()`, `queued_bytes` | Whether all has been sent, and how many bytes are still to be cut into pieces. |
 
 A piece has begun once `next_bytes` has returned its first byte, or that of the notice of its new size.
+Use a ticket only with the Sender that returned it, and drop your tickets when you reconnect. Another
+Sender may stop an unrelated message, and return true.
 
 | Receiver | What it does |
 |-|-|
@@ -62,12 +64,14 @@ about 3% of the connection, and if it needs more, it falls further behind until 
 such a series, set a piece size near that of its messages, or join several into one message.
 
 The package sets no limits. Both ends remember every channel that has been used, so reuse their
-numbers. If you don't trust the peer, call `next` until it's none after each `push`, and drop the
-connection when `held_bytes` or `channel_count()` is more than you allow.
+numbers. If you don't trust the peer, push a bounded amount at a time, call `next` until it's none
+after each `push`, and drop the connection when `held_bytes` or `channel_count()` is more than you
+allow. Each byte can complete an empty message, which takes about 80 bytes until it's read and isn't
+in `held_bytes`. Nor does `queued_bytes` show empty messages.
 
 ## The format
-The stream is a series of pieces and notices, with no checksum. Numbers are unsigned LEB128. A piece
-begins with one byte:
+The stream is a series of pieces and notices, with no checksum. Numbers are unsigned LEB128, of at
+most 64 bits and 10 bytes. A piece begins with one byte:
 
 | Bits | Meaning |
 |-|-|
@@ -88,8 +92,9 @@ with a kind, size, time and step of 0, and a message that has begun counts even 
 
 ## What's proved
 The first three hold for a real Sender and Receiver, after any series of calls on any channels, with
-any piece sizes, and wherever the stream is cut. proved_connection.stet joins the two ends and states
-them. They suppose that all of the sender's bytes reach the receiver in order, and no others do.
+any piece sizes, and wherever the stream is cut. proved_connection.stet joins the two ends, and it
+and sender.stet state them. They suppose that all of the sender's bytes reach the receiver in order,
+and no others do.
 
 - **Messages arrive once, whole and in order,** with their exact kinds and times. What `next` has
   returned on a channel is always the start of what was sent there and not stopped. It's all of it once
@@ -100,8 +105,8 @@ them. They suppose that all of the sender's bytes reach the receiver in order, a
   message still has a piece to be cut, and no other channel's messages, history or place in line changes.
 - **A message's wait is bounded.** While a channel has something to send, its next n pieces wait for at
   most n new pieces of each other channel, and for the one piece in progress. Each new piece is cut to
-  the size that was last set, and only once the caller has asked for more than was cut already. This
-  counts pieces, and not the notices between them.
+  the size that was last set, and only once the caller has asked for more than was cut already. The
+  bound counts pieces, and not the notices between them.
 - **The receiver reports just what its bytes mean,** even if no Sender wrote them: the same events in the
   same order, and then the same damage, however they're cut. reading.stet and the end of wire.stet say
   what bytes mean, and header.stet's claims say how a field is inherited. A later piece that states or
@@ -113,7 +118,6 @@ them. They suppose that all of the sender's bytes reach the receiver in order, a
   enough, for a byte or more, leaves the sender idle.
 - No bytes make `push` panic or loop forever, short of running out of memory, and `held_bytes` grows
   by no more than was pushed. Nor do `next`, `finish`, `next_bytes` or `abandon` panic.
-- Opening a message allocates nothing for its bytes, whatever size its header states.
 
 ## What's only tested
 - **That the claims' definition of the format is the one above.** tests/ runs both ends through generated
@@ -121,8 +125,9 @@ them. They suppose that all of the sender's bytes reach the receiver in order, a
   tries all the possible headers.
 - That the channels take their turns in exactly the plain sender's order, and that asking for the stream
   in other amounts gives the same bytes.
-- That the rest of `push` sets no memory aside either. The tests count what it allocates, and expect that
-  to be the same for any stated size, and in proportion to the bytes that have come.
+- That `push` sets no memory aside for the size that a header states. Only one of its steps,
+  `Inbox.begin_piece`, is proved not to allocate. The tests count what the whole call allocates, and expect
+  that to be the same for any stated size, and in proportion to the bytes that have come.
 - That `channel_count()` is right.
 - Speed and real sizes. test/large.sh runs a message of 256 MiB, five million short ones, and 500,000
   channels. test/growth.sh checks that no series of three calls gets slower as it's repeated.

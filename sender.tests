@@ -128,6 +128,13 @@ test "abandoning and sending again doesn't win a channel extra turns" {
   expect sender.next_bytes(everything) == [0x01, 0x02, 0x01]
 }
 
+test "a channel whose messages were abandoned keeps its place until its turn comes" {
+  var sender = Sender.new()
+  expect sender.abandon(sender.send(plain(1, "x")))
+  for channel in [2, 1] { sender.send(plain(u64(channel), "")) }
+  expect sender.next_bytes(everything) == [0x01, 0x02]
+}
+
 test "the sender says how much it has left" {
   var sender = Sender.new()
   sender.set_piece_size(2)

@@ -40,6 +40,7 @@ test "a frame that's cut short needs more bytes" (frame: Frame) {
 
 test "a number that's longer than it has to be is accepted" {
   expect read([0x0e, 0x83, 0x00]) == (:piece(Header.bare(3)), 3)
+  expect read(concat([[0x0e, 0x83], [0x80; 8], [0x00]])) == (:piece(Header.bare(3)), 11)
 }
 
 test "a number that doesn't fit is refused" {
