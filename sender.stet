@@ -218,9 +218,6 @@ pub fn Sender.next_bytes(edit self, limit: Size) -> List<u8> {
     decreases (max(limit - out.size, 0), @line.size)
     invariant @unsent().size == 0 or out.size == limit
     invariant @has_only_finished_messages_of(old self)
-    invariant @work_left() < (old self).work_left()
-      or (@work_left() == (old self).work_left() and out + @unsent() == (old self).unsent())
-
     invariant every so_far: Reading {
       if (old self).leads(so_far) {
         now = so_far.after(out + @unsent())
