@@ -11,18 +11,6 @@
   ticket stops the new message that has the same channel and count, and `abandon` returns true. That
   breaks rule 3. To tell, each Sender needs an identity: either `Sender.new` takes an id that the caller
   keeps unique, or it draws a random one, for which every importer has to grant a port.
-- **Should the receiver enforce limits itself?** It has none, and README.md tells the caller what to
-  watch. A caller that doesn't can be made to hold 770 MB by one push of 10 MB, or about 90 bytes for each
-  channel that the peer names. The alternative is limits on `Receiver.new`, with a Damage for each.
-- **Does the stream have to match an existing format?** SPEC.md names none, so the package has its
-  own. The idea is that of RTMP's chunk stream, but the bytes aren't RTMP's, whose fields would limit
-  a message to 16 MB and a time to 32 bits.
-- **What is "the shortest header"?** It's taken to be the fewest bytes that the format allows, given
-  what the piece's own channel said last. A header always names its channel.
-- **What happens to a message that's abandoned too late?** Once its last piece has begun to go out,
-  it arrives whole, and the sender says that it couldn't be abandoned. A piece that has a new size
-  begins with that size's notice, up to 10 bytes before its header. If the two were sent separately,
-  a caller that changed the size between very small writes could send nothing but notices.
 
 ## Rules that must always hold
 1. Every message that I send and don't abandon arrives once and whole, with its exact kind and time,
@@ -45,3 +33,9 @@
 - The receiver accepts a header or a number that's longer than it has to be, up to 10 bytes a number,
   and ignores a notice that abandons nothing. But it refuses a message's later piece if its header
   states or steps any field, even to the value that it already has.
+- The receiver has no limits of its own. They're the caller's job, as README.md describes.
+- The format is the package's own, and needn't match any other.
+- The shortest header is the fewest bytes that the format allows, given what the piece's own channel
+  said last. A header always names its channel.
+- A message can't be abandoned once its last piece, or the notice of that piece's size, has begun. It
+  arrives whole, and `abandon` returns false.
