@@ -14,6 +14,7 @@ pub type Ticket { channel: Channel, number: Int }
 type Lane { outbox: Outbox, is_in_line: Bool = false }
 
 pub type Sender {
+  connection: u64,
   // The bytes of messages that are still to be cut into pieces. The queue has no limit, so a
   // producer that's faster than the connection should wait while this is high.
   pub readonly queued_bytes: Size = 0,
@@ -37,10 +38,10 @@ pub type Sender {
     @line.items().count_of(channel) == if @lanes.get(channel)?.is_in_line == true { 1 } else { 0 }
   }
 
-pub fn Sender.new() -> Sender {
+pub fn Sender.new(connection: u64 = 0) -> Sender {
   claim result.leads(Reading {}) and result.is_idle()
 
-  Sender {}
+  Sender { connection }
 }
 
 // Queues a message behind the others on its channel.

@@ -156,3 +156,15 @@ test "an empty message keeps the sender busy, and an abandoned one doesn't" {
   expect not sender.is_idle()
   expect sender.abandon(ticket) and sender.is_idle()
 }
+
+test "another connection's ticket stops nothing" {
+  is_numbered = each(true, false)
+  var first = if is_numbered { Sender.new(1) } else { Sender.new() }
+  var second = Sender.new(if is_numbered { 2 } else { u64.max_value() })
+  ticket = first.send(plain(1, "old"))
+  second.send(plain(1, "new"))
+  expect not second.abandon(ticket)
+  expect second.queued_bytes == 3
+  expect second.next_bytes(everything) == concat([[0x41, 3], "new"])
+  expect first.abandon(ticket)
+}
