@@ -46,6 +46,15 @@ pub fn drain(edit sender: Sender, limit: Size) {
   }
 }
 
+// A ticket does nothing to a sender with another connection number, whatever either has done.
+pub fn misplace_ticket(edit issuer: Sender, message: Message, edit other: Sender) -> Bool {
+  proved require issuer.connection_number() != other.connection_number()
+
+  claim not result and identical(other, old other)
+
+  other.abandon(issuer.send(message))
+}
+
 // The two ends of a channel agree on what it said last, and on how far its open message has come.
 spec fn are_in_step(outbox: Outbox, inbox: Inbox) -> Bool {
   outbox.channel == inbox.channel

@@ -38,8 +38,11 @@ pub type Sender {
     @line.items().count_of(channel) == if @lanes.get(channel)?.is_in_line == true { 1 } else { 0 }
   }
 
+  claim every method { @connection == old @connection }
+
 pub fn Sender.new(connection: u64 = 0) -> Sender {
   claim result.leads(Reading {}) and result.is_idle()
+  claim result.connection == connection
 
   Sender { connection }
 }
@@ -332,6 +335,8 @@ internal spec fn Sender.work_left(self) -> Int {
 
   @lanes.values().sum(lane => lane.outbox.work_left())
 }
+
+internal spec fn Sender.connection_number(self) -> u64 { @connection }
 
 internal spec fn Sender.next_number(self) -> Int { @message_count }
 
