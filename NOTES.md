@@ -7,10 +7,6 @@
   256 bytes they're 13 ms late. The alternative is a turn of up to a piece size in bytes, however many
   messages that is. The format would stay the same, but rule 4 would count bytes and not pieces, and a
   lone short message could wait longer behind another series.
-- **Should a Sender refuse another Sender's ticket?** Today it can't tell: after a reconnection, an old
-  ticket stops the new message that has the same channel and count, and `abandon` returns true. That
-  breaks rule 3. To tell, each Sender needs an identity: either `Sender.new` takes an id that the caller
-  keeps unique, or it draws a random one, for which every importer has to grant a port.
 
 ## Rules that must always hold
 1. Every message that I send and don't abandon arrives once and whole, with its exact kind and time,
@@ -21,6 +17,8 @@
 5. I never get more bytes than I asked for, and it doesn't matter where the stream is cut into reads
    and writes, or when the piece size changes.
 6. No bytes from a peer can crash my receiver, or make it set memory aside for data that hasn't come.
+7. A ticket never stops a message on a Sender with another connection number. Keeping the numbers
+   different is the caller's job, and rule 3 depends on it.
 
 ## Other rules
 - The receiver hears of an abandoned message just when one of its pieces had begun. It hears once, after

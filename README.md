@@ -39,15 +39,32 @@ A channel and a kind are any u64. A time is any Int, in a unit of your choice, a
 
 | Sender | What it does |
 |-|-|
+| `Sender.new(connection)` | Makes a Sender with a connection number, which is any u64, and 0 if it's left out. |
 | `send(message)` | Queues a message behind the others on its channel, and returns a ticket. |
 | `next_bytes(limit)` | Returns the next `limit` bytes, or fewer if that's all. Nothing can overtake them, so ask only for what the connection can take now. |
-| `abandon(ticket)` | Stops a message and returns true, unless its last piece has begun or it's stopped already. |
+| `abandon(ticket)` | Stops a message and returns true, unless its last piece has begun, it's stopped already or the ticket is another connection's. |
 | `set_piece_size(size)` | Sets the size of the pieces that haven't begun. It starts at 1,024. |
 | `is_idle()`, `queued_bytes` | Whether all has been sent, and how many bytes are still to be cut into pieces. |
 
 A piece has begun once `next_bytes` has returned its first byte, or that of the notice of its new size.
-Use a ticket only with the Sender that returned it, and drop your tickets when you reconnect. Another
-Sender may stop an unrelated message, and return true.
+
+When you reconnect, give the new Sender a number that no earlier one had. For an old ticket, its
+`abandon` then returns false and changes nothing:
+
+```stet
+var connection: u64 = 0
+var sender = Sender.new(connection)
+ticket = sender.send(upload)
+
+// The connection is lost, and you open another.
+connection += 1
+sender = Sender.new(connection)
+sender.send(greeting)
+was_stopped = sender.abandon(ticket)  // This is false, and the greeting goes out.
+```
+
+Keeping the numbers different is your job. **Senders with the same number can't tell their tickets
+apart,** so one may stop an unrelated message, and return true. The number never enters the stream.
 
 | Receiver | What it does |
 |-|-|
@@ -102,7 +119,10 @@ and no others do.
   `next` never fails.
 - **Abandoning costs just that message.** If it had begun, it's reported as `:abandoned`, once and in
   its place on its channel. Otherwise nothing is heard of it. `abandon` returns true just when the
-  message still has a piece to be cut, and no other channel's messages, history or place in line changes.
+  ticket has this Sender's number and its message still has a piece to be cut. No other channel's
+  messages, history or place in line changes.
+- **A ticket does nothing to a Sender with another connection number.** `abandon` returns false, and
+  leaves that Sender as it was.
 - **A message's wait is bounded.** While a channel has something to send, its next n pieces wait for at
   most n new pieces of each other channel, and for the one piece in progress. Each new piece is cut to
   the size that was last set, and only once the caller has asked for more than was cut already. The
@@ -128,6 +148,6 @@ and no others do.
 - That `push` sets no memory aside for the size that a header states. Only one of its steps,
   `Inbox.begin_piece`, is proved not to allocate. The tests count what the whole call allocates, and expect
   that to be the same for any stated size, and in proportion to the bytes that have come.
-- That `channel_count()` is right.
+- That `channel_count()` is right, and that `Sender.new()` has the number 0.
 - Speed and real sizes. test/large.sh runs a message of 256 MiB, five million short ones, and 500,000
   channels. test/growth.sh checks that no series of three calls gets slower as it's repeated.

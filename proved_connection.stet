@@ -35,10 +35,10 @@ pub type Connection {
     waits_fairly(@sender, @settled().turns, @before_wait.size, other, @watched)
   }
 
-pub fn Connection.new(watched: Channel) -> Connection {
+pub fn Connection.new(number: u64, watched: Channel) -> Connection {
   Connection {
     watched,
-    sender: Sender.new(),
+    sender: Sender.new(number),
     in_flight: [],
     receiver: Receiver.new(),
     pushed: proof_only([]),

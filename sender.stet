@@ -7,8 +7,8 @@ import ./outbox { Outbox }
 import ./reading { Reading, Report, Track, Turn }
 import ./wire { PieceSize }
 
-// Names a message, so that it can be abandoned. Use it only with the Sender that it came from.
-pub type Ticket { channel: Channel, number: Int }
+// Names a message, so that it can be abandoned. A Sender with another connection number refuses it.
+pub type Ticket { connection: u64, channel: Channel, number: Int }
 
 // A channel keeps its place in line when its messages are abandoned, so it may have none to send.
 type Lane { outbox: Outbox, is_in_line: Bool = false }
@@ -40,6 +40,8 @@ pub type Sender {
 
   claim every method { @connection == old @connection }
 
+// Give each connection's Sender its own number, since those that share one can't tell their tickets
+// apart. The number never enters the stream.
 pub fn Sender.new(connection: u64 = 0) -> Sender {
   claim result.leads(Reading {}) and result.is_idle()
   claim result.connection == connection
@@ -49,7 +51,7 @@ pub fn Sender.new(connection: u64 = 0) -> Sender {
 
 // Queues a message behind the others on its channel.
 pub fn Sender.send(edit self, take message: Message) -> ignorable Ticket {
-  claim result.channel == (old message).channel
+  claim result.connection == @connection and result.channel == (old message).channel
   claim @pending(result.channel)
     == (old self).pending(result.channel) + [Entry { key: result.number, value: old message }]
 
@@ -73,7 +75,7 @@ pub fn Sender.send(edit self, take message: Message) -> ignorable Ticket {
   }
 
   channel = message.channel
-  ticket = Ticket { channel, number: @message_count }
+  ticket = Ticket { connection: @connection, channel, number: @message_count }
   edit lane = @lanes.get_or_insert_by(channel, () => Lane { outbox: Outbox.new(channel) })
   @queued_bytes = Size.of(@queued_bytes + message.body.size) else panic("the queue fits in memory")
   if lane.outbox.is_empty() { @busy_count += 1 }
@@ -89,13 +91,16 @@ pub fn Sender.send(edit self, take message: Message) -> ignorable Ticket {
 }
 
 // Gives up a message, and returns true if that stopped it. It's false if the message's last piece
-// has begun, in which case it arrives whole, or if it had been abandoned already. A piece that has
-// a new size begins with the notice of that size.
+// has begun, in which case it arrives whole, if it had been abandoned already, or if the ticket is
+// another connection's. A piece that has a new size begins with the notice of that size.
 pub fn Sender.abandon(edit self, ticket: Ticket) -> Bool {
   claim never panics
 
+  spec is_ours = ticket.connection == old @connection
+  claim is_ours or identical(self, old self)
+
   spec before = (old self).pending(ticket.channel)
-  claim if before.find_where(entry => entry.key == ticket.number) is some(index) {
+  claim if is_ours and before.find_where(entry => entry.key == ticket.number) is some(index) {
     result and @pending(ticket.channel) == before.without(index)
   } else {
     not result and @pending(ticket.channel) == before
@@ -105,8 +110,9 @@ pub fn Sender.abandon(edit self, ticket: Ticket) -> Bool {
   claim every so_far: Reading {
     if (old self).leads(so_far) {
       was = (old self).settled(so_far)
-      has_begun =
-        before.first()?.key == ticket.number and was.track(ticket.channel).body is not none
+      has_begun = is_ours
+        and before.first()?.key == ticket.number
+        and was.track(ticket.channel).body is not none
       @leads(so_far)
         and @settled(so_far).turns == was.turns
         and @settled(so_far).reports
@@ -123,6 +129,7 @@ pub fn Sender.abandon(edit self, ticket: Ticket) -> Bool {
   claim @backlog.unsent() == old @backlog.unsent()
     or @backlog.unsent() == old @backlog.unsent() + wire.encoding(:abandon(ticket.channel))
 
+  if ticket.connection != @connection { return false }
   edit lane = @lanes.get(ticket.channel) else return false
 
   // A piece that has begun has to be finished, or the receiver would take the next header for its

@@ -168,3 +168,19 @@ test "another connection's ticket stops nothing" {
   expect second.next_bytes(everything) == concat([[0x41, 3], "new"])
   expect first.abandon(ticket)
 }
+
+test "a sender has the number 0 unless it's given another" {
+  var unnumbered = Sender.new(), zero = Sender.new(0)
+  zero.send(plain(1, "new"))
+  expect zero.abandon(unnumbered.send(plain(1, "old")))
+}
+
+test "the connection number never enters the stream" (connection: u64, messages: List<Message>) {
+  var numbered = Sender.new(connection), unnumbered = Sender.new()
+  for message in messages {
+    numbered.send(message)
+    unnumbered.send(message)
+  }
+
+  expect numbered.next_bytes(everything) == unnumbered.next_bytes(everything)
+}
