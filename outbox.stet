@@ -2,7 +2,7 @@
 import sorted { Entry, SortedMap }
 import ./header { Header, History, Label }
 import ./message { Channel, Message }
-import ./reading { Reading, Report, Track, Turn }
+import ./reading { Piece, Reading, Report, Track }
 import ./wire { PieceSize }
 
 // A message whose first `offset` bytes have been cut into pieces.
@@ -205,7 +205,7 @@ pub spec fn Outbox.track_after_piece(self, piece_size: PieceSize) -> Track {
 
 // A piece is read as the next bytes of the oldest pending message, and the last one reports that
 // message exactly as it was queued.
-pub spec fn Outbox.after_turn(self, was: Reading, piece_size: PieceSize) -> Reading {
+pub spec fn Outbox.after_piece(self, was: Reading, piece_size: PieceSize) -> Reading {
   oldest = @pending().first() else return was
   Reading {
     ..was,
@@ -214,7 +214,7 @@ pub spec fn Outbox.after_turn(self, was: Reading, piece_size: PieceSize) -> Read
     } else {
       was.reports
     },
-    turns: was.turns + [Turn { channel: @channel, piece_size }],
+    pieces: was.pieces + [Piece { channel: @channel, piece_size }],
     piece_size,
     tracks: reading.with_track(was.tracks, @track_after_piece(piece_size)),
   }
@@ -225,7 +225,7 @@ pub proof fn piece_is_read(outbox: Outbox, so_far: Reading) {
   require so_far.track(outbox.channel) == outbox.track()
 
   spec size = so_far.piece_size
-  claim so_far.after(outbox.next_piece(size)) == outbox.after_turn(so_far, size)
+  claim so_far.after(outbox.next_piece(size)) == outbox.after_piece(so_far, size)
 
   if outbox.shortest_header() is some(header) {
     content = outbox.next_content(size)

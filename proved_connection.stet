@@ -3,7 +3,7 @@
 part of proved
 
 import ./message { Event }
-import ./reading { Reading, Report, Turn }
+import ./reading { Piece, Reading, Report }
 import ./receiver { Receiver }
 import ./sender { Sender, Ticket }
 
@@ -19,7 +19,7 @@ pub type Connection {
   heard: ProofOnly<List<Report>>,  // All that its `next` has returned.
   owed: ProofOnly<List<Owed>>,     // The watched channel's messages, in the order of sending.
   // The pieces that had begun when the wait was last timed from.
-  before_wait: ProofOnly<List<Turn>>,
+  before_wait: ProofOnly<List<Piece>>,
 }
   claim @receiver.follows(Reading { ..@received(), returned_count: @heard.size })
   claim @heard.is_prefix_of(@received().reports)
@@ -30,9 +30,9 @@ pub type Connection {
   // At most n new pieces of any other channel come before the watched channel's nth, and at
   // most one piece that isn't new.
   claim @sender.pieces_in_progress(@sent()) <= 1
-  claim @before_wait.is_prefix_of(@settled().turns)
+  claim @before_wait.is_prefix_of(@settled().pieces)
   claim every other: Channel {
-    waits_fairly(@sender, @settled().turns, @before_wait.size, other, @watched)
+    waits_fairly(@sender, @settled().pieces, @before_wait.size, other, @watched)
   }
 
 pub fn Connection.new(number: u64, watched: Channel) -> Connection {
@@ -49,12 +49,12 @@ pub fn Connection.new(number: u64, watched: Channel) -> Connection {
 }
 
 // The wait is timed from when the channel last got something to send, or from any later moment.
-pub fn Connection.time_from_now(edit self) { @before_wait = proof_only(@settled().turns) }
+pub fn Connection.time_from_now(edit self) { @before_wait = proof_only(@settled().pieces) }
 
 pub fn Connection.send(edit self, message: Message) -> Ticket {
   if message.channel == @watched {
     @before_wait =
-      proof_only(if @sender.is_waiting(@watched) { @before_wait } else { @settled().turns })
+      proof_only(if @sender.is_waiting(@watched) { @before_wait } else { @settled().pieces })
   }
 
   ticket = @sender.send(message)
@@ -88,11 +88,11 @@ spec fn stopped(owed: [Owed], number: Int, has_begun: Bool) -> List<Owed> {
 pub fn Connection.set_piece_size(edit self, size: PieceSize) { @sender.set_piece_size(size) }
 
 pub fn Connection.write(edit self, limit: Size) {
-  spec was = @settled().turns
+  spec was = @settled().pieces
   spec sent = @sent()
   spec start = @before_wait.size
   bytes = @sender.next_bytes(limit)
-  spec now = @sender.settled(sent.after(bytes)).turns
+  spec now = @sender.settled(sent.after(bytes)).pieces
   prove sent.after(bytes) == Reading {}.after(@pushed + (@in_flight + bytes))
   prove every other: Channel { waits_fairly(@sender, now, start, other, @watched) } by {
     wait_goes_on(@sender, now, old @sender, was, start, other, @watched)
@@ -132,16 +132,18 @@ pub fn Connection.next(edit self) -> Event? {
 // still waiting for.
 spec fn waits_fairly(
   sender: Sender,
-  turns: [Turn],
+  pieces: [Piece],
   start: Int,
   other: Channel,
   channel: Channel,
 ) -> Bool {
-  0 <= start <= turns.size
-    and (every i in start..turns.size {
-      if turns[i].channel == channel { reading.extra_turns(turns[start..i], other, channel) <= 1 }
+  0 <= start <= pieces.size
+    and (every i in start..pieces.size {
+      if pieces[i].channel == channel {
+        reading.extra_pieces(pieces[start..i], other, channel) <= 1
+      }
     })
-    and if sender.is_waiting(channel) { sender.lead(turns[start..], other, channel) <= 1 }
+    and if sender.is_waiting(channel) { sender.lead(pieces[start..], other, channel) <= 1 }
 }
 
 spec fn Connection.heard_on_watched(self) -> List<Report> {
@@ -167,9 +169,9 @@ spec fn are_numbered(owed: [Owed], sender: Sender, channel: Channel) -> Bool {
 
 proof fn wait_goes_on(
   later: Sender,
-  now: [Turn],
+  now: [Piece],
   earlier: Sender,
-  was: [Turn],
+  was: [Piece],
   start: Int,
   other: Channel,
   channel: Channel,

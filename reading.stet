@@ -34,11 +34,11 @@ pub spec fn Report.abandoned(message: Message) -> Report {
 pub spec data Track { channel: Channel, history: History = History {}, body: List<u8>? = none }
 
 // A piece whose header has been read, and the piece size that it was read with.
-pub spec data Turn { channel: Channel, piece_size: PieceSize }
+pub spec data Piece { channel: Channel, piece_size: PieceSize }
 
 // How many more of the pieces are the other channel's than this one's.
-pub spec fn extra_turns(turns: [Turn], other: Channel, channel: Channel) -> Int {
-  turns.count(turn => turn.channel == other) - turns.count(turn => turn.channel == channel)
+pub spec fn extra_pieces(pieces: [Piece], other: Channel, channel: Channel) -> Int {
+  pieces.count(piece => piece.channel == other) - pieces.count(piece => piece.channel == channel)
 }
 
 // A piece that still lacks some bytes.
@@ -47,7 +47,7 @@ pub spec data Rest { channel: Channel, remaining: Int }
 pub spec data Reading {
   reports: List<Report> = [],  // Every event so far.
   returned_count: Int = 0,     // How many of them a Receiver's `next` has returned.
-  turns: List<Turn> = [],      // Every piece so far.
+  pieces: List<Piece> = [],    // Every piece so far.
   piece_size: PieceSize = 1024,
   tracks: List<Track> = [],
   piece: Rest? = none,
@@ -102,7 +102,7 @@ pub spec fn Reading.after_header(self, header: Header) -> Reading {
   body = @track(channel).body else []
   begun = Reading {
     ..self,
-    turns: @turns + [Turn { channel, piece_size: @piece_size }],
+    pieces: @pieces + [Piece { channel, piece_size: @piece_size }],
     tracks: with_track(@tracks, Track { channel, history, body }),
   }
 
@@ -148,7 +148,7 @@ pub spec fn Reading.reports_on(self, channel: Channel) -> List<Report> {
 }
 
 pub spec fn Reading.whole_pieces(self) -> Int {
-  @turns.size - if @piece is none { 0 } else { 1 }
+  @pieces.size - if @piece is none { 0 } else { 1 }
 }
 
 pub spec fn Reading.is_between_frames(self) -> Bool {

@@ -4,7 +4,7 @@ part proofs/sender
 import sorted { Entry }
 import ./message { Channel, Message }
 import ./outbox { Outbox }
-import ./reading { Reading, Report, Track, Turn }
+import ./reading { Piece, Reading, Report, Track }
 import ./wire { PieceSize }
 
 // Names a message, so that it can be abandoned. A Sender with another connection number refuses it.
@@ -114,7 +114,7 @@ pub fn Sender.abandon(edit self, ticket: Ticket) -> Bool {
         and before.first()?.key == ticket.number
         and was.track(ticket.channel).body is not none
       @leads(so_far)
-        and @settled(so_far).turns == was.turns
+        and @settled(so_far).pieces == was.pieces
         and @settled(so_far).reports
           == was.reports + if has_begun { [Report.abandoned(before[0].value)] } else { [] }
     }
@@ -200,9 +200,9 @@ pub fn Sender.next_bytes(edit self, limit: Size) -> List<u8> {
   claim every so_far: Reading {
     if (old self).leads(so_far) {
       @takes_fair_turns(
-        @settled(so_far.after(result)).turns,
+        @settled(so_far.after(result)).pieces,
         old self,
-        (old self).settled(so_far).turns,
+        (old self).settled(so_far).pieces,
       )
     }
   }
@@ -235,13 +235,13 @@ pub fn Sender.next_bytes(edit self, limit: Size) -> List<u8> {
         was = (old self).settled(so_far)
         @is_in_step(now)
           and @keeps_promises(now, old self, was)
-          and @takes_fair_turns(now.turns, old self, was.turns)
+          and @takes_fair_turns(now.pieces, old self, was.pieces)
       }
     }
 
     invariant every so_far: Reading {
       if (old self).leads(so_far) and (old self).pieces_in_progress(so_far) <= 1 {
-        so_far.after(out + @unsent()).turns.size
+        so_far.after(out + @unsent()).pieces.size
           <= so_far.after(out[..min(limit, out.size)]).whole_pieces() + 1
       }
     }
@@ -283,8 +283,8 @@ fn Sender.take_turn(edit self, edit out: List<u8>) {
     if (old self).is_in_step(so_far.after(old out)) {
       @is_in_step(so_far.after(out))
         and @keeps_promises(so_far.after(out), old self, so_far.after(old out))
-        and @takes_fair_turns(so_far.after(out).turns, old self, so_far.after(old out).turns)
-        and so_far.after(out).turns.size <= so_far.after(old out).turns.size + 1
+        and @takes_fair_turns(so_far.after(out).pieces, old self, so_far.after(old out).pieces)
+        and so_far.after(out).pieces.size <= so_far.after(old out).pieces.size + 1
     }
   }
 
@@ -334,7 +334,7 @@ internal spec fn Sender.settled(self, so_far: Reading) -> Reading { so_far.after
 
 // How many pieces have been cut, and haven't been returned in full.
 internal spec fn Sender.pieces_in_progress(self, so_far: Reading) -> Int {
-  @settled(so_far).turns.size - so_far.whole_pieces()
+  @settled(so_far).pieces.size - so_far.whole_pieces()
 }
 
 internal spec fn Sender.work_left(self) -> Int {
@@ -368,9 +368,9 @@ internal spec fn Sender.promised(self, settled: Reading, channel: Channel) -> Li
 
 // Every channel is promised the same events as earlier, and new pieces have the size that was set.
 internal spec fn Sender.keeps_promises(self, now: Reading, earlier: Sender, was: Reading) -> Bool {
-  was.turns.is_prefix_of(now.turns)
-    and (every i in was.turns.size..now.turns.size {
-      now.turns[i].piece_size == earlier.piece_size
+  was.pieces.is_prefix_of(now.pieces)
+    and (every i in was.pieces.size..now.pieces.size {
+      now.pieces[i].piece_size == earlier.piece_size
     })
     and every channel: Channel { @promised(now, channel) == earlier.promised(was, channel) }
 }
@@ -385,14 +385,19 @@ internal spec fn Sender.has_only_finished_messages_of(self, earlier: Sender) -> 
 
 // While a channel waits, no other one's lead over it grows: neither by now, nor by the start of any
 // of its own pieces.
-internal spec fn Sender.takes_fair_turns(self, now: [Turn], earlier: Sender, was: [Turn]) -> Bool {
+internal spec fn Sender.takes_fair_turns(
+  self,
+  now: [Piece],
+  earlier: Sender,
+  was: [Piece],
+) -> Bool {
   every channel: Channel {
     every other: Channel {
       lead = earlier.lead(was, other, channel)
       (if @is_waiting(channel) { @lead(now, other, channel) <= lead })
         and every i in was.size..now.size {
           if now[i].channel == channel {
-            earlier.is_waiting(channel) and reading.extra_turns(now[..i], other, channel) <= lead
+            earlier.is_waiting(channel) and reading.extra_pieces(now[..i], other, channel) <= lead
           }
         }
     }
@@ -400,8 +405,8 @@ internal spec fn Sender.takes_fair_turns(self, now: [Turn], earlier: Sender, was
 }
 
 // How many more pieces the other channel has had, and one more if its next turn comes first.
-internal spec fn Sender.lead(self, turns: [Turn], other: Channel, channel: Channel) -> Int {
-  reading.extra_turns(turns, other, channel) + if @is_ahead(other, channel) { 1 } else { 0 }
+internal spec fn Sender.lead(self, pieces: [Piece], other: Channel, channel: Channel) -> Int {
+  reading.extra_pieces(pieces, other, channel) + if @is_ahead(other, channel) { 1 } else { 0 }
 }
 
 internal spec fn Sender.is_waiting(self, channel: Channel) -> Bool { @pending(channel).size > 0 }

@@ -110,7 +110,7 @@ pub proof fn reads_piece(so_far: Reading, header: Header, history: History, cont
 
   spec begun = Reading {
     ..so_far,
-    turns: so_far.turns + [Turn { channel, piece_size: so_far.piece_size }],
+    pieces: so_far.pieces + [Piece { channel, piece_size: so_far.piece_size }],
     tracks: with_track(so_far.tracks, Track { channel, history, body: held }),
   }
 

@@ -3,7 +3,7 @@ part of sender
 proof fn turn_is_read(cutter: Outbox, was: Reading, size: PieceSize) {
   spec bytes = turn_bytes(cutter, was.piece_size, size)
   claim if was.is_between_frames() and was.track(cutter.channel) == cutter.track() {
-    was.after(bytes) == cutter.after_turn(was, size)
+    was.after(bytes) == cutter.after_piece(was, size)
   }
 
   if not cutter.is_empty()
@@ -58,8 +58,8 @@ proof fn turn_keeps_rules(later: Sender, earlier: Sender) {
     if earlier.is_in_step(was) {
       later.is_in_step(was.after(added))
         and later.keeps_promises(was.after(added), earlier, was)
-        and later.takes_fair_turns(was.after(added).turns, earlier, was.turns)
-        and was.after(added).turns.size <= was.turns.size + 1
+        and later.takes_fair_turns(was.after(added).pieces, earlier, was.pieces)
+        and was.after(added).pieces.size <= was.pieces.size + 1
     }
   } by {
     turn_is_read(cutter, was, earlier.piece_size)
@@ -71,7 +71,7 @@ proof fn turn_keeps_rules(later: Sender, earlier: Sender) {
 proof fn turn_keeps_promises(later: Sender, earlier: Sender, was: Reading) {
   require later.is_one_turn_after(earlier)
 
-  spec now = earlier.first_outbox().after_turn(was, earlier.piece_size)
+  spec now = earlier.first_outbox().after_piece(was, earlier.piece_size)
   claim if earlier.is_in_step(was) {
     later.is_in_step(now) and later.keeps_promises(now, earlier, was)
   }
@@ -80,8 +80,8 @@ proof fn turn_keeps_promises(later: Sender, earlier: Sender, was: Reading) {
 proof fn turn_is_fair(later: Sender, earlier: Sender, was: Reading) {
   require later.is_one_turn_after(earlier)
 
-  spec now = earlier.first_outbox().after_turn(was, earlier.piece_size)
-  claim later.takes_fair_turns(now.turns, earlier, was.turns)
+  spec now = earlier.first_outbox().after_piece(was, earlier.piece_size)
+  claim later.takes_fair_turns(now.pieces, earlier, was.pieces)
 
   line = earlier.line.items()
   joins_behind(line[1..], line[0])
