@@ -244,3 +244,30 @@ test "a steady series keeps up beside a large transfer only if the pieces are sm
   expect longest_voice_wait(256, 10_000) < 20
   expect longest_voice_wait(1024, 10_000) > 1500
 }
+
+// How late each voice message arrives, beside some uploads, on a link of 125 bytes a millisecond.
+fn voice_delays(uploads: Int) -> List<Int> {
+  var sender = Sender.new(), receiver = Receiver.new(), delays = List<Int>()
+  for channel in 1..=uploads {
+    sender.send(Message { ..marked(channel, 1_300_000), kind: 9 })
+  }
+
+  for now in 0..10_000 {
+    if now % 20 == 0 {
+      sender.send(Message { ..marked(0, 160), kind: 8, time: now })
+    }
+
+    receiver.push(sender.next_bytes(125))
+    while receiver.next() is some(:message(message)) {
+      if message.channel == 0 { delays.push(now + 1 - message.time) }
+    }
+  }
+
+  delays
+}
+
+test "voice stays within a tenth of a second beside several uploads" {
+  (uploads, worst) = each((3, 35), (8, 76))
+  delays = voice_delays(uploads)
+  expect (delays.size, delays.max()) == (500, worst)
+}
