@@ -271,3 +271,27 @@ test "voice stays within a tenth of a second beside several uploads" {
   delays = voice_delays(uploads)
   expect (delays.size, delays.max()) == (500, worst)
 }
+
+// Any two turns in a row of a busy channel come to more than the piece size, however its bytes are
+// divided into messages.
+test "a series gets at least half the bytes that an upload does" (pattern: List<u8>, pick: Pick) {
+  piece_size = 10 * pick + 1
+  var sender = Sender.new()
+  sender.set_piece_size(piece_size)
+  for _ in 0..10 {
+    for size in pattern { sender.send(marked(0, size)) }
+  }
+
+  var alone = copy sender
+  series_size = alone.next_bytes(1 << 40).size
+  upload = marked(1, 2 * series_size + piece_size + 1)
+  sender.send(upload)
+
+  var receiver = Receiver.new()
+  receiver.push(sender.next_bytes(1 << 40))
+  for _ in 0..10 * pattern.size {
+    expect receiver.next() is some(:message(message)) and message.channel == 0
+  }
+
+  expect receiver.next() == :message(upload)
+}

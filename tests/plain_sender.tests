@@ -12,6 +12,7 @@ pub type PlainSender {
   queue: List<Queued> = [],
   begun: List<Message> = [],
   line: List<u64> = [],
+  turn: List<u8> = [],  // The pieces of the first channel's turn, if it has begun.
   unsent: List<u8> = [],
   returned_size: Int = 0,
   due: List<Due> = [],
@@ -44,9 +45,12 @@ pub fn PlainSender.is_idle(self) -> Bool { @queue.is_empty() and @unsent.is_empt
 
 pub fn PlainSender.next_bytes(edit self, limit: Int) -> List<u8> {
   while @unsent.size < limit and not @line.is_empty() {
-    channel = @line.remove(0)
-    if @queue.find_where(queued => queued.message.channel == channel) is some(index) { @cut(index) }
-    if @queue.any(queued => queued.message.channel == channel) { @line.push(channel) }
+    if @next_in_turn() is some(index) {
+      @cut(index)
+      if @next_in_turn() is none { @end_turn() }
+    } else {
+      @end_turn()
+    }
   }
 
   rest = @unsent.split_off(min(limit, @unsent.size))
@@ -64,20 +68,40 @@ fn PlainSender.owe(edit self, event: Event) {
   @due.push(Due { end: @returned_size + @unsent.size, event })
 }
 
+// Finds the first channel's next message, if its next piece can be part of the turn.
+fn PlainSender.next_in_turn(self) -> Int? {
+  index = try @queue.find_where(queued => queued.message.channel == @line[0])
+  if @turn.is_empty() or (@turn + @next_piece(index)).size <= @piece_size { index } else { none }
+}
+
+fn PlainSender.end_turn(edit self) {
+  @turn = []
+  channel = @line.remove(0)
+  if @queue.any(queued => queued.message.channel == channel) { @line.push(channel) }
+}
+
+fn PlainSender.next_piece(self, index: Int) -> List<u8> {
+  Queued { message, has_begun, offset, .. } = @queue[index]
+  opening = if has_begun {
+    header(message.channel, 0, [])
+  } else {
+    first_header(message, @begun.filter(other => other.channel == message.channel))
+  }
+
+  concat([opening, message.body[offset..].first_items(@piece_size)])
+}
+
 fn PlainSender.cut(edit self, index: Int) {
   if @announced_size != @piece_size { @unsent += concat([[0x0f], varint(@piece_size)]) }
   @announced_size = @piece_size
 
-  Queued { number, message, has_begun, offset } = copy @queue[index]
-  if has_begun {
-    @unsent += header(message.channel, 0, [])
-  } else {
-    @unsent += first_header(message, @begun.filter(other => other.channel == message.channel))
-    @begun.push(message)
-  }
+  piece = @next_piece(index)
+  @unsent += piece
+  @turn += piece
 
+  Queued { number, message, has_begun, offset } = copy @queue[index]
+  if not has_begun { @begun.push(message) }
   end = min(offset + @piece_size, message.body.size)
-  @unsent.extend(message.body[offset..end])
   @queue[index] = Queued { number, message, has_begun: true, offset: end }
   if end == message.body.size {
     @queue.remove(index)
