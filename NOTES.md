@@ -1,24 +1,22 @@
 # Notes
 
 ## Open questions about the spec
-- **Should a large transfer be able to hold up a series of short messages?** Today it can, since a turn
-  is one piece and a short message uses up a whole turn. At 50 kB/s, 160 bytes of voice every 20 ms are
-  16 s late after 100 s beside one transfer, though they need a sixth of the connection. With pieces of
-  256 bytes they're 13 ms late. The alternative is a turn of up to a piece size in bytes, however many
-  messages that is. The format would stay the same, but rule 4 would count bytes and not pieces, and a
-  lone short message could wait longer behind another series.
+None.
 
 ## Rules that must always hold
 1. Every message that I send and don't abandon arrives once and whole, with its exact kind and time,
    and in order with the others on its channel.
 2. No piece has a longer header than the receiver needs.
 3. Abandoning a message costs me that message and no other, and no part of it arrives as a message.
-4. My short message waits for at most one new piece of each other channel, for each piece of its own.
+4. For each piece of its own, my message waits for at most one turn of each other channel, besides the
+   piece in progress.
 5. I never get more bytes than I asked for, and it doesn't matter where the stream is cut into reads
    and writes, or when the piece size changes.
 6. No bytes from a peer can crash my receiver, or make it set memory aside for data that hasn't come.
 7. A ticket never stops a message on a Sender with another connection number. Keeping the numbers
    different is the caller's job, and rule 3 depends on it.
+8. A turn is one piece, or several that come to at most the piece size with their headers. It never
+   ends while the channel's next queued piece fits.
 
 ## Other rules
 - The receiver hears of an abandoned message just when one of its pieces had begun. It hears once, after
@@ -27,6 +25,8 @@
   `piece_size` can lag behind the sender's.
 - A channel that starts sending joins the back of the line, unless it's still there: one whose messages
   were abandoned keeps its place until its turn comes. There are no priorities.
+- A turn whose remaining messages are abandoned goes on until a byte beyond those already cut is asked
+  for, even though the sender may be idle. A message that's sent on its channel before then can join it.
 - A message may be empty.
 - The receiver accepts a header or a number that's longer than it has to be, up to 10 bytes a number,
   and ignores a notice that abandons nothing. But it refuses a message's later piece if its header

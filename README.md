@@ -73,12 +73,14 @@ apart,** so one may stop an unrelated message, and return true. The number never
 | `finish()` | Fails if the stream is damaged, or has ended inside a header or a message. |
 | `held_bytes`, `channel_count()` | The bytes of incomplete messages, and how many channels have been used. |
 
-A short message waits for the rest of the piece in progress, and for one piece of each other busy
+A short message waits for the rest of the piece in progress, and for one turn of each other busy
 channel. On its own channel it waits for all that's ahead of it, so give large transfers their own.
 
-**A turn is one piece, however short.** So beside a large transfer, a channel of 32-byte messages gets
-about 3% of the connection, and if it needs more, it falls further behind until the transfer ends. For
-such a series, set a piece size near that of its messages, or join several into one message.
+**A turn is measured in bytes,** so a series of short messages keeps moving beside a large transfer.
+A turn's first piece always goes. The channel's next piece joins it if the turn's pieces then come to at
+most the piece size, counting their headers but no notices. If there's no next piece or it doesn't fit,
+the turn ends, and its unused bytes aren't saved. That's judged when a piece is cut, and again when the
+next one's first byte is asked for, by the message that's then next and the piece size that's then set.
 
 The package sets no limits. Both ends remember every channel that has been used, so reuse their
 numbers. If you don't trust the peer, push a bounded amount at a time, call `next` until it's none

@@ -74,6 +74,25 @@ pub fn Outbox.abandon(edit self, number: Int, edit out: List<u8>) -> Size? {
   started.body.size - started.offset
 }
 
+// Returns a turn's size once the next piece has joined it, or none if there's no piece or it
+// doesn't fit. Headers count, so only a turn that hasn't begun has a size of 0, and any piece may
+// begin it.
+pub fn Outbox.turn_with_piece(self, turn_size: Int, piece_size: PieceSize) -> Int? {
+  size = turn_size + try @next_piece_size(piece_size)
+  if turn_size == 0 or size <= piece_size { size } else { none }
+}
+
+fn Outbox.next_piece_size(self, piece_size: PieceSize) -> Int? {
+  if @started is some(started) {
+    return wire.header_size(Header.bare(@channel))
+      + min(piece_size, started.body.size - started.offset)
+  }
+
+  Message { kind, time, body, .. } = (try @waiting.first()).value
+  header = @history.shorten(@channel, Label { kind, size: body.size, time })
+  wire.header_size(header) + min(piece_size, body.size)
+}
+
 // Appends the next piece, if there is one, and returns how many of a message's bytes it holds.
 pub fn Outbox.write_piece(edit self, edit out: List<u8>, piece_size: PieceSize) -> Size {
   spec before = old self

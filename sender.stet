@@ -22,7 +22,8 @@ pub type Sender {
   announced_size: PieceSize = wire.default_piece_size,  // The piece size that the receiver knows.
   lanes: Map<Channel, Lane> = Map(),
   line: Deque<Channel> = Deque(),  // The channels that are waiting for a turn, each just once.
-  busy_count: Int = 0,             // How many of them have something to send.
+  busy_count: Int = 0,  // How many of them have something to send.
+  turn_size: Size = 0,  // The bytes of the first one's turn so far, or 0 if it hasn't begun.
   message_count: Int = 0,
   backlog: Backlog = Backlog {},
 }
@@ -209,7 +210,7 @@ pub fn Sender.next_bytes(edit self, limit: Size) -> List<u8> {
 
   // No piece is cut before it's needed, since a new message would have to wait for it, and it could
   // no longer be abandoned.
-  claim before Sender.take_turn(_, gathered) { gathered.size < limit }
+  claim before Sender.advance_turn(_, gathered) { gathered.size < limit }
   claim every so_far: Reading {
     if (old self).leads(so_far) and (old self).pieces_in_progress(so_far) <= 1 {
       @pieces_in_progress(so_far.after(result)) <= 1
@@ -247,7 +248,7 @@ pub fn Sender.next_bytes(edit self, limit: Size) -> List<u8> {
     }
 
     spec start = out
-    @take_turn(edit out)
+    @advance_turn(edit out)
     spec shown = out[start.size..min(limit, out.size)]
     prove start + shown == out[..min(limit, out.size)]
     prove every so_far: Reading {
@@ -263,9 +264,9 @@ pub fn Sender.next_bytes(edit self, limit: Size) -> List<u8> {
   out
 }
 
-// Appends the first channel's next piece, and sends the channel to the back of the line if it has
-// more.
-fn Sender.take_turn(edit self, edit out: List<u8>) {
+// Appends the first channel's next piece if it fits in that channel's turn, and ends the turn
+// unless another would fit too.
+fn Sender.advance_turn(edit self, edit out: List<u8>) {
   require not @line.is_empty()
 
   // It adds just a piece with the shortest header, and a notice if the piece size has changed.
@@ -288,17 +289,29 @@ fn Sender.take_turn(edit self, edit out: List<u8>) {
     }
   }
 
-  channel = @line.pop_front() else never
+  channel = @line[0]
   edit lane = @lanes[channel]
-  was_busy = not lane.outbox.is_empty()
-  if was_busy and @announced_size != @piece_size {
-    wire.write(edit out, :piece_size(@piece_size))
-    @announced_size = @piece_size
+
+  // A piece that would have fit may have been abandoned since, or the piece size may have changed.
+  if lane.outbox.turn_with_piece(@turn_size, @piece_size) is some(turn_size) {
+    if @announced_size != @piece_size {
+      wire.write(edit out, :piece_size(@piece_size))
+      @announced_size = @piece_size
+    }
+
+    @queued_bytes -= lane.outbox.write_piece(edit out, @piece_size)
+    if lane.outbox.is_empty() { @busy_count -= 1 }
+    goes_on = lane.outbox.turn_with_piece(turn_size, @piece_size) is not none
+    @turn_size = if goes_on { turn_size } else { 0 }
+  } else {
+    @turn_size = 0
   }
 
-  @queued_bytes -= lane.outbox.write_piece(edit out, @piece_size)
-  lane.is_in_line = not lane.outbox.is_empty()
-  if lane.is_in_line { @line.push_back(channel) } else if was_busy { @busy_count -= 1 }
+  if @turn_size == 0 {
+    _ = @line.pop_front()
+    lane.is_in_line = not lane.outbox.is_empty()
+    if lane.is_in_line { @line.push_back(channel) }
+  }
 
   prove out == old out + added
   prove @is_one_turn_after(old self)

@@ -17,11 +17,12 @@ test "a steady series of messages needs one byte of header each" {
 
 test "each channel inherits only from itself" {
   var sender = Sender.new()
+  sender.set_piece_size(1)  // The channels alternate, since a turn holds just one piece.
   for channel in [1, 2, 1, 2] {
     sender.send(Message { channel: u64(channel), kind: u64(channel), time: 0, body: [] })
   }
 
-  expect sender.next_bytes(everything) == [0x81, 1, 0x82, 2, 0x01, 0x02]
+  expect sender.next_bytes(everything) == [0x0f, 1, 0x81, 1, 0x82, 2, 0x01, 0x02]
 }
 
 test "a message that fills its last piece isn't followed by an empty one" {
@@ -123,9 +124,10 @@ test "a piece that has a new size begins with that size's notice" {
 
 test "abandoning and sending again doesn't win a channel extra turns" {
   var sender = Sender.new()
+  sender.set_piece_size(1)
   for _ in 0..3 { expect sender.abandon(sender.send(plain(1, "x"))) }
   for channel in [1, 1, 2] { sender.send(plain(u64(channel), "")) }
-  expect sender.next_bytes(everything) == [0x01, 0x02, 0x01]
+  expect sender.next_bytes(everything) == [0x0f, 1, 0x01, 0x02, 0x01]
 }
 
 test "a channel whose messages were abandoned keeps its place until its turn comes" {
@@ -183,4 +185,77 @@ test "the connection number never enters the stream" (connection: u64, messages:
   }
 
   expect numbered.next_bytes(everything) == unnumbered.next_bytes(everything)
+}
+
+// Queues five short messages and a longer one, and returns the second one's ticket too.
+fn series_and_upload() -> (Sender, Ticket) {
+  var sender = Sender.new()
+  sender.set_piece_size(10)
+  tickets = ["aa", "bb", "cc", "dd", "ee"].map(body => sender.send(plain(1, body)))
+  sender.send(plain(2, run('x', 12)))
+  (sender, tickets[1])
+}
+
+test "a turn holds as many pieces as fit in the piece size, with their headers" {
+  limit = each(1, everything)
+  var sender = series_and_upload().0, stream = List<u8>()
+  while not sender.is_idle() { stream += sender.next_bytes(limit) }
+  first_turn = concat([[0x41, 2], "aa", [0x01], "bb", [0x01], "cc"])
+  rest = concat([[0x42, 12], run('x', 10), [0x01], "dd", [0x01], "ee", [0x02], "xx"])
+  expect stream == concat([[0x0f, 10], first_turn, rest])
+}
+
+test "a turn's next piece can be abandoned until it's asked for" {
+  var (sender, second) = series_and_upload()
+  _ = sender.next_bytes(6)
+  expect sender.abandon(second)
+  expect sender.next_bytes(everything)
+    == concat([[0x01], "cc", [0x01], "dd", [0x42, 12], run('x', 10), [0x01], "ee", [0x02], "xx"])
+}
+
+test "a turn ends if its next piece no longer fits when it's asked for" {
+  var sender = series_and_upload().0
+  _ = sender.next_bytes(6)
+  sender.set_piece_size(6)
+  expect sender.next_bytes(everything)
+    == concat([[0x0f, 6, 0x42, 12], run('x', 6), [0x01], "bb", [0x01], "cc"])
+      + concat([[0x02], run('x', 6), [0x01], "dd", [0x01], "ee"])
+}
+
+test "a larger piece size lengthens a turn that goes on, but not one that has ended" {
+  (taken, expected) =
+    each((9, concat([[0x01], "cc", [0x01], "dd"])), (12, concat([[0x42, 12], "xxxx"])))
+  var sender = series_and_upload().0
+  _ = sender.next_bytes(taken)
+  sender.set_piece_size(100)
+  expect sender.next_bytes(8) == concat([[0x0f, 100], expected])
+}
+
+test "empty messages use up a turn with their headers" {
+  var sender = Sender.new()
+  for _ in 0..3000 { sender.send(plain(1, "")) }
+  sender.send(plain(2, "hi"))
+  expect sender.next_bytes(everything) == concat([run(1, 1024), [0x42, 2], "hi", run(1, 1976)])
+}
+
+test "a turn ends when a piece leaves its channel with nothing queued" {
+  var sender = Sender.new()
+  sender.send(plain(1, "aa"))
+  _ = sender.next_bytes(4)
+  sender.send(plain(2, "x"))
+  sender.send(plain(1, "bb"))
+  expect sender.next_bytes(everything) == concat([[0x42, 1], "x", [0x01], "bb"])
+}
+
+test "a turn whose other messages are abandoned goes on until more bytes are asked for" {
+  var sender = Sender.new()
+  sender.send(plain(1, ""))
+  ticket = sender.send(plain(1, ""))
+  _ = sender.next_bytes(1)
+  expect sender.abandon(ticket) and sender.is_idle()
+
+  limit = each(0, 1)
+  expect sender.next_bytes(limit) == []
+  for channel in [2, 1] { sender.send(plain(u64(channel), "")) }
+  expect sender.next_bytes(everything) == if limit == 0 { [0x01, 0x02] } else { [0x02, 0x01] }
 }

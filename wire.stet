@@ -63,6 +63,30 @@ fn write_header(edit out: List<u8>, header: Header) {
   }
 }
 
+// How many bytes `write` takes for a header.
+pub fn header_size(header: Header) -> Size {
+  claim result == encoding(:piece(header)).size and result <= 1 + 4 * leb128.max_size
+
+  var size = 1
+  if header.channel >= channel_follows { size += number_size(header.channel) }
+  if header.kind is some(kind) { size += number_size(kind) }
+  if header.size is some(stated) { size += number_size(u64(stated)) }
+  if header.timing is :step(:later(distance) | :earlier(distance)) { size += number_size(distance) }
+  size
+}
+
+fn number_size(n: u64) -> Size {
+  claim result == varint(n).size and result <= leb128.max_size
+
+  var rest = n
+  for size in 1..leb128.max_size {
+    if rest < 128 { return size }
+    rest /= 128
+  }
+
+  leb128.max_size
+}
+
 fn first_byte(header: Header) -> u8 {
   claim result == opening(header)
 

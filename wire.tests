@@ -52,3 +52,7 @@ test "a number that doesn't fit is refused" {
 test "an unknown notice is refused" { expect read([0xff]) fails :unknown_notice(0xff) }
 
 test "a piece size of 0 is refused" { expect read([0x0f, 0]) fails :zero_piece_size }
+
+test "a header's size is known before it's written" (header: Header) {
+  expect header_size(header) == written(header).size
+}

@@ -16,6 +16,15 @@ const loads: List<Load> = [
   Load { name: "large messages", channels: 8, count: 4000, size: 250_000, batch: 8 },
   Load { name: "short messages", channels: 8, count: 5_000_000, size: 32, batch: 8 },
   Load { name: "a long queue", channels: 1, count: 1_000_000, size: 32, batch: 1_000_000 },
+  Load {
+    name: "one long turn",
+    channels: 1,
+    count: 1_000_000,
+    size: 0,
+    batch: 1_000_000,
+    piece_size: 1 << 56,
+    limit: 1,
+  },
   Load { name: "many channels", channels: 500_000, count: 500_000, size: 32, batch: 500_000 },
   Load { name: "one-byte pieces", channels: 2, count: 2, size: 5_000_000, batch: 2, piece_size: 1 },
   Load {

@@ -27,7 +27,7 @@ proof fn joins_behind(line: [Channel], last: Channel) {
   if line.size > 0 { joins_behind(line[1..], last) }
 }
 
-// What take_turn does to a sender.
+// What advance_turn does to a sender.
 spec fn Sender.is_one_turn_after(self, earlier: Sender) -> Bool {
   first = earlier.line.items().first() else return false
   cutter = earlier.lanes.get(first)?.outbox else return false

@@ -239,10 +239,9 @@ fn longest_voice_wait(piece_size: PieceSize, duration: Int) -> Int {
   longest
 }
 
-// NOTES.md asks the owner whether turns should be measured in bytes instead.
-test "a steady series keeps up beside a large transfer only if the pieces are small enough" {
+test "a steady series keeps up beside a large transfer, even one with much larger pieces" {
   expect longest_voice_wait(256, 10_000) < 20
-  expect longest_voice_wait(1024, 10_000) > 1500
+  expect longest_voice_wait(1024, 10_000) == 40  // That's two pieces: one in progress, and a turn.
 }
 
 // How late each voice message arrives, beside some uploads, on a link of 125 bytes a millisecond.
@@ -272,9 +271,12 @@ test "voice stays within a tenth of a second beside several uploads" {
   expect (delays.size, delays.max()) == (500, worst)
 }
 
+// The sizes that a series repeats.
+type Pattern = List<u8> where it.size <= 200
+
 // Any two turns in a row of a busy channel come to more than the piece size, however its bytes are
 // divided into messages.
-test "a series gets at least half the bytes that an upload does" (pattern: List<u8>, pick: Pick) {
+test "a series gets at least half the bytes that an upload does" (pattern: Pattern, pick: Pick) {
   piece_size = 10 * pick + 1
   var sender = Sender.new()
   sender.set_piece_size(piece_size)
@@ -284,7 +286,7 @@ test "a series gets at least half the bytes that an upload does" (pattern: List<
 
   var alone = copy sender
   series_size = alone.next_bytes(1 << 40).size
-  upload = marked(1, 2 * series_size + piece_size + 1)
+  upload = marked(1, 2 * series_size + 1)
   sender.send(upload)
 
   var receiver = Receiver.new()
