@@ -123,19 +123,20 @@ and no others do.
   its place on its channel. Otherwise nothing is heard of it. `abandon` returns true just when the
   ticket has this Sender's number and its message still has a piece to be cut. No other channel's
   messages, history or place in line changes.
+- **A message's wait is bounded.** While a channel has something to send, each of its pieces waits for at
+  most one turn of each other channel, and for the one piece in progress. That's measured in the stream:
+  another channel gets one piece, or several in a row that come to at most the piece size with their
+  headers. Notices aren't counted. Each new piece is cut to the size that was last set, and only once
+  the caller has asked for more than was cut already.
 - **A ticket does nothing to a Sender with another connection number.** `abandon` returns false, and
   leaves that Sender as it was.
-- **A message's wait is bounded.** While a channel has something to send, its next n pieces wait for at
-  most n new pieces of each other channel, and for the one piece in progress. Each new piece is cut to
-  the size that was last set, and only once the caller has asked for more than was cut already. The
-  bound counts pieces, and not the notices between them.
 - **The receiver reports just what its bytes mean,** even if no Sender wrote them: the same events in the
   same order, and then the same damage, however they're cut. reading.stet and the end of wire.stet say
   what bytes mean, and header.stet's claims say how a field is inherited. A later piece that states or
   steps any field is damage.
 - **A message's first header is as short as any bytes** from which the receiver would get the same
   channel, kind, size and time. Its later headers name only the channel. A channel's turn adds nothing
-  but its piece, and a notice if the piece size has changed.
+  but its pieces, and a notice if the piece size has changed.
 - `next_bytes` returns exactly what was asked for, or less when the sender is idle. Calling it often
   enough, for a byte or more, leaves the sender idle.
 - No bytes make `push` panic or loop forever, short of running out of memory, and `held_bytes` grows

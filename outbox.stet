@@ -77,12 +77,22 @@ pub fn Outbox.abandon(edit self, number: Int, edit out: List<u8>) -> Size? {
 // Returns a turn's size once the next piece has joined it, or none if there's no piece or it
 // doesn't fit. Headers count, so only a turn that hasn't begun has a size of 0, and any piece may
 // begin it.
-pub fn Outbox.turn_with_piece(self, turn_size: Int, piece_size: PieceSize) -> Int? {
+pub fn Outbox.turn_with_piece(self, turn_size: Size, piece_size: PieceSize) -> Int? {
+  claim (result is not none) == @can_join(turn_size, piece_size)
+  claim if result is some(total) {
+    total == turn_size + @next_piece(piece_size).size and total > turn_size
+  }
+
   size = turn_size + try @next_piece_size(piece_size)
   if turn_size == 0 or size <= piece_size { size } else { none }
 }
 
 fn Outbox.next_piece_size(self, piece_size: PieceSize) -> Int? {
+  claim (result is none) == @is_empty()
+  claim if result is some(size) {
+    size == @next_piece(piece_size).size and 1 <= size <= piece_size + wire.max_header_size
+  }
+
   if @started is some(started) {
     return wire.header_size(Header.bare(@channel))
       + min(piece_size, started.body.size - started.offset)
@@ -208,6 +218,11 @@ pub spec fn Outbox.next_piece(self, piece_size: PieceSize) -> List<u8> {
   wire.encoding(:piece(header)) + @next_content(piece_size)
 }
 
+// Whether there's a next piece, and it belongs in a turn that has this many bytes so far.
+pub spec fn Outbox.can_join(self, turn_size: Int, piece_size: PieceSize) -> Bool {
+  not @is_empty() and (turn_size == 0 or turn_size + @next_piece(piece_size).size <= piece_size)
+}
+
 pub spec fn Outbox.track_after_piece(self, piece_size: PieceSize) -> Track {
   var history = @history
   if @started is none and @waiting.entries().first() is some(entry) {
@@ -233,7 +248,8 @@ pub spec fn Outbox.after_piece(self, was: Reading, piece_size: PieceSize) -> Rea
     } else {
       was.reports
     },
-    pieces: was.pieces + [Piece { channel: @channel, piece_size }],
+    pieces: was.pieces
+      + [Piece { channel: @channel, size: @next_piece(piece_size).size, piece_size }],
     piece_size,
     tracks: reading.with_track(was.tracks, @track_after_piece(piece_size)),
   }

@@ -3,7 +3,7 @@
 part of proved
 
 import ./message { Event }
-import ./reading { Piece, Reading, Report }
+import ./reading { Piece, Reading, Report, Wait }
 import ./receiver { Receiver }
 import ./sender { Sender, Ticket }
 
@@ -27,13 +27,11 @@ pub type Connection {
   claim @owed.map(owed => owed.report) == @sender.promised(@settled(), @watched)
   claim are_numbered(@owed, @sender, @watched)
 
-  // At most n new pieces of any other channel come before the watched channel's nth, and at
-  // most one piece that isn't new.
+  // Each of the watched channel's pieces waits for at most one turn of any other channel, and for
+  // at most one piece that was cut already.
   claim @sender.pieces_in_progress(@sent()) <= 1
   claim @before_wait.is_prefix_of(@settled().pieces)
-  claim every other: Channel {
-    waits_fairly(@sender, @settled().pieces, @before_wait.size, other, @watched)
-  }
+  claim @sender.waits_fairly(@settled().pieces, Wait.after(@before_wait, @watched))
 
 pub fn Connection.new(number: u64, watched: Channel) -> Connection {
   Connection {
@@ -57,7 +55,9 @@ pub fn Connection.send(edit self, message: Message) -> Ticket {
       proof_only(if @sender.is_waiting(@watched) { @before_wait } else { @settled().pieces })
   }
 
+  spec pieces = @settled().pieces
   ticket = @sender.send(message)
+  proof queuing_keeps_wait(@sender, old @sender, pieces, Wait.after(@before_wait, @watched))
   if message.channel == @watched {
     @owed = proof_only(@owed + [Owed { number: ticket.place().1, report: Report.whole(message) }])
   }
@@ -72,7 +72,9 @@ pub fn Connection.abandon(edit self, ticket: Ticket) -> Bool {
   spec has_begun = @settled().track(@watched).body is not none
     and @sender.pending(@watched).first()?.key == ticket.place().1
 
+  spec pieces = @settled().pieces
   was_stopped = @sender.abandon(ticket)
+  proof queuing_keeps_wait(@sender, old @sender, pieces, Wait.after(@before_wait, @watched))
   @owed = proof_only(
     if was_stopped and is_watched { stopped(@owed, ticket.place().1, has_begun) } else { @owed }
   )
@@ -88,16 +90,9 @@ spec fn stopped(owed: [Owed], number: Int, has_begun: Bool) -> List<Owed> {
 pub fn Connection.set_piece_size(edit self, size: PieceSize) { @sender.set_piece_size(size) }
 
 pub fn Connection.write(edit self, limit: Size) {
-  spec was = @settled().pieces
   spec sent = @sent()
-  spec start = @before_wait.size
   bytes = @sender.next_bytes(limit)
-  spec now = @sender.settled(sent.after(bytes)).pieces
   prove sent.after(bytes) == Reading {}.after(@pushed + (@in_flight + bytes))
-  prove every other: Channel { waits_fairly(@sender, now, start, other, @watched) } by {
-    wait_goes_on(@sender, now, old @sender, was, start, other, @watched)
-  }
-
   @in_flight.extend(bytes)
 }
 
@@ -128,24 +123,6 @@ pub fn Connection.next(edit self) -> Event? {
   event
 }
 
-// The bound holds for each piece that the channel has had since `start`, and for one that it's
-// still waiting for.
-spec fn waits_fairly(
-  sender: Sender,
-  pieces: [Piece],
-  start: Int,
-  other: Channel,
-  channel: Channel,
-) -> Bool {
-  0 <= start <= pieces.size
-    and (every i in start..pieces.size {
-      if pieces[i].channel == channel {
-        reading.extra_pieces(pieces[start..i], other, channel) <= 1
-      }
-    })
-    and if sender.is_waiting(channel) { sender.lead(pieces[start..], other, channel) <= 1 }
-}
-
 spec fn Connection.heard_on_watched(self) -> List<Report> {
   @heard.filter(report => report.channel == @watched)
 }
@@ -167,20 +144,15 @@ spec fn are_numbered(owed: [Owed], sender: Sender, channel: Channel) -> Bool {
     }
 }
 
-proof fn wait_goes_on(
-  later: Sender,
-  now: [Piece],
-  earlier: Sender,
-  was: [Piece],
-  start: Int,
-  other: Channel,
-  channel: Channel,
-) {
-  require was.is_prefix_of(now) and later.takes_fair_turns(now, earlier, was)
-  require later.has_only_finished_messages_of(earlier)
-  require waits_fairly(earlier, was, start, other, channel)
+proof fn queuing_keeps_wait(later: Sender, earlier: Sender, pieces: [Piece], wait: Wait) {
+  require later.keeps_places_of(earlier)
 
-  claim waits_fairly(later, now, start, other, channel)
+  spec is_same_wait = earlier.is_waiting(wait.channel) or not later.is_waiting(wait.channel)
 
-  prove was == now[..start] + was[start..] and now == now[..start] + now[start..]
+  require wait.start == pieces.size or (is_same_wait and earlier.waits_fairly(pieces, wait))
+
+  claim later.waits_fairly(pieces, wait)
+
+  unfold earlier.waits_fairly(pieces, wait)
+  unfold later.waits_fairly(pieces, wait)
 }

@@ -33,12 +33,36 @@ pub spec fn Report.abandoned(message: Message) -> Report {
 // What a channel said last, and the bytes of its open message, if it has one.
 pub spec data Track { channel: Channel, history: History = History {}, body: List<u8>? = none }
 
-// A piece whose header has been read, and the piece size that it was read with.
-pub spec data Piece { channel: Channel, piece_size: PieceSize }
+// A piece whose header has been read, its size with that header, and the piece size that it was
+// read with.
+pub spec data Piece { channel: Channel, size: Int, piece_size: PieceSize }
 
-// How many more of the pieces are the other channel's than this one's.
-pub spec fn extra_pieces(pieces: [Piece], other: Channel, channel: Channel) -> Int {
-  pieces.count(piece => piece.channel == other) - pieces.count(piece => piece.channel == channel)
+// A channel's wait, which is timed from when `start` pieces had begun.
+pub spec data Wait { channel: Channel, start: Int }
+
+pub spec fn Wait.after(pieces: [Piece], channel: Channel) -> Wait {
+  Wait { channel, start: pieces.size }
+}
+
+// Whether each other channel has had at most one turn since the waiting one's last piece, or since
+// the start if that's later. So a piece is either its channel's first, or comes straight after the
+// others and fits in the piece size with them.
+pub spec fn is_one_round(pieces: [Piece], wait: Wait) -> Bool {
+  last = pieces.last() else return true
+  if pieces.size <= wait.start or last.channel == wait.channel { return true }
+  earlier = pieces[..pieces.size - 1]
+  passed = bytes_passed(earlier, wait, last.channel)
+  is_one_round(earlier, wait)
+    and (passed == 0
+      or (earlier.last()?.channel == last.channel and passed + last.size <= last.piece_size))
+}
+
+// The size of the other channel's pieces in that same stretch.
+pub spec fn bytes_passed(pieces: [Piece], wait: Wait, other: Channel) -> Int {
+  last = pieces.last() else return 0
+  if pieces.size <= wait.start or last.channel == wait.channel { return 0 }
+  bytes_passed(pieces[..pieces.size - 1], wait, other)
+    + if last.channel == other { last.size } else { 0 }
 }
 
 // A piece that still lacks some bytes.
@@ -100,16 +124,15 @@ pub spec fn Reading.after_header(self, header: Header) -> Reading {
   }
 
   body = @track(channel).body else []
+  remaining = min(history.last.size - body.size, @piece_size)
+  size = wire.encoding(:piece(header)).size + remaining
   begun = Reading {
     ..self,
-    pieces: @pieces + [Piece { channel, piece_size: @piece_size }],
+    pieces: @pieces + [Piece { channel, size, piece_size: @piece_size }],
     tracks: with_track(@tracks, Track { channel, history, body }),
   }
 
-  begun.after_content(
-    Rest { channel, remaining: min(history.last.size - body.size, @piece_size) },
-    [],
-  )
+  begun.after_content(Rest { channel, remaining }, [])
 }
 
 // Reads some or all of the bytes that a piece lacks.

@@ -4,7 +4,7 @@ part proofs/sender
 import sorted { Entry }
 import ./message { Channel, Message }
 import ./outbox { Outbox }
-import ./reading { Piece, Reading, Report, Track }
+import ./reading { Piece, Reading, Report, Track, Wait }
 import ./wire { PieceSize }
 
 // Names a message, so that it can be abandoned. A Sender with another connection number refuses it.
@@ -39,6 +39,7 @@ pub type Sender {
     @line.items().count_of(channel) == if @lanes.get(channel)?.is_in_line == true { 1 } else { 0 }
   }
 
+  claim @turn_size == 0 or @line.size > 0
   claim every method { @connection == old @connection }
 
 // Give each connection's Sender its own number, since those that share one can't tell their tickets
@@ -62,14 +63,7 @@ pub fn Sender.send(edit self, take message: Message) -> ignorable Ticket {
     other == result.channel or @pending(other) == (old self).pending(other)
   }
 
-  claim every channel: Channel {
-    every other: Channel {
-      if (old self).is_waiting(channel) {
-        @is_ahead(other, channel) == (old self).is_ahead(other, channel)
-      }
-    }
-  }
-
+  claim @keeps_places_of(old self)
   claim @unsent() == (old self).unsent()
   claim every so_far: Reading {
     if (old self).leads(so_far) { @leads(so_far) }
@@ -227,7 +221,7 @@ pub fn Sender.next_bytes(edit self, limit: Size) -> List<u8> {
 
   var out = @backlog.take_up_to(limit)
   while out.size < limit and not @line.is_empty() {
-    decreases (max(limit - out.size, 0), @line.size)
+    decreases (max(limit - out.size, 0), @line.size, @turn_size)
     invariant @unsent().size == 0 or out.size == limit
     invariant @has_only_finished_messages_of(old self)
     invariant every so_far: Reading {
@@ -270,12 +264,14 @@ fn Sender.advance_turn(edit self, edit out: List<u8>) {
   require not @line.is_empty()
 
   // It adds just a piece with the shortest header, and a notice if the piece size has changed.
-  spec added = turn_bytes((old self).first_outbox(), old @announced_size, old @piece_size)
+  spec added = (old self).step_bytes()
   claim out == old out + added
 
-  spec before = old @line.items()
-  claim @line.items() == before[1..] or @line.items() == before[1..] + [before[0]]
-  claim out.size > old out.size or (out == old out and @line.size < old @line.size)
+  claim @has_advanced_turn_of(old self)
+  claim out.size > old out.size
+    or (out == old out
+      and (@line.size < old @line.size
+        or (@line.size == old @line.size and @turn_size < old @turn_size)))
   claim @work_left() < (old self).work_left()
     or (@work_left() == (old self).work_left() and out == old out)
 
@@ -301,7 +297,8 @@ fn Sender.advance_turn(edit self, edit out: List<u8>) {
 
     @queued_bytes -= lane.outbox.write_piece(edit out, @piece_size)
     if lane.outbox.is_empty() { @busy_count -= 1 }
-    goes_on = lane.outbox.turn_with_piece(turn_size, @piece_size) is not none
+    goes_on =
+      turn_size < @piece_size and lane.outbox.turn_with_piece(turn_size, @piece_size) is not none
     @turn_size = if goes_on { turn_size } else { 0 }
   } else {
     @turn_size = 0
@@ -314,18 +311,47 @@ fn Sender.advance_turn(edit self, edit out: List<u8>) {
   }
 
   prove out == old out + added
-  prove @is_one_turn_after(old self)
+  prove @is_one_step_after(old self)
   prove every so_far: Reading { so_far.after(out) == so_far.after(old out).after(added) } by {
     reading.ignores_cuts(so_far, old out, added)
   }
 
-  proof turn_keeps_rules(self, old self)
+  proof step_keeps_rules(self, old self)
 }
 
-// What a channel's turn adds to the stream.
-spec fn turn_bytes(cutter: Outbox, announced_size: PieceSize, size: PieceSize) -> List<u8> {
-  if cutter.is_empty() or announced_size == size { return cutter.next_piece(size) }
-  wire.encoding(:piece_size(size)) + cutter.next_piece(size)
+// What advance_turn adds to the stream.
+spec fn Sender.step_bytes(self) -> List<u8> {
+  if not @has_piece_in_turn() { return [] }
+  piece = @first_outbox().next_piece(@piece_size)
+  if @announced_size == @piece_size {
+    piece
+  } else {
+    wire.encoding(:piece_size(@piece_size)) + piece
+  }
+}
+
+spec fn Sender.has_piece_in_turn(self) -> Bool {
+  @line.size > 0
+    and @lanes.has(@line.items()[0])
+    and @first_outbox().can_join(@turn_size, @piece_size)
+}
+
+// The turn goes on just if a piece has joined it and the next would fit too. Otherwise its channel
+// goes to the back of the line, or leaves it.
+spec fn Sender.has_advanced_turn_of(self, earlier: Sender) -> Bool {
+  first = earlier.line.items().first() else return false
+  size = earlier.turn_size + earlier.outbox(first).next_piece(earlier.piece_size).size
+  if earlier.has_piece_in_turn() and @outbox(first).can_join(size, earlier.piece_size) {
+    @turn_size == size and @line.items() == earlier.line.items()
+  } else {
+    @turn_size == 0
+      and @line.items()
+        == earlier.line.items()[1..] + (if @is_waiting(first) { [first] } else { [] })
+  }
+}
+
+spec fn Sender.outbox(self, channel: Channel) -> Outbox {
+  if @lanes.get(channel) is some(lane) { lane.outbox } else { Outbox.new(channel) }
 }
 
 spec fn Sender.first_outbox(self) -> Outbox {
@@ -396,30 +422,56 @@ internal spec fn Sender.has_only_finished_messages_of(self, earlier: Sender) -> 
   }
 }
 
-// While a channel waits, no other one's lead over it grows: neither by now, nor by the start of any
-// of its own pieces.
+// The turn is as it was, and no waiting channel has been overtaken.
+internal spec fn Sender.keeps_places_of(self, earlier: Sender) -> Bool {
+  (every channel: Channel { @turn_size_of(channel) == earlier.turn_size_of(channel) })
+    and every channel: Channel {
+      every other: Channel {
+        if earlier.is_waiting(channel) {
+          @is_ahead(other, channel) == earlier.is_ahead(other, channel)
+        }
+      }
+    }
+}
+
+// Any wait that was fair is still fair.
 internal spec fn Sender.takes_fair_turns(
   self,
   now: [Piece],
   earlier: Sender,
   was: [Piece],
 ) -> Bool {
-  every channel: Channel {
-    every other: Channel {
-      lead = earlier.lead(was, other, channel)
-      (if @is_waiting(channel) { @lead(now, other, channel) <= lead })
-        and every i in was.size..now.size {
-          if now[i].channel == channel {
-            earlier.is_waiting(channel) and reading.extra_pieces(now[..i], other, channel) <= lead
-          }
-        }
-    }
+  every wait: Wait {
+    if earlier.waits_fairly(was, wait) { @waits_fairly(now, wait) }
   }
 }
 
-// How many more pieces the other channel has had, and one more if its next turn comes first.
-internal spec fn Sender.lead(self, pieces: [Piece], other: Channel, channel: Channel) -> Int {
-  reading.extra_pieces(pieces, other, channel) + if @is_ahead(other, channel) { 1 } else { 0 }
+// Each piece that the channel has had since the start waited for at most one round, and so has one
+// that it's still waiting for.
+internal spec fn Sender.waits_fairly(self, pieces: [Piece], wait: Wait) -> Bool {
+  opaque
+
+  0 <= wait.start <= pieces.size
+    and (every i in wait.start..pieces.size {
+      if pieces[i].channel == wait.channel { reading.is_one_round(pieces[..i], wait) }
+    })
+    and if @is_waiting(wait.channel) {
+      reading.is_one_round(pieces, wait)
+        and every other: Channel { @gives_no_second_turn(pieces, wait, other) }
+    }
+}
+
+// If the other channel has passed this one, it's now behind it, or is still in that same turn.
+spec fn Sender.gives_no_second_turn(self, pieces: [Piece], wait: Wait, other: Channel) -> Bool {
+  passed = reading.bytes_passed(pieces, wait, other)
+  is_in_same_turn = pieces.last()?.channel == other and max(passed, 1) <= @turn_size_of(other)
+  passed == 0
+    or (@turn_size_of(wait.channel) == 0
+      and (is_in_same_turn or not @is_ahead(other, wait.channel)))
+}
+
+spec fn Sender.turn_size_of(self, channel: Channel) -> Int {
+  if @line.items().first() == channel { @turn_size } else { 0 }
 }
 
 internal spec fn Sender.is_waiting(self, channel: Channel) -> Bool { @pending(channel).size > 0 }

@@ -15,6 +15,9 @@ pub const default_piece_size: PieceSize = 1024
 // The stream is a series of these. A piece's header is followed by the piece's bytes.
 pub type Frame = piece(Header) | piece_size(PieceSize) | abandon(Channel)
 
+// A first byte and four numbers.
+pub const max_header_size = 1 + 4 * leb128.max_size
+
 // The fields of a header's first byte.
 const has_kind: u8 = 0x80
 const has_size: u8 = 0x40
@@ -65,7 +68,7 @@ fn write_header(edit out: List<u8>, header: Header) {
 
 // How many bytes `write` takes for a header.
 pub fn header_size(header: Header) -> Size {
-  claim result == encoding(:piece(header)).size and result <= 1 + 4 * leb128.max_size
+  claim result == encoding(:piece(header)).size and result <= max_header_size
 
   var size = 1
   if header.channel >= channel_follows { size += number_size(header.channel) }

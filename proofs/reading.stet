@@ -108,9 +108,10 @@ pub proof fn reads_piece(so_far: Reading, header: Header, history: History, cont
   require so_far.after_header(header).track(channel).history == history
   require content.size == min(history.last.size - held.size, so_far.piece_size)
 
+  spec size = wire.encoding(:piece(header)).size + content.size
   spec begun = Reading {
     ..so_far,
-    pieces: so_far.pieces + [Piece { channel, piece_size: so_far.piece_size }],
+    pieces: so_far.pieces + [Piece { channel, size, piece_size: so_far.piece_size }],
     tracks: with_track(so_far.tracks, Track { channel, history, body: held }),
   }
 

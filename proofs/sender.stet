@@ -1,14 +1,18 @@
 part of sender
 
-proof fn turn_is_read(cutter: Outbox, was: Reading, size: PieceSize) {
-  spec bytes = turn_bytes(cutter, was.piece_size, size)
-  claim if was.is_between_frames() and was.track(cutter.channel) == cutter.track() {
-    was.after(bytes) == cutter.after_piece(was, size)
-  }
+// What a Reading makes of the bytes that advance_turn adds.
+spec fn Sender.after_step(self, was: Reading) -> Reading {
+  if @has_piece_in_turn() { @first_outbox().after_piece(was, @piece_size) } else { was }
+}
 
-  if not cutter.is_empty()
-      and was.is_between_frames()
-      and was.track(cutter.channel) == cutter.track() {
+proof fn step_is_read(earlier: Sender, was: Reading) {
+  require earlier.is_in_step(was)
+
+  claim was.after(earlier.step_bytes()) == earlier.after_step(was)
+
+  if earlier.has_piece_in_turn() {
+    cutter = earlier.first_outbox()
+    size = earlier.piece_size
     reading.reads_encoding(was, :piece_size(size))
     reading.ignores_cuts(was, wire.encoding(:piece_size(size)), cutter.next_piece(size))
     outbox.piece_is_read(cutter, Reading { ..was, piece_size: size })
@@ -28,32 +32,31 @@ proof fn joins_behind(line: [Channel], last: Channel) {
 }
 
 // What advance_turn does to a sender.
-spec fn Sender.is_one_turn_after(self, earlier: Sender) -> Bool {
+spec fn Sender.is_one_step_after(self, earlier: Sender) -> Bool {
   first = earlier.line.items().first() else return false
   cutter = earlier.lanes.get(first)?.outbox else return false
   size = earlier.piece_size
-  @line.items() == earlier.line.items()[1..] + (if @is_waiting(first) { [first] } else { [] })
+  @has_advanced_turn_of(earlier)
     and (every other: Channel {
       other == first
         or (@pending(other) == earlier.pending(other) and @track(other) == earlier.track(other))
     })
-    and if cutter.is_empty() {
-      not @is_waiting(first)
-        and @track(first) == cutter.track()
-        and @announced_size == earlier.announced_size
-    } else {
+    and if earlier.has_piece_in_turn() {
       @pending(first)
           == (if cutter.ends_message(size) { cutter.pending()[1..] } else { cutter.pending() })
         and @track(first) == cutter.track_after_piece(size)
         and @announced_size == size
+    } else {
+      @pending(first) == cutter.pending()
+        and @track(first) == cutter.track()
+        and @announced_size == earlier.announced_size
     }
 }
 
-proof fn turn_keeps_rules(later: Sender, earlier: Sender) {
-  require later.is_one_turn_after(earlier)
+proof fn step_keeps_rules(later: Sender, earlier: Sender) {
+  require later.is_one_step_after(earlier)
 
-  spec cutter = earlier.first_outbox()
-  spec added = turn_bytes(cutter, earlier.announced_size, earlier.piece_size)
+  spec added = earlier.step_bytes()
   claim every was: Reading {
     if earlier.is_in_step(was) {
       later.is_in_step(was.after(added))
@@ -62,41 +65,76 @@ proof fn turn_keeps_rules(later: Sender, earlier: Sender) {
         and was.after(added).pieces.size <= was.pieces.size + 1
     }
   } by {
-    turn_is_read(cutter, was, earlier.piece_size)
-    turn_keeps_promises(later, earlier, was)
-    turn_is_fair(later, earlier, was)
+    step_is_read(earlier, was)
+    step_keeps_promises(later, earlier, was)
+    step_is_fair(later, earlier, was)
   }
 }
 
-proof fn turn_keeps_promises(later: Sender, earlier: Sender, was: Reading) {
-  require later.is_one_turn_after(earlier)
+proof fn step_keeps_promises(later: Sender, earlier: Sender, was: Reading) {
+  require later.is_one_step_after(earlier)
 
-  spec now = earlier.first_outbox().after_piece(was, earlier.piece_size)
+  spec now = earlier.after_step(was)
   claim if earlier.is_in_step(was) {
     later.is_in_step(now) and later.keeps_promises(now, earlier, was)
   }
 }
 
-proof fn turn_is_fair(later: Sender, earlier: Sender, was: Reading) {
-  require later.is_one_turn_after(earlier)
+proof fn step_is_fair(later: Sender, earlier: Sender, was: Reading) {
+  require later.is_one_step_after(earlier)
 
-  spec now = earlier.first_outbox().after_piece(was, earlier.piece_size)
-  claim later.takes_fair_turns(now.pieces, earlier, was.pieces)
+  spec now = earlier.after_step(was).pieces
+  claim later.takes_fair_turns(now, earlier, was.pieces)
 
-  line = earlier.line.items()
-  joins_behind(line[1..], line[0])
-  prove line == [line[0]] + line[1..]
-  prove line[1..].count_of(line[0]) == 0
-  prove every channel: Channel {
-    if channel != line[0] and later.is_waiting(channel) { line[1..].count_of(channel) > 0 }
+  prove every wait: Wait {
+    if earlier.waits_fairly(was.pieces, wait) { later.waits_fairly(now, wait) }
+  } by {
+    wait_goes_on(later, earlier, was, wait)
+  }
+}
+
+proof fn wait_goes_on(later: Sender, earlier: Sender, was: Reading, wait: Wait) {
+  require later.is_one_step_after(earlier) and earlier.waits_fairly(was.pieces, wait)
+
+  spec now = earlier.after_step(was).pieces
+  claim later.waits_fairly(now, wait)
+
+  first = earlier.line.items()[0]
+  unfold earlier.waits_fairly(was.pieces, wait)
+  prove now[..was.pieces.size] == was.pieces
+  prove every i in wait.start..now.size {
+    if now[i].channel == wait.channel { reading.is_one_round(now[..i], wait) }
+  } by {
+    prove now[..i] == was.pieces[..i]
   }
 
-  prove every channel: Channel {
-    every other: Channel {
-      if channel != line[0] and later.is_waiting(channel) {
-        earlier.is_ahead(other, channel) == (other == line[0] or later.is_ahead(other, channel))
-          and not later.is_ahead(line[0], channel)
-      }
+  if later.is_waiting(wait.channel) {
+    prove earlier.is_waiting(wait.channel)
+    prove earlier.gives_no_second_turn(was.pieces, wait, first)
+    prove reading.is_one_round(now, wait)
+    prove every other: Channel { later.gives_no_second_turn(now, wait, other) } by {
+      no_second_turn(later, earlier, was, wait, other)
     }
+  }
+
+  unfold later.waits_fairly(now, wait)
+}
+
+proof fn no_second_turn(later: Sender, earlier: Sender, was: Reading, wait: Wait, other: Channel) {
+  require later.has_advanced_turn_of(earlier) and wait.start <= was.pieces.size
+  require earlier.is_waiting(wait.channel) and earlier.gives_no_second_turn(was.pieces, wait, other)
+
+  spec now = earlier.after_step(was).pieces
+  claim later.gives_no_second_turn(now, wait, other)
+
+  line = earlier.line.items()
+  prove now[..was.pieces.size] == was.pieces
+  if wait.channel != line[0] {
+    joins_behind(line[1..], line[0])
+    prove line == [line[0]] + line[1..]
+    prove line[1..].count_of(line[0]) == 0
+    prove line[1..].count_of(wait.channel) > 0
+    prove earlier.is_ahead(other, wait.channel)
+      == (other == line[0] or comes_before(line[1..], other, wait.channel))
   }
 }
