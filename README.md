@@ -81,6 +81,8 @@ A turn's first piece always goes. The channel's next piece joins it if the turn'
 most the piece size, counting their headers but no notices. If there's no next piece or it doesn't fit,
 the turn ends, and its unused bytes aren't saved. That's judged when a piece is cut, and again when the
 next one's first byte is asked for, by the message that's then next and the piece size that's then set.
+Over time, a busy channel gets at least about half the bytes that a large transfer does. There are no
+priorities, so one that needs more than its share still falls behind.
 
 The package sets no limits. Both ends remember every channel that has been used, so reuse their
 numbers. If you don't trust the peer, push a bounded amount at a time, call `next` until it's none
@@ -128,6 +130,9 @@ and no others do.
   another channel gets one piece, or several in a row that come to at most the piece size with their
   headers. Notices aren't counted. Each new piece is cut to the size that was last set, and only once
   the caller has asked for more than was cut already.
+- **A turn is one piece, or several that come to at most the piece size** with their headers, going by the
+  size that was set when each joined. It never ends while its channel's next queued piece fits, even
+  between calls. It does end when a piece is cut and there's no next one that fits.
 - **A ticket does nothing to a Sender with another connection number.** `abandon` returns false, and
   leaves that Sender as it was.
 - **The receiver reports just what its bytes mean,** even if no Sender wrote them: the same events in the
@@ -148,6 +153,8 @@ and no others do.
   tries all the possible headers.
 - That the channels take their turns in exactly the plain sender's order, and that asking for the stream
   in other amounts gives the same bytes.
+- That a series keeps up. On a link of 125 bytes a millisecond, 160 bytes every 20 ms are at most 35 ms
+  late beside three uploads, and 76 ms beside eight.
 - That `push` sets no memory aside for the size that a header states. Only one of its steps,
   `Inbox.begin_piece`, is proved not to allocate. The tests count what the whole call allocates, and expect
   that to be the same for any stated size, and in proportion to the bytes that have come.

@@ -4,7 +4,7 @@ part proofs/sender
 import sorted { Entry }
 import ./message { Channel, Message }
 import ./outbox { Outbox }
-import ./reading { Piece, Reading, Report, Track, Wait }
+import ./reading { Mark, Piece, Reading, Report, Track, Wait }
 import ./wire { PieceSize }
 
 // Names a message, so that it can be abandoned. A Sender with another connection number refuses it.
@@ -120,7 +120,7 @@ pub fn Sender.abandon(edit self, ticket: Ticket) -> Bool {
     other == ticket.channel or identical(@lanes.get(other), (old @lanes).get(other))
   }
 
-  claim identical(@line, old @line)
+  claim identical(@line, old @line) and @turn_size == old @turn_size
   claim @backlog.unsent() == old @backlog.unsent()
     or @backlog.unsent() == old @backlog.unsent() + wire.encoding(:abandon(ticket.channel))
 
@@ -199,6 +199,16 @@ pub fn Sender.next_bytes(edit self, limit: Size) -> List<u8> {
         old self,
         (old self).settled(so_far).pieces,
       )
+    }
+  }
+
+  // No turn ends while its channel's next piece fits, even when the call does.
+  claim every so_far: Reading {
+    every channel: Channel {
+      if (old self).leads(so_far) {
+        mark = (old self).mark((old self).settled(so_far).pieces, channel)
+        @fills_turns(@settled(so_far.after(result)).pieces, mark)
+      }
     }
   }
 
@@ -434,16 +444,19 @@ internal spec fn Sender.keeps_places_of(self, earlier: Sender) -> Bool {
     }
 }
 
-// Any wait that was fair is still fair.
+// Any wait that was fair is still fair, and turns are still filled.
 internal spec fn Sender.takes_fair_turns(
   self,
   now: [Piece],
   earlier: Sender,
   was: [Piece],
 ) -> Bool {
-  every wait: Wait {
+  (every wait: Wait {
     if earlier.waits_fairly(was, wait) { @waits_fairly(now, wait) }
-  }
+  })
+    and every mark: Mark {
+      if earlier.fills_turns(was, mark) { @fills_turns(now, mark) }
+    }
 }
 
 // Each piece that the channel has had since the start waited for at most one round, and so has one
@@ -468,6 +481,28 @@ spec fn Sender.gives_no_second_turn(self, pieces: [Piece], wait: Wait, other: Ch
   passed == 0
     or (@turn_size_of(wait.channel) == 0
       and (is_in_same_turn or not @is_ahead(other, wait.channel)))
+}
+
+// None of the channel's turns since the mark has ended while its next piece fit, whether that piece
+// has been cut since or is still queued.
+spec fn Sender.fills_turns(self, pieces: [Piece], mark: Mark) -> Bool {
+  opaque
+
+  size = reading.latest_turn_size(pieces, mark)
+  0 <= mark.start <= pieces.size
+    and size >= 0
+    and reading.has_full_turns(pieces, mark)
+    and if @turn_size_of(mark.channel) > 0 {
+      @turn_size == size and reading.is_uninterrupted(pieces, mark)
+    } else {
+      size == 0 or not @outbox(mark.channel).can_join(size, @piece_size)
+    }
+}
+
+spec fn Sender.mark(self, pieces: [Piece], channel: Channel) -> Mark {
+  claim @fills_turns(pieces, result)
+
+  Mark { channel, start: pieces.size, turn_size: @turn_size_of(channel) }
 }
 
 spec fn Sender.turn_size_of(self, channel: Channel) -> Int {

@@ -37,6 +37,11 @@ spec fn Sender.is_one_step_after(self, earlier: Sender) -> Bool {
   cutter = earlier.lanes.get(first)?.outbox else return false
   size = earlier.piece_size
   @has_advanced_turn_of(earlier)
+    and @piece_size == size
+    and (every channel: Channel {
+      (channel == first and earlier.has_piece_in_turn())
+        or identical(@outbox(channel), earlier.outbox(channel))
+    })
     and (every other: Channel {
       other == first
         or (@pending(other) == earlier.pending(other) and @track(other) == earlier.track(other))
@@ -91,6 +96,12 @@ proof fn step_is_fair(later: Sender, earlier: Sender, was: Reading) {
   } by {
     wait_goes_on(later, earlier, was, wait)
   }
+
+  prove every mark: Mark {
+    if earlier.fills_turns(was.pieces, mark) { later.fills_turns(now, mark) }
+  } by {
+    turns_stay_full(later, earlier, was, mark)
+  }
 }
 
 proof fn wait_goes_on(later: Sender, earlier: Sender, was: Reading, wait: Wait) {
@@ -137,4 +148,25 @@ proof fn no_second_turn(later: Sender, earlier: Sender, was: Reading, wait: Wait
     prove earlier.is_ahead(other, wait.channel)
       == (other == line[0] or comes_before(line[1..], other, wait.channel))
   }
+}
+
+proof fn turns_stay_full(later: Sender, earlier: Sender, was: Reading, mark: Mark) {
+  require later.is_one_step_after(earlier) and earlier.fills_turns(was.pieces, mark)
+
+  spec now = earlier.after_step(was).pieces
+  claim later.fills_turns(now, mark)
+
+  unfold earlier.fills_turns(was.pieces, mark)
+  prove now[..was.pieces.size] == was.pieces
+  if mark.channel == earlier.line.items()[0] and earlier.has_piece_in_turn() {
+    size = earlier.first_outbox().next_piece(earlier.piece_size).size
+    prove size >= 1
+    prove reading.latest_turn_size(now, mark) == earlier.turn_size + size
+  } else {
+    prove reading.latest_turn_size(now, mark) == reading.latest_turn_size(was.pieces, mark)
+    prove identical(later.outbox(mark.channel), earlier.outbox(mark.channel))
+  }
+
+  prove reading.has_full_turns(now, mark)
+  unfold later.fills_turns(now, mark)
 }

@@ -188,10 +188,10 @@ fn marked(channel: Int, size: Size) -> Message {
   Message { channel: u64(channel), kind: 0, time: 0, body: List.filled(size, u8(0xf0 + channel)) }
 }
 
-test "a message of several pieces waits for one new piece of each other channel for each" {
+test "a message of several pieces waits for one turn of each other channel for each" {
   piece_size = 4
   pieces = each(1, 2, 5)
-  rival_size = each(4, 100)  // The other channels send many short messages, or large ones.
+  rival_size = each(1, 4, 100)  // The other channels send many short messages, or large ones.
   var sender = Sender.new(), receiver = Receiver.new()
   sender.set_piece_size(piece_size)
   for channel in 1..=3 {
