@@ -152,7 +152,4 @@ proof fn queuing_keeps_wait(later: Sender, earlier: Sender, pieces: [Piece], wai
   require wait.start == pieces.size or (is_same_wait and earlier.waits_fairly(pieces, wait))
 
   claim later.waits_fairly(pieces, wait)
-
-  unfold earlier.waits_fairly(pieces, wait)
-  unfold later.waits_fairly(pieces, wait)
 }

@@ -111,24 +111,13 @@ proof fn wait_goes_on(later: Sender, earlier: Sender, was: Reading, wait: Wait) 
   claim later.waits_fairly(now, wait)
 
   first = earlier.line.items()[0]
-  unfold earlier.waits_fairly(was.pieces, wait)
-  prove now[..was.pieces.size] == was.pieces
-  prove every i in wait.start..now.size {
-    if now[i].channel == wait.channel { reading.is_one_round(now[..i], wait) }
-  } by {
-    prove now[..i] == was.pieces[..i]
-  }
 
   if later.is_waiting(wait.channel) {
-    prove earlier.is_waiting(wait.channel)
     prove earlier.gives_no_second_turn(was.pieces, wait, first)
-    prove reading.is_one_round(now, wait)
     prove every other: Channel { later.gives_no_second_turn(now, wait, other) } by {
       no_second_turn(later, earlier, was, wait, other)
     }
   }
-
-  unfold later.waits_fairly(now, wait)
 }
 
 proof fn no_second_turn(later: Sender, earlier: Sender, was: Reading, wait: Wait, other: Channel) {
@@ -143,7 +132,6 @@ proof fn no_second_turn(later: Sender, earlier: Sender, was: Reading, wait: Wait
   if wait.channel != line[0] {
     joins_behind(line[1..], line[0])
     prove line == [line[0]] + line[1..]
-    prove line[1..].count_of(line[0]) == 0
     prove line[1..].count_of(wait.channel) > 0
     prove earlier.is_ahead(other, wait.channel)
       == (other == line[0] or comes_before(line[1..], other, wait.channel))
@@ -155,18 +143,4 @@ proof fn turns_stay_full(later: Sender, earlier: Sender, was: Reading, mark: Mar
 
   spec now = earlier.after_step(was).pieces
   claim later.fills_turns(now, mark)
-
-  unfold earlier.fills_turns(was.pieces, mark)
-  prove now[..was.pieces.size] == was.pieces
-  if mark.channel == earlier.line.items()[0] and earlier.has_piece_in_turn() {
-    size = earlier.first_outbox().next_piece(earlier.piece_size).size
-    prove size >= 1
-    prove reading.latest_turn_size(now, mark) == earlier.turn_size + size
-  } else {
-    prove reading.latest_turn_size(now, mark) == reading.latest_turn_size(was.pieces, mark)
-    prove identical(later.outbox(mark.channel), earlier.outbox(mark.channel))
-  }
-
-  prove reading.has_full_turns(now, mark)
-  unfold later.fills_turns(now, mark)
 }
