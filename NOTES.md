@@ -5,28 +5,39 @@ None.
 
 ## Rules that must always hold
 1. Every message that I send and don't abandon arrives once and whole, with its exact kind and time,
-   and in order with the others on its channel.
-2. No piece has a longer header than the receiver needs.
+   and in order with the others on its channel, whatever I set and whenever.
+2. No piece has a longer header than the receiver needs, whatever I set and whenever.
 3. Abandoning a message costs me that message and no other, and no part of it arrives as a message.
-4. For each piece of its own, my message waits for at most one turn of each other channel, besides the
-   piece in progress.
+4. While its channel's priority stays the same, each piece of my message waits only for the piece in
+   progress, for higher priorities, and for at most one share of turns from each other channel of its
+   priority. If that share changes meanwhile, the largest counts.
 5. I never get more bytes than I asked for, and it doesn't matter where the stream is cut into reads
    and writes, or when the piece size changes.
 6. No bytes from a peer can crash my receiver, or make it set memory aside for data that hasn't come.
 7. A ticket never stops a message on a Sender with another connection number. Keeping the numbers
    different is the caller's job, and rule 3 depends on it.
 8. A turn is one piece, or several that come to at most the piece size with their headers. It never
-   ends while the channel's next queued piece fits.
+   ends while the channel's next queued piece fits, unless I change that channel's priority. A higher
+   priority only pauses it.
+9. No piece begins while a channel of higher priority has a piece still to be cut.
+10. A channel that has more queued keeps the front of its line until it has had its share of turns,
+    unless I change its priority.
 
 ## Other rules
 - The receiver hears of an abandoned message just when one of its pieces had begun. It hears once, after
   the events of the pieces that had begun by then, and before those of any later piece.
 - A new piece size is announced just before the first piece that uses it, so the receiver's
   `piece_size` can lag behind the sender's.
-- A channel that starts sending joins the back of the line, unless it's still there: one whose messages
-  were abandoned keeps its place until its turn comes. There are no priorities.
+- A channel that starts sending joins the back of its priority's line, unless it's still there: one whose
+  messages were abandoned keeps its place until its turn comes, or its priority changes.
+- When a new piece is asked for, the channels that have nothing left to send leave every line above the
+  one that the piece comes from, or every line if there's no piece. Those in lower lines keep their places.
 - A turn whose remaining messages are abandoned goes on until a byte beyond those already cut is asked
-  for, even though the sender may be idle. A message that's sent on its channel before then can join it.
+  for and no higher priority supplies it, even though the sender may be idle. A message that's sent on its
+  channel before then can join it. The rest of a share is kept for just as long.
+- Whether a channel takes another turn in a row is judged when a turn ends, and again when the next one's
+  first byte is asked for. So a lower share can take that turn away, but a higher one doesn't bring back
+  a channel that has gone to the back.
 - A message may be empty.
 - The receiver accepts a header or a number that's longer than it has to be, up to 10 bytes a number,
   and ignores a notice that abandons nothing. But it refuses a message's later piece if its header
