@@ -45,6 +45,7 @@ A channel and a kind are any u64. A time is any Int, in a unit of your choice, a
 | `abandon(ticket)` | Stops a message and returns true, unless its last piece has begun, it's stopped already or the ticket is another connection's. |
 | `set_piece_size(size)` | Sets the size of the pieces that haven't begun. It starts at 1,024. |
 | `is_idle()`, `queued_bytes` | Whether all has been sent, and how many bytes are still to be cut into pieces. |
+| `queued_bytes_on(channel)` | One channel's part of `queued_bytes`, which is 0 if it's unused. |
 
 A piece has begun once `next_bytes` has returned its first byte, or that of the notice of its new size.
 

@@ -11,7 +11,7 @@ import ./wire { PieceSize }
 pub type Ticket { connection: u64, channel: Channel, number: Int }
 
 // A channel keeps its place in line when its messages are abandoned, so it may have none to send.
-type Lane { outbox: Outbox, is_in_line: Bool = false }
+type Lane { outbox: Outbox, queued_bytes: Size = 0, is_in_line: Bool = false }
 
 pub type Sender {
   connection: u64,
@@ -28,6 +28,7 @@ pub type Sender {
   backlog: Backlog = Backlog {},
 }
   claim @queued_bytes == @lanes.values().sum(lane => lane.outbox.queued())
+  claim every _, lane in @lanes { lane.queued_bytes == lane.outbox.queued() }
   claim @busy_count == @lanes.values().count(lane => not lane.outbox.is_empty())
   claim every channel, lane in @lanes {
     lane.outbox.channel == channel and lane.outbox.has_numbers_below(@message_count)
@@ -73,6 +74,7 @@ pub fn Sender.send(edit self, take message: Message) -> ignorable Ticket {
   ticket = Ticket { connection: @connection, channel, number: @message_count }
   edit lane = @lanes.get_or_insert_by(channel, () => Lane { outbox: Outbox.new(channel) })
   @queued_bytes = Size.of(@queued_bytes + message.body.size) else panic("the queue fits in memory")
+  lane.queued_bytes += message.body.size
   if lane.outbox.is_empty() { @busy_count += 1 }
   lane.outbox.add(ticket.number, message)
   @message_count += 1
@@ -132,6 +134,7 @@ pub fn Sender.abandon(edit self, ticket: Ticket) -> Bool {
   var notice = List<u8>()
   dropped = lane.outbox.abandon(ticket.number, edit notice) else return false
   @queued_bytes -= dropped
+  lane.queued_bytes -= dropped
   if lane.outbox.is_empty() { @busy_count -= 1 }
   prove every so_far: Reading {
     so_far.after((old self).unsent() + notice) == (old self).settled(so_far).after(notice)
@@ -165,6 +168,13 @@ pub fn Sender.is_idle(self) -> Bool {
   }
 
   @backlog.is_empty() and @busy_count == 0
+}
+
+// One channel's part of `queued_bytes`, so that its producer can wait while the others go on.
+pub fn Sender.queued_bytes_on(self, channel: Channel) -> Size {
+  claim result == @outbox(channel).queued()
+
+  @lanes.get(channel)?.queued_bytes else 0
 }
 
 // Sets the size of the pieces that haven't begun, even those of a message that has. Smaller pieces
@@ -305,7 +315,9 @@ fn Sender.advance_turn(edit self, edit out: List<u8>) {
       @announced_size = @piece_size
     }
 
-    @queued_bytes -= lane.outbox.write_piece(edit out, @piece_size)
+    cut_size = lane.outbox.write_piece(edit out, @piece_size)
+    @queued_bytes -= cut_size
+    lane.queued_bytes -= cut_size
     if lane.outbox.is_empty() { @busy_count -= 1 }
     goes_on =
       turn_size < @piece_size and lane.outbox.turn_with_piece(turn_size, @piece_size) is not none

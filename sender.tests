@@ -152,6 +152,19 @@ test "the sender says how much it has left" {
   expect sender.is_idle()
 }
 
+test "it says so of each channel too" {
+  var sender = Sender.new()
+  sender.set_piece_size(2)
+  begun = sender.send(plain(1, "abcde"))
+  sender.send(plain(1, "xyz"))
+  sender.send(plain(2, "hi"))
+  expect [1, 2, 3].map(channel => sender.queued_bytes_on(u64(channel))) == [8, 2, 0]
+  _ = sender.next_bytes(3)
+  expect sender.queued_bytes_on(1) == 6
+  expect sender.abandon(begun)
+  expect [1, 2, 3].map(channel => sender.queued_bytes_on(u64(channel))) == [3, 2, 0]
+}
+
 test "an empty message keeps the sender busy, and an abandoned one doesn't" {
   var sender = Sender.new()
   ticket = sender.send(plain(1, ""))

@@ -37,6 +37,9 @@ fn Connection.take_step(edit self, step: Step) {
   }
 
   expect @sender.queued_bytes == @plain.queued_bytes() and @sender.is_idle() == @plain.is_idle()
+  for channel in channels {
+    expect @sender.queued_bytes_on(channel) == @plain.queued_bytes_on(channel)
+  }
 }
 
 fn Connection.send(edit self, draft: Draft) {

@@ -41,6 +41,12 @@ pub fn PlainSender.queued_bytes(self) -> Int {
   @queue.sum(queued => queued.message.body.size - queued.offset)
 }
 
+pub fn PlainSender.queued_bytes_on(self, channel: u64) -> Int {
+  @queue
+    .filter(queued => queued.message.channel == channel)
+    .sum(queued => queued.message.body.size - queued.offset)
+}
+
 pub fn PlainSender.is_idle(self) -> Bool { @queue.is_empty() and @unsent.is_empty() }
 
 pub fn PlainSender.next_bytes(edit self, limit: Int) -> List<u8> {
