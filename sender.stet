@@ -2,16 +2,28 @@
 part proofs/sender
 
 import sorted { Entry }
+import ./lines { Lines, Place, Slot }
 import ./message { Channel, Message }
 import ./outbox { Outbox }
 import ./reading { Mark, Piece, Reading, Report, Track, Wait }
 import ./wire { PieceSize }
 
+const default_priority = 0
+
 // Names a message, so that it can be abandoned. A Sender with another connection number refuses it.
 pub type Ticket { connection: u64, channel: Channel, number: Int }
 
 // A channel keeps its place in line when its messages are abandoned, so it may have none to send.
-type Lane { outbox: Outbox, queued_bytes: Size = 0, is_in_line: Bool = false }
+type Lane {
+  outbox: Outbox,
+  slot: Slot,
+  queued_bytes: Size = 0,
+  priority: Int = default_priority,
+  is_in_line: Bool = false,
+  turn_size: Size = 0,  // The bytes of its turn so far, or 0 if it isn't in one.
+}
+
+fn Lane.new(channel: Channel, slot: Slot) -> Lane { Lane { outbox: Outbox.new(channel), slot } }
 
 pub type Sender {
   connection: u64,
@@ -21,9 +33,8 @@ pub type Sender {
   pub readonly piece_size: PieceSize = wire.default_piece_size,
   announced_size: PieceSize = wire.default_piece_size,  // The piece size that the receiver knows.
   lanes: Map<Channel, Lane> = Map(),
-  line: Deque<Channel> = Deque(),  // The channels that are waiting for a turn, each just once.
-  busy_count: Int = 0,  // How many of them have something to send.
-  turn_size: Size = 0,  // The bytes of the first one's turn so far, or 0 if it hasn't begun.
+  lines: Lines = Lines.new(),  // The channels that are waiting for a turn.
+  busy_count: Int = 0,         // How many of them have something to send.
   message_count: Int = 0,
   backlog: Backlog = Backlog {},
 }
@@ -34,13 +45,20 @@ pub type Sender {
     lane.outbox.channel == channel and lane.outbox.has_numbers_below(@message_count)
   }
 
-  // A channel that has something to send is in line, and none is in line twice.
-  claim every _, lane in @lanes { lane.is_in_line or lane.outbox.is_empty() }
-  claim every channel: Channel {
-    @line.items().count_of(channel) == if @lanes.get(channel)?.is_in_line == true { 1 } else { 0 }
+  // Each channel has a slot of its own.
+  claim every channel, lane in @lanes { @lines.channel(lane.slot) == channel }
+  claim every slot in 0..@lines.slot_count() {
+    @lines.channel(slot) is some(channel) and @lanes.get(channel)?.slot == slot
   }
 
-  claim @turn_size == 0 or @line.size > 0
+  // A channel that has something to send is in its priority's line, and is in a turn only at the
+  // front.
+  claim every _, lane in @lanes { lane.is_in_line or lane.outbox.is_empty() }
+  claim every _, lane in @lanes {
+    @lines.place(lane.slot)?.priority == if lane.is_in_line { lane.priority } else { none }
+  }
+
+  claim every _, lane in @lanes { lane.turn_size == 0 or @lines.is_at_front(lane.slot) }
   claim every method { @connection == old @connection }
 
 // Give each connection's Sender its own number, since those that share one can't tell their tickets
@@ -72,7 +90,7 @@ pub fn Sender.send(edit self, take message: Message) -> ignorable Ticket {
 
   channel = message.channel
   ticket = Ticket { connection: @connection, channel, number: @message_count }
-  edit lane = @lanes.get_or_insert_by(channel, () => Lane { outbox: Outbox.new(channel) })
+  edit lane = @lanes.get_or_insert_by(channel, () => Lane.new(channel, @lines.add(channel)))
   @queued_bytes = Size.of(@queued_bytes + message.body.size) else panic("the queue fits in memory")
   lane.queued_bytes += message.body.size
   if lane.outbox.is_empty() { @busy_count += 1 }
@@ -80,8 +98,7 @@ pub fn Sender.send(edit self, take message: Message) -> ignorable Ticket {
   @message_count += 1
   if not lane.is_in_line {
     lane.is_in_line = true
-    @line.push_back(channel)
-    proof joins_behind(old @line.items(), channel)
+    @lines.join(lane.slot, lane.priority)
   }
 
   ticket
@@ -122,7 +139,7 @@ pub fn Sender.abandon(edit self, ticket: Ticket) -> Bool {
     other == ticket.channel or identical(@lanes.get(other), (old @lanes).get(other))
   }
 
-  claim identical(@line, old @line) and @turn_size == old @turn_size
+  claim identical(@lines, old @lines) and @keeps_places_of(old self)
   claim @backlog.unsent() == old @backlog.unsent()
     or @backlog.unsent() == old @backlog.unsent() + wire.encoding(:abandon(ticket.channel))
 
@@ -164,7 +181,7 @@ pub fn Sender.is_idle(self) -> Bool {
   }
 
   claim if not result {
-    @unsent().size > 0 or any channel in @line.items() { @pending(channel).size > 0 }
+    @unsent().size > 0 or any channel: Channel { @pending(channel).size > 0 }
   }
 
   @backlog.is_empty() and @busy_count == 0
@@ -183,6 +200,23 @@ pub fn Sender.set_piece_size(edit self, size: PieceSize) {
   claim identical(self, Sender { ..old self, piece_size: size })
 
   @piece_size = size
+}
+
+pub fn Sender.priority(self, channel: Channel) -> Int {
+  @lanes.get(channel)?.priority else default_priority
+}
+
+// Higher priorities go first, so one that's always busy starves those below it. A change ends the
+// channel's turn, and sends it to the back of its new line.
+pub fn Sender.set_priority(edit self, channel: Channel, priority: Int) {
+  if priority == @priority(channel) { return }
+
+  edit lane = @lanes.get_or_insert_by(channel, () => Lane.new(channel, @lines.add(channel)))
+  if lane.is_in_line { @lines.leave(lane.slot, lane.priority) }
+  lane.priority = priority
+  lane.turn_size = 0
+  lane.is_in_line = not lane.outbox.is_empty()
+  if lane.is_in_line { @lines.join(lane.slot, priority) }
 }
 
 // Returns the stream's next `limit` bytes, or fewer if that's all there is to send. They may end
@@ -224,7 +258,7 @@ pub fn Sender.next_bytes(edit self, limit: Size) -> List<u8> {
 
   // No piece is cut before it's needed, since a new message would have to wait for it, and it could
   // no longer be abandoned.
-  claim before Sender.advance_turn(_, gathered) { gathered.size < limit }
+  claim before Sender.advance_turn(_, _, gathered) { gathered.size < limit }
   claim every so_far: Reading {
     if (old self).leads(so_far) and (old self).pieces_in_progress(so_far) <= 1 {
       @pieces_in_progress(so_far.after(result)) <= 1
@@ -240,8 +274,8 @@ pub fn Sender.next_bytes(edit self, limit: Size) -> List<u8> {
   }
 
   var out = @backlog.take_up_to(limit)
-  while out.size < limit and not @line.is_empty() {
-    decreases (max(limit - out.size, 0), @line.size, @turn_size)
+  while out.size < limit and @lines.first() is some(first) {
+    decreases (max(limit - out.size, 0), @lines.size(), @turns_held())
     invariant @unsent().size == 0 or out.size == limit
     invariant @has_only_finished_messages_of(old self)
     invariant every so_far: Reading {
@@ -262,7 +296,7 @@ pub fn Sender.next_bytes(edit self, limit: Size) -> List<u8> {
     }
 
     spec start = out
-    @advance_turn(edit out)
+    @advance_turn(first, edit out)
     spec shown = out[start.size..min(limit, out.size)]
     prove start + shown == out[..min(limit, out.size)]
     prove every so_far: Reading {
@@ -280,18 +314,18 @@ pub fn Sender.next_bytes(edit self, limit: Size) -> List<u8> {
 
 // Appends the first channel's next piece if it fits in that channel's turn, and ends the turn
 // unless another would fit too.
-fn Sender.advance_turn(edit self, edit out: List<u8>) {
-  require not @line.is_empty()
+fn Sender.advance_turn(edit self, first: Channel, edit out: List<u8>) {
+  proved require @is_first(first)
 
   // It adds just a piece with the shortest header, and a notice if the piece size has changed.
-  spec added = (old self).step_bytes()
+  spec added = (old self).step_bytes(first)
   claim out == old out + added
 
-  claim @has_advanced_turn_of(old self)
+  claim @has_advanced_turn_of(old self, first)
   claim out.size > old out.size
     or (out == old out
-      and (@line.size < old @line.size
-        or (@line.size == old @line.size and @turn_size < old @turn_size)))
+      and (@lines.size() < (old @lines).size()
+        or (@lines.size() == (old @lines).size() and @turns_held() < (old self).turns_held())))
   claim @work_left() < (old self).work_left()
     or (@work_left() == (old self).work_left() and out == old out)
 
@@ -305,11 +339,10 @@ fn Sender.advance_turn(edit self, edit out: List<u8>) {
     }
   }
 
-  channel = @line[0]
-  edit lane = @lanes[channel]
+  edit lane = @lanes.get(first) else panic("a channel that's in line has a lane")
 
   // A piece that would have fit may have been abandoned since, or the piece size may have changed.
-  if lane.outbox.turn_with_piece(@turn_size, @piece_size) is some(turn_size) {
+  if lane.outbox.turn_with_piece(lane.turn_size, @piece_size) is some(turn_size) {
     if @announced_size != @piece_size {
       wire.write(edit out, :piece_size(@piece_size))
       @announced_size = @piece_size
@@ -321,30 +354,33 @@ fn Sender.advance_turn(edit self, edit out: List<u8>) {
     if lane.outbox.is_empty() { @busy_count -= 1 }
     goes_on =
       turn_size < @piece_size and lane.outbox.turn_with_piece(turn_size, @piece_size) is not none
-    @turn_size = if goes_on { turn_size } else { 0 }
+    lane.turn_size = if goes_on { turn_size } else { 0 }
   } else {
-    @turn_size = 0
+    lane.turn_size = 0
   }
 
-  if @turn_size == 0 {
-    _ = @line.pop_front()
+  if lane.turn_size == 0 {
     lane.is_in_line = not lane.outbox.is_empty()
-    if lane.is_in_line { @line.push_back(channel) }
+    if lane.is_in_line {
+      @lines.rotate(lane.slot, lane.priority)
+    } else {
+      @lines.leave(lane.slot, lane.priority)
+    }
   }
 
   prove out == old out + added
-  prove @is_one_step_after(old self)
+  prove @is_one_step_after(old self, first)
   prove every so_far: Reading { so_far.after(out) == so_far.after(old out).after(added) } by {
     reading.ignores_cuts(so_far, old out, added)
   }
 
-  proof step_keeps_rules(self, old self)
+  proof step_keeps_rules(self, old self, first)
 }
 
 // What advance_turn adds to the stream.
-spec fn Sender.step_bytes(self) -> List<u8> {
-  if not @has_piece_in_turn() { return [] }
-  piece = @first_outbox().next_piece(@piece_size)
+spec fn Sender.step_bytes(self, first: Channel) -> List<u8> {
+  if not @has_piece_in_turn(first) { return [] }
+  piece = @outbox(first).next_piece(@piece_size)
   if @announced_size == @piece_size {
     piece
   } else {
@@ -352,34 +388,38 @@ spec fn Sender.step_bytes(self) -> List<u8> {
   }
 }
 
-spec fn Sender.has_piece_in_turn(self) -> Bool {
-  @line.size > 0
-    and @lanes.has(@line.items()[0])
-    and @first_outbox().can_join(@turn_size, @piece_size)
+spec fn Sender.has_piece_in_turn(self, first: Channel) -> Bool {
+  @outbox(first).can_join(@turn_size_of(first), @piece_size)
 }
 
 // The turn goes on just if a piece has joined it and the next would fit too. Otherwise its channel
-// goes to the back of the line, or leaves it.
-spec fn Sender.has_advanced_turn_of(self, earlier: Sender) -> Bool {
-  first = earlier.line.items().first() else return false
-  size = earlier.turn_size + earlier.outbox(first).next_piece(earlier.piece_size).size
-  if earlier.has_piece_in_turn() and @outbox(first).can_join(size, earlier.piece_size) {
-    @turn_size == size and @line.items() == earlier.line.items()
-  } else {
-    @turn_size == 0
-      and @line.items()
-        == earlier.line.items()[1..] + (if @is_waiting(first) { [first] } else { [] })
-  }
+// goes to the back of its line, or leaves it. No other channel moves.
+spec fn Sender.has_advanced_turn_of(self, earlier: Sender, first: Channel) -> Bool {
+  size = earlier.turn_size_of(first) + earlier.outbox(first).next_piece(earlier.piece_size).size
+  (every other: Channel { other == first or @keeps_place_of(earlier, other) })
+    and if earlier.has_piece_in_turn(first) and @outbox(first).can_join(size, earlier.piece_size) {
+      @turn_size_of(first) == size and @place(first) == earlier.place(first)
+    } else {
+      @has_started_afresh(first)
+    }
 }
+
+// It has used no turn, and is at the back of its line, or in none if it has nothing to send.
+spec fn Sender.has_started_afresh(self, channel: Channel) -> Bool {
+  @turn_size_of(channel) == 0
+    and (@place(channel) is not none) == @is_waiting(channel)
+    and every other: Channel { not @is_ahead(channel, other) }
+}
+
+spec fn Sender.keeps_place_of(self, earlier: Sender, channel: Channel) -> Bool {
+  @place(channel) == earlier.place(channel)
+    and @turn_size_of(channel) == earlier.turn_size_of(channel)
+}
+
+spec fn Sender.turns_held(self) -> Int { @lanes.values().sum(lane => lane.turn_size) }
 
 spec fn Sender.outbox(self, channel: Channel) -> Outbox {
   if @lanes.get(channel) is some(lane) { lane.outbox } else { Outbox.new(channel) }
-}
-
-spec fn Sender.first_outbox(self) -> Outbox {
-  require @line.size > 0 and @lanes.has(@line.items()[0])
-
-  @lanes[@line.items()[0]].outbox
 }
 
 // A channel's messages that have pieces left, with their tickets' numbers.
@@ -505,7 +545,7 @@ spec fn Sender.fills_turns(self, pieces: [Piece], mark: Mark) -> Bool {
     and size >= 0
     and reading.has_full_turns(pieces, mark)
     and if @turn_size_of(mark.channel) > 0 {
-      @turn_size == size and reading.is_uninterrupted(pieces, mark)
+      @turn_size_of(mark.channel) == size and reading.is_uninterrupted(pieces, mark)
     } else {
       size == 0 or not @outbox(mark.channel).can_join(size, @piece_size)
     }
@@ -517,22 +557,25 @@ spec fn Sender.mark(self, pieces: [Piece], channel: Channel) -> Mark {
   Mark { channel, start: pieces.size, turn_size: @turn_size_of(channel) }
 }
 
-spec fn Sender.turn_size_of(self, channel: Channel) -> Int {
-  if @line.items().first() == channel { @turn_size } else { 0 }
-}
+spec fn Sender.turn_size_of(self, channel: Channel) -> Int { @lanes.get(channel)?.turn_size else 0 }
 
 internal spec fn Sender.is_waiting(self, channel: Channel) -> Bool { @pending(channel).size > 0 }
 
-spec fn Sender.is_ahead(self, other: Channel, channel: Channel) -> Bool {
-  comes_before(@line.items(), other, channel)
+spec fn Sender.place(self, channel: Channel) -> Place? {
+  @lines.place((try @lanes.get(channel)).slot)
 }
 
-spec fn comes_before(line: [Channel], other: Channel, channel: Channel) -> Bool {
-  claim if result { line.count_of(other) > 0 and other != channel }
+// Whether both are in one line, with the other nearer its front.
+spec fn Sender.is_ahead(self, other: Channel, channel: Channel) -> Bool {
+  @place(other) is some(a)
+    and @place(channel) is some(b)
+    and a.priority == b.priority
+    and a.rank < b.rank
+}
 
-  line.size > 0
-    and line[0] != channel
-    and (line[0] == other or comes_before(line[1..], other, channel))
+// Whether it's at the front of the highest line.
+spec fn Sender.is_first(self, channel: Channel) -> Bool {
+  @lanes.get(channel) is some(lane) and @lines.is_first(lane.slot)
 }
 
 // Bytes whose place in the stream is settled, but that the caller hasn't asked for yet.

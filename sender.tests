@@ -46,7 +46,7 @@ test "asking for nothing settles nothing" {
   sender.send(plain(1, "a"))
   before = sender
   expect sender.next_bytes(0) == []
-  expect sender.line == before.line and sender.backlog == before.backlog
+  expect sender.lines.first() == before.lines.first() and sender.backlog == before.backlog
 }
 
 test "the stream is the same however it's asked for" (messages: List<Message>, limits: List<u8>) {

@@ -7,13 +7,20 @@ import ./plain_sender { PlainSender }
 const channels: List<u64> = [0, 13, 14, 0xffff_ffff_ffff_ffff]
 const times: List<Int> = [0, 40, 80, 120, -40, Int.min_value(), Int.max_value()]
 const sizes: List<Int> = [0, 1, 6, 6, 7, 130]
+const priorities: List<Int> = [0, 0, 0, 1, 1, Int.min_value(), Int.max_value()]
 
 type Pick = Int where 0 <= it < 84  // A multiple of those lists' sizes.
 
 data Draft { channel: Pick, kind: Bool, time: Pick, size: Pick }
 
 // A transfer also reads the receiver's events, and a push leaves them to pile up.
-type Step = send(Draft) | abandon(Pick) | set_piece_size(Pick) | transfer(u8) | push(u8)
+type Step =
+  | send(Draft)
+  | abandon(Pick)
+  | set_piece_size(Pick)
+  | set_priority(Pick, Pick)
+  | transfer(u8)
+  | push(u8)
 
 type Sent { message: Message, ticket: Ticket, was_stopped: Bool = false }
 
@@ -32,6 +39,8 @@ fn Connection.take_step(edit self, step: Step) {
     :send(draft) => @send(draft)
     :abandon(pick) => if pick < @sent.size { @abandon(@sent.size - 1 - pick) }
     :set_piece_size(pick) => @set_piece_size(pick + 1)
+    :set_priority(channel, pick) =>
+      @set_priority(channels[channel % channels.size], priorities[pick % priorities.size])
     :transfer(limit) => @transfer(limit)
     :push(limit) => @push(limit)
   }
@@ -39,6 +48,7 @@ fn Connection.take_step(edit self, step: Step) {
   expect @sender.queued_bytes == @plain.queued_bytes() and @sender.is_idle() == @plain.is_idle()
   for channel in channels {
     expect @sender.queued_bytes_on(channel) == @plain.queued_bytes_on(channel)
+    expect @sender.priority(channel) == @plain.priority(channel)
   }
 }
 
@@ -66,6 +76,11 @@ fn Connection.abandon(edit self, number: Int) {
 fn Connection.set_piece_size(edit self, size: PieceSize) {
   @sender.set_piece_size(size)
   @plain.piece_size = size
+}
+
+fn Connection.set_priority(edit self, channel: u64, priority: Int) {
+  @sender.set_priority(channel, priority)
+  @plain.set_priority(channel, priority)
 }
 
 fn Connection.push(edit self, limit: Size) {
@@ -118,7 +133,12 @@ test "every message that isn't stopped arrives, in the plain sender's bytes" (st
 // Generated lists are short, and seldom have several channels in the middle of a message at once.
 test "so it does on a long, busy connection" {
   var rng = random.new(each(0..20)), connection = Connection {}
+  has_settings = each(false, true)
   for _ in 0..1000 {
+    if has_settings and rng.below(8) == 0 {
+      connection.take_step(:set_priority(rng.below(84), rng.below(84)))
+    }
+
     connection.take_step(match rng.below(10) {
       0..=2 => :send(Draft {
         channel: rng.below(84),

@@ -6,13 +6,16 @@ type Queued { number: Int, message: Message, has_begun: Bool = false, offset: In
 // An event that the receiver owes once it has the stream's first `end` bytes.
 type Due { end: Int, event: Event }
 
+// A priority's channels, and the pieces of the first one's turn if it has begun.
+type Line { channels: List<u64> = [], turn: List<u8> = [] }
+
 pub type PlainSender {
   pub piece_size: Int = 1024,
   announced_size: Int = 1024,
   queue: List<Queued> = [],
   begun: List<Message> = [],
-  line: List<u64> = [],
-  turn: List<u8> = [],  // The pieces of the first channel's turn, if it has begun.
+  priorities: Map<u64, Int> = Map(),
+  lines: Map<Int, Line> = Map(),
   unsent: List<u8> = [],
   returned_size: Int = 0,
   due: List<Due> = [],
@@ -22,7 +25,16 @@ pub fn PlainSender.new() -> PlainSender { PlainSender {} }
 
 pub fn PlainSender.send(edit self, number: Int, message: Message) {
   @queue.push(Queued { number, message })
-  @line.push_unique(message.channel)
+  @join_line(message.channel)
+}
+
+pub fn PlainSender.priority(self, channel: u64) -> Int { @priorities.get(channel) else 0 }
+
+pub fn PlainSender.set_priority(edit self, channel: u64, priority: Int) {
+  if priority == @priority(channel) { return }
+  @leave_line(channel)
+  @priorities[channel] = priority
+  @join_line(channel)
 }
 
 pub fn PlainSender.abandon(edit self, number: Int) -> Bool {
@@ -50,12 +62,13 @@ pub fn PlainSender.queued_bytes_on(self, channel: u64) -> Int {
 pub fn PlainSender.is_idle(self) -> Bool { @queue.is_empty() and @unsent.is_empty() }
 
 pub fn PlainSender.next_bytes(edit self, limit: Int) -> List<u8> {
-  while @unsent.size < limit and not @line.is_empty() {
-    if @next_in_turn() is some(index) {
+  while @unsent.size < limit and @highest_line() is some(priority) {
+    if @next_in_turn(priority) is some(index) {
+      @lines[priority].turn += @next_piece(index)
       @cut(index)
-      if @next_in_turn() is none { @end_turn() }
+      if @next_in_turn(priority) is none { @end_turn(priority) }
     } else {
-      @end_turn()
+      @end_turn(priority)
     }
   }
 
@@ -74,16 +87,37 @@ fn PlainSender.owe(edit self, event: Event) {
   @due.push(Due { end: @returned_size + @unsent.size, event })
 }
 
-// Finds the first channel's next message, if its next piece can be part of the turn.
-fn PlainSender.next_in_turn(self) -> Int? {
-  index = try @queue.find_where(queued => queued.message.channel == @line[0])
-  if @turn.is_empty() or (@turn + @next_piece(index)).size <= @piece_size { index } else { none }
+fn PlainSender.highest_line(self) -> Int? {
+  @lines.keys().filter(priority => not @lines[priority].channels.is_empty()).max()
 }
 
-fn PlainSender.end_turn(edit self) {
-  @turn = []
-  channel = @line.remove(0)
-  if @queue.any(queued => queued.message.channel == channel) { @line.push(channel) }
+// Finds the next message of a line's first channel, if its next piece can be part of the turn.
+fn PlainSender.next_in_turn(self, priority: Int) -> Int? {
+  Line { channels, turn } = @lines[priority]
+  index = try @queue.find_where(queued => queued.message.channel == channels[0])
+  if turn.is_empty() or (turn + @next_piece(index)).size <= @piece_size { index } else { none }
+}
+
+fn PlainSender.end_turn(edit self, priority: Int) {
+  channel = @lines[priority].channels[0]
+  @leave_line(channel)
+  @join_line(channel)
+}
+
+fn PlainSender.has_queued(self, channel: u64) -> Bool {
+  @queue.any(queued => queued.message.channel == channel)
+}
+
+// Puts a channel at the back of its line, if it has something to send and isn't there already.
+fn PlainSender.join_line(edit self, channel: u64) {
+  if not @has_queued(channel) { return }
+  @lines.get_or_insert(@priority(channel), Line {}).channels.push_unique(channel)
+}
+
+fn PlainSender.leave_line(edit self, channel: u64) {
+  edit line = @lines.get(@priority(channel)) else return
+  if line.channels.first() == channel { line.turn = [] }
+  line.channels.retain(other => other != channel)
 }
 
 fn PlainSender.next_piece(self, index: Int) -> List<u8> {
@@ -101,9 +135,7 @@ fn PlainSender.cut(edit self, index: Int) {
   if @announced_size != @piece_size { @unsent += concat([[0x0f], varint(@piece_size)]) }
   @announced_size = @piece_size
 
-  piece = @next_piece(index)
-  @unsent += piece
-  @turn += piece
+  @unsent += @next_piece(index)
 
   Queued { number, message, has_begun, offset } = copy @queue[index]
   if not has_begun { @begun.push(message) }

@@ -1,0 +1,111 @@
+// The exact bytes that priorities lead to.
+import interleave { Abandoned, Message, Receiver, Sender }
+import ../helpers { everything, plain, run }
+
+fn sender_with_piece_size(size: Int) -> Sender {
+  var sender = Sender.new()
+  sender.set_piece_size(size)
+  sender
+}
+
+// Expects the rest of the stream, whether it's asked for all at once or a byte at a time.
+fn expect_rest(edit sender: Sender, expected: [u8]) {
+  var twin = copy sender, stream = List<u8>()
+  while not twin.is_idle() { stream += twin.next_bytes(1) }
+  expect stream == expected
+  expect sender.next_bytes(everything) == expected
+}
+
+test "the piece in progress is finished, and then the priorities go from highest to lowest" {
+  var sender = sender_with_piece_size(4)
+  sender.send(plain(1, run('x', 8)))
+  sender.send(plain(2, run('y', 8)))
+  expect sender.next_bytes(5) == [0x0f, 4, 0x41, 8, 'x']
+  sender.set_priority(3, 1)
+  sender.set_priority(4, -1)
+  sender.send(plain(4, "z"))
+  sender.send(plain(3, run('u', 6)))
+  expect [1, 2, 3, 4, 5].map(channel => sender.queued_bytes_on(u64(channel))) == [4, 8, 6, 1, 0]
+  expect sender.queued_bytes == 19
+
+  urgent = concat([[0x43, 6], "uuuu", [0x03], "uu"])
+  ordinary = concat([[0x42, 8], "yyyy", [0x01], "xxxx", [0x02], "yyyy"])
+  expect_rest(edit sender, concat(["xxx", urgent, ordinary, [0x44, 1], "z"]))
+  expect sender.priority(4) == -1 and sender.priority(5) == 0
+}
+
+// Five short messages and an upload, with one piece of the first turn taken.
+fn series_in_its_turn() -> Sender {
+  var sender = sender_with_piece_size(10)
+  for body in ["aa", "bb", "cc", "dd", "ee"] { sender.send(plain(1, body)) }
+  sender.send(plain(2, run('x', 12)))
+  expect sender.next_bytes(6) == concat([[0x0f, 10, 0x41, 2], "aa"])
+  sender
+}
+
+test "a paused turn is neither lost nor begun afresh" {
+  var sender = series_in_its_turn()
+  sender.set_priority(3, 1)
+  sender.send(plain(3, "u"))
+  resumed = concat([[0x01], "bb", [0x01], "cc"])
+  rest = concat([[0x42, 12], run('x', 10), [0x01], "dd", [0x01], "ee", [0x02], "xx"])
+  expect_rest(edit sender, concat([[0x43, 1], "u", resumed, rest]))
+}
+
+test "a paused turn's next piece is judged only when it resumes" {
+  var sender = series_in_its_turn()
+  sender.set_priority(3, 1)
+  sender.send(plain(3, "u"))
+  sender.set_piece_size(1)
+  expect sender.next_bytes(5) == [0x0f, 1, 0x43, 1, 'u']
+
+  (size, next) = each<(Int, List<u8>)>((10, [0x01, 'b']), (6, [0x42, 12]))
+  sender.set_piece_size(size)
+  expect sender.next_bytes(4) == concat([[0x0f, u8(size)], next])
+}
+
+test "a change of priority ends a turn" {
+  var sender = series_in_its_turn()
+  sender.set_priority(1, 5)
+  sender.set_priority(1, 0)
+  turn = concat([[0x01], "bb", [0x01], "cc", [0x01], "dd"])
+  rest = concat([[0x02], "xx", [0x01], "ee"])
+  expect_rest(edit sender, concat([[0x42, 12], run('x', 10), turn, rest]))
+}
+
+test "the lowest priority's notice goes before the highest one's piece" {
+  var sender = sender_with_piece_size(4), receiver = Receiver.new()
+  sender.set_priority(1, Int.min_value())
+  sender.set_priority(2, Int.max_value())
+  expect sender.is_idle()
+  ticket = sender.send(plain(1, run('x', 8)))
+  receiver.push(sender.next_bytes(5))
+  sender.send(plain(2, run('u', 6)))
+  expect sender.abandon(ticket) and sender.priority(1) == Int.min_value()
+
+  rest = concat(["xxx", [0x1f, 1, 0x42, 6], "uuuu", [0x02], "uu"])
+  expect_rest(edit sender, rest)
+  receiver.push(rest)
+  expect receiver.next() == :abandoned(Abandoned { channel: 1, kind: 0, time: 0 })
+  expect receiver.next() == :message(plain(2, run('u', 6)))
+  expect receiver.next() is none
+}
+
+test "a channel with nothing left loses its place to a lower piece, but not to a higher one" {
+  (priority, rest) = each<(Int, List<u8>)>((1, [0x01, 0x02]), (-1, [0x02, 0x01]))
+  var sender = Sender.new()
+  expect sender.abandon(sender.send(plain(1, "x")))
+  sender.set_priority(3, priority)
+  sender.send(plain(3, ""))
+  expect sender.next_bytes(1) == [0x03]
+  for channel in [2, 1] { sender.send(plain(u64(channel), "")) }
+  expect_rest(edit sender, rest)
+}
+
+test "a channel with nothing left doesn't join its new priority's line" {
+  var sender = Sender.new()
+  expect sender.abandon(sender.send(plain(1, "x")))
+  for channel in [1, 2] { sender.set_priority(u64(channel), 1) }
+  for channel in [2, 1] { sender.send(plain(u64(channel), "")) }
+  expect_rest(edit sender, [0x02, 0x01])
+}
