@@ -18,6 +18,7 @@ pub type Message = message.Message
 pub type Abandoned = message.Abandoned
 pub type Event = message.Event
 pub type PieceSize = wire.PieceSize
+pub type Share = sender.Share
 pub type Sender = sender.Sender
 pub type Ticket = sender.Ticket
 pub type Receiver = receiver.Receiver

@@ -8,7 +8,11 @@ import ./outbox { Outbox }
 import ./reading { Mark, Piece, Reading, Report, Track, Wait }
 import ./wire { PieceSize }
 
+// How many turns a channel may take in a row.
+pub type Share = Int where 1 <= it <= 65_535
+
 const default_priority = 0
+const default_share: Share = 1
 
 // Names a message, so that it can be abandoned. A Sender with another connection number refuses it.
 pub type Ticket { connection: u64, channel: Channel, number: Int }
@@ -19,11 +23,18 @@ type Lane {
   slot: Slot,
   queued_bytes: Size = 0,
   priority: Int = default_priority,
+  share: Share = default_share,
   is_in_line: Bool = false,
-  turn_size: Size = 0,  // The bytes of its turn so far, or 0 if it isn't in one.
+  turn_count: Size = 0,  // How many turns it has begun since it came to the front of its line.
+  turn_size: Size = 0,   // The bytes of its turn so far, or 0 if it isn't in one.
 }
 
 fn Lane.new(channel: Channel, slot: Slot) -> Lane { Lane { outbox: Outbox.new(channel), slot } }
+
+// Whether it's in a turn, or may begin another.
+fn Lane.keeps_front(self) -> Bool {
+  @turn_size > 0 or (@turn_count < @share and not @outbox.is_empty())
+}
 
 pub type Sender {
   connection: u64,
@@ -58,7 +69,8 @@ pub type Sender {
     @lines.place(lane.slot)?.priority == if lane.is_in_line { lane.priority } else { none }
   }
 
-  claim every _, lane in @lanes { lane.turn_size == 0 or @lines.is_at_front(lane.slot) }
+  claim every _, lane in @lanes { lane.turn_count == 0 or @lines.is_at_front(lane.slot) }
+  claim every _, lane in @lanes { lane.turn_size == 0 or lane.turn_count > 0 }
   claim every method { @connection == old @connection }
 
 // Give each connection's Sender its own number, since those that share one can't tell their tickets
@@ -214,9 +226,21 @@ pub fn Sender.set_priority(edit self, channel: Channel, priority: Int) {
   edit lane = @lanes.get_or_insert_by(channel, () => Lane.new(channel, @lines.add(channel)))
   if lane.is_in_line { @lines.leave(lane.slot, lane.priority) }
   lane.priority = priority
+  lane.turn_count = 0
   lane.turn_size = 0
   lane.is_in_line = not lane.outbox.is_empty()
   if lane.is_in_line { @lines.join(lane.slot, priority) }
+}
+
+pub fn Sender.share(self, channel: Channel) -> Share {
+  @lanes.get(channel)?.share else default_share
+}
+
+// Sets how many turns a channel may take in a row. That never moves it, or cuts short a turn that
+// has begun.
+pub fn Sender.set_share(edit self, channel: Channel, share: Share) {
+  edit lane = @lanes.get_or_insert_by(channel, () => Lane.new(channel, @lines.add(channel)))
+  lane.share = share
 }
 
 // Returns the stream's next `limit` bytes, or fewer if that's all there is to send. They may end
@@ -313,7 +337,7 @@ pub fn Sender.next_bytes(edit self, limit: Size) -> List<u8> {
 }
 
 // Appends the first channel's next piece if it fits in that channel's turn, and ends the turn
-// unless another would fit too.
+// unless another would fit too. The channel gives way once it has no turn to take.
 fn Sender.advance_turn(edit self, first: Channel, edit out: List<u8>) {
   proved require @is_first(first)
 
@@ -341,8 +365,10 @@ fn Sender.advance_turn(edit self, first: Channel, edit out: List<u8>) {
 
   edit lane = @lanes.get(first) else panic("a channel that's in line has a lane")
 
-  // A piece that would have fit may have been abandoned since, or the piece size may have changed.
-  if lane.outbox.turn_with_piece(lane.turn_size, @piece_size) is some(turn_size) {
+  // A piece that would have fit may have been abandoned since, or the piece size or the share may
+  // have changed.
+  if lane.keeps_front()
+      and lane.outbox.turn_with_piece(lane.turn_size, @piece_size) is some(turn_size) {
     if @announced_size != @piece_size {
       wire.write(edit out, :piece_size(@piece_size))
       @announced_size = @piece_size
@@ -352,6 +378,7 @@ fn Sender.advance_turn(edit self, first: Channel, edit out: List<u8>) {
     @queued_bytes -= cut_size
     lane.queued_bytes -= cut_size
     if lane.outbox.is_empty() { @busy_count -= 1 }
+    if lane.turn_size == 0 { lane.turn_count += 1 }
     goes_on =
       turn_size < @piece_size and lane.outbox.turn_with_piece(turn_size, @piece_size) is not none
     lane.turn_size = if goes_on { turn_size } else { 0 }
@@ -359,7 +386,8 @@ fn Sender.advance_turn(edit self, first: Channel, edit out: List<u8>) {
     lane.turn_size = 0
   }
 
-  if lane.turn_size == 0 {
+  if not lane.keeps_front() {
+    lane.turn_count = 0
     lane.is_in_line = not lane.outbox.is_empty()
     if lane.is_in_line {
       @lines.rotate(lane.slot, lane.priority)
@@ -389,16 +417,23 @@ spec fn Sender.step_bytes(self, first: Channel) -> List<u8> {
 }
 
 spec fn Sender.has_piece_in_turn(self, first: Channel) -> Bool {
-  @outbox(first).can_join(@turn_size_of(first), @piece_size)
+  (@turn_size_of(first) > 0 or @turn_count_of(first) < @share(first))
+    and @outbox(first).can_join(@turn_size_of(first), @piece_size)
 }
 
 // The turn goes on just if a piece has joined it and the next would fit too. Otherwise its channel
-// goes to the back of its line, or leaves it. No other channel moves.
+// stays at the front just if it has more queued and some of its share left. No other channel moves.
 spec fn Sender.has_advanced_turn_of(self, earlier: Sender, first: Channel) -> Bool {
+  has_piece = earlier.has_piece_in_turn(first)
   size = earlier.turn_size_of(first) + earlier.outbox(first).next_piece(earlier.piece_size).size
+  has_new_turn = has_piece and earlier.turn_size_of(first) == 0
+  count = earlier.turn_count_of(first) + if has_new_turn { 1 } else { 0 }
+  goes_on = has_piece and @outbox(first).can_join(size, earlier.piece_size)
   (every other: Channel { other == first or @keeps_place_of(earlier, other) })
-    and if earlier.has_piece_in_turn(first) and @outbox(first).can_join(size, earlier.piece_size) {
-      @turn_size_of(first) == size and @place(first) == earlier.place(first)
+    and if goes_on or (@is_waiting(first) and count < earlier.share(first)) {
+      @place(first) == earlier.place(first)
+        and @turn_count_of(first) == count
+        and @turn_size_of(first) == if goes_on { size } else { 0 }
     } else {
       @has_started_afresh(first)
     }
@@ -407,16 +442,20 @@ spec fn Sender.has_advanced_turn_of(self, earlier: Sender, first: Channel) -> Bo
 // It has used no turn, and is at the back of its line, or in none if it has nothing to send.
 spec fn Sender.has_started_afresh(self, channel: Channel) -> Bool {
   @turn_size_of(channel) == 0
+    and @turn_count_of(channel) == 0
     and (@place(channel) is not none) == @is_waiting(channel)
     and every other: Channel { not @is_ahead(channel, other) }
 }
 
 spec fn Sender.keeps_place_of(self, earlier: Sender, channel: Channel) -> Bool {
   @place(channel) == earlier.place(channel)
+    and @turn_count_of(channel) == earlier.turn_count_of(channel)
     and @turn_size_of(channel) == earlier.turn_size_of(channel)
 }
 
-spec fn Sender.turns_held(self) -> Int { @lanes.values().sum(lane => lane.turn_size) }
+spec fn Sender.turns_held(self) -> Int {
+  @lanes.values().sum(lane => lane.turn_count + lane.turn_size)
+}
 
 spec fn Sender.outbox(self, channel: Channel) -> Outbox {
   if @lanes.get(channel) is some(lane) { lane.outbox } else { Outbox.new(channel) }
@@ -555,6 +594,10 @@ spec fn Sender.mark(self, pieces: [Piece], channel: Channel) -> Mark {
   claim @fills_turns(pieces, result)
 
   Mark { channel, start: pieces.size, turn_size: @turn_size_of(channel) }
+}
+
+spec fn Sender.turn_count_of(self, channel: Channel) -> Int {
+  @lanes.get(channel)?.turn_count else 0
 }
 
 spec fn Sender.turn_size_of(self, channel: Channel) -> Int { @lanes.get(channel)?.turn_size else 0 }

@@ -1,5 +1,5 @@
 // Runs both ends through any series of calls, as a user of the package would.
-import interleave { Abandoned, Message, PieceSize, Receiver, Sender, Ticket }
+import interleave { Abandoned, Message, PieceSize, Receiver, Sender, Share, Ticket }
 import random
 import ./plain_sender { PlainSender }
 
@@ -8,6 +8,7 @@ const channels: List<u64> = [0, 13, 14, 0xffff_ffff_ffff_ffff]
 const times: List<Int> = [0, 40, 80, 120, -40, Int.min_value(), Int.max_value()]
 const sizes: List<Int> = [0, 1, 6, 6, 7, 130]
 const priorities: List<Int> = [0, 0, 0, 1, 1, Int.min_value(), Int.max_value()]
+const shares: List<Share> = [1, 2, 2, 3, 5, 65_535]
 
 type Pick = Int where 0 <= it < 84  // A multiple of those lists' sizes.
 
@@ -19,6 +20,7 @@ type Step =
   | abandon(Pick)
   | set_piece_size(Pick)
   | set_priority(Pick, Pick)
+  | set_share(Pick, Pick)
   | transfer(u8)
   | push(u8)
 
@@ -41,6 +43,8 @@ fn Connection.take_step(edit self, step: Step) {
     :set_piece_size(pick) => @set_piece_size(pick + 1)
     :set_priority(channel, pick) =>
       @set_priority(channels[channel % channels.size], priorities[pick % priorities.size])
+    :set_share(channel, pick) =>
+      @set_share(channels[channel % channels.size], shares[pick % shares.size])
     :transfer(limit) => @transfer(limit)
     :push(limit) => @push(limit)
   }
@@ -49,6 +53,7 @@ fn Connection.take_step(edit self, step: Step) {
   for channel in channels {
     expect @sender.queued_bytes_on(channel) == @plain.queued_bytes_on(channel)
     expect @sender.priority(channel) == @plain.priority(channel)
+    expect @sender.share(channel) == @plain.share(channel)
   }
 }
 
@@ -81,6 +86,11 @@ fn Connection.set_piece_size(edit self, size: PieceSize) {
 fn Connection.set_priority(edit self, channel: u64, priority: Int) {
   @sender.set_priority(channel, priority)
   @plain.set_priority(channel, priority)
+}
+
+fn Connection.set_share(edit self, channel: u64, share: Share) {
+  @sender.set_share(channel, share)
+  @plain.shares[channel] = share
 }
 
 fn Connection.push(edit self, limit: Size) {
@@ -137,6 +147,10 @@ test "so it does on a long, busy connection" {
   for _ in 0..1000 {
     if has_settings and rng.below(8) == 0 {
       connection.take_step(:set_priority(rng.below(84), rng.below(84)))
+    }
+
+    if has_settings and rng.below(8) == 0 {
+      connection.take_step(:set_share(rng.below(84), rng.below(84)))
     }
 
     connection.take_step(match rng.below(10) {
@@ -237,9 +251,9 @@ test "a message of several pieces waits for one turn of each other channel for e
     receiver.push(byte)
     while receiver.next() is some(event) { has_arrived = has_arrived or event == :message(short) }
 
-    // Only the piece in progress may add to a channel's share.
-    shares = [1, 2, 3, 4, 5].map(channel => passed.count(each => each == 0xf0 + channel))
-    expect shares.sum(share => max(share - pieces * piece_size, 0)) <= piece_size
+    // Only the piece in progress may add to a channel's turns.
+    counts = [1, 2, 3, 4, 5].map(channel => passed.count(each => each == 0xf0 + channel))
+    expect counts.sum(count => max(count - pieces * piece_size, 0)) <= piece_size
   }
 }
 

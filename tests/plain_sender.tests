@@ -6,8 +6,9 @@ type Queued { number: Int, message: Message, has_begun: Bool = false, offset: In
 // An event that the receiver owes once it has the stream's first `end` bytes.
 type Due { end: Int, event: Event }
 
-// A priority's channels, and the pieces of the first one's turn if it has begun.
-type Line { channels: List<u64> = [], turn: List<u8> = [] }
+// A priority's channels, how many turns in a row the first has ended, and the pieces of its next
+// turn if that has begun.
+type Line { channels: List<u64> = [], turns_had: Int = 0, turn: List<u8> = [] }
 
 pub type PlainSender {
   pub piece_size: Int = 1024,
@@ -15,6 +16,7 @@ pub type PlainSender {
   queue: List<Queued> = [],
   begun: List<Message> = [],
   priorities: Map<u64, Int> = Map(),
+  pub shares: Map<u64, Int> = Map(),
   lines: Map<Int, Line> = Map(),
   unsent: List<u8> = [],
   returned_size: Int = 0,
@@ -29,6 +31,8 @@ pub fn PlainSender.send(edit self, number: Int, message: Message) {
 }
 
 pub fn PlainSender.priority(self, channel: u64) -> Int { @priorities.get(channel) else 0 }
+
+pub fn PlainSender.share(self, channel: u64) -> Int { @shares.get(channel) else 1 }
 
 pub fn PlainSender.set_priority(edit self, channel: u64, priority: Int) {
   if priority == @priority(channel) { return }
@@ -63,7 +67,9 @@ pub fn PlainSender.is_idle(self) -> Bool { @queue.is_empty() and @unsent.is_empt
 
 pub fn PlainSender.next_bytes(edit self, limit: Int) -> List<u8> {
   while @unsent.size < limit and @highest_line() is some(priority) {
-    if @next_in_turn(priority) is some(index) {
+    if @lines[priority].turn.is_empty() and not @may_begin_turn(priority) {
+      @give_way(priority)
+    } else if @next_in_turn(priority) is some(index) {
       @lines[priority].turn += @next_piece(index)
       @cut(index)
       if @next_in_turn(priority) is none { @end_turn(priority) }
@@ -93,12 +99,23 @@ fn PlainSender.highest_line(self) -> Int? {
 
 // Finds the next message of a line's first channel, if its next piece can be part of the turn.
 fn PlainSender.next_in_turn(self, priority: Int) -> Int? {
-  Line { channels, turn } = @lines[priority]
+  Line { channels, turn, .. } = @lines[priority]
   index = try @queue.find_where(queued => queued.message.channel == channels[0])
   if turn.is_empty() or (turn + @next_piece(index)).size <= @piece_size { index } else { none }
 }
 
+fn PlainSender.may_begin_turn(self, priority: Int) -> Bool {
+  Line { channels, turns_had, .. } = @lines[priority]
+  @has_queued(channels[0]) and turns_had < @share(channels[0])
+}
+
 fn PlainSender.end_turn(edit self, priority: Int) {
+  @lines[priority].turn = []
+  @lines[priority].turns_had += 1
+  if not @may_begin_turn(priority) { @give_way(priority) }
+}
+
+fn PlainSender.give_way(edit self, priority: Int) {
   channel = @lines[priority].channels[0]
   @leave_line(channel)
   @join_line(channel)
@@ -116,7 +133,7 @@ fn PlainSender.join_line(edit self, channel: u64) {
 
 fn PlainSender.leave_line(edit self, channel: u64) {
   edit line = @lines.get(@priority(channel)) else return
-  if line.channels.first() == channel { line.turn = [] }
+  if line.channels.first() == channel { line = Line { channels: line.channels } }
   line.channels.retain(other => other != channel)
 }
 
