@@ -1,10 +1,7 @@
 // A line of channels for each priority. Each is a ring of links, so that a channel can leave from
 // anywhere in it without a search.
-import sorted { SortedMap }
+import ./fronts { Fronts, Slot }
 import ./message { Channel }
-
-// The position of a channel's link. It's the channel's for good, whether or not it's in a line.
-pub type Slot = Size
 
 type Link { channel: Channel, previous: Slot, next: Slot }
 
@@ -18,10 +15,10 @@ spec data Order { places: List<Place?> = [], next_rank: Int = 0 }
 
 pub type Lines {
   links: List<Link> = [],
-  fronts: SortedMap<Int, Slot> = SortedMap.new(),  // By priority. An empty line has no entry.
+  fronts: Fronts = Fronts.new(),
   order: ProofOnly<Order> = proof_only(Order {}),
 }
-  claim @fronts.is_valid() and @order.places.size == @links.size
+  claim @order.places.size == @links.size
   claim @order.has_distinct_ranks()
   claim are_rings(@links, @order)
   claim are_fronts(@fronts, @order)
@@ -53,11 +50,7 @@ pub fn Lines.first(self) -> Channel? {
 
   claim if result is not none { @is_first(@first_slot()) }
 
-  highest = try @fronts.last()
-  prove highest.value == @first_slot()
-  prove @fronts.get(highest.key) == highest.value
-  prove every priority: Int { @fronts.get(priority) is none or priority <= highest.key }
-  @links[highest.value].channel
+  @links[try @fronts.highest()].channel
 }
 
 // Puts a channel that's in no line at the back of one.
@@ -72,7 +65,7 @@ pub fn Lines.join(edit self, slot: Slot, priority: Int) {
     link(edit @links, slot, front)
   } else {
     link(edit @links, slot, slot)
-    _ = @fronts.put(priority, slot)
+    @fronts.add(priority, slot)
   }
 
   @order = proof_only(@order.with_at_back(slot, priority))
@@ -88,11 +81,10 @@ pub fn Lines.leave(edit self, slot: Slot, priority: Int) {
 
   Link { previous, next, .. } = @links[slot]
   if next == slot {
-    _ = @fronts.remove(priority)
+    @fronts.remove(priority)
   } else {
     link(edit @links, previous, next)
-    edit front = @fronts.get(priority) else panic("the channel is in that line")
-    if front == slot { front = next }
+    if @fronts.get(priority) == slot { @fronts.change(priority, next) }
   }
 
   @order = proof_only(Order { ..@order, places: @order.places.with_item_at(slot, none) })
@@ -105,8 +97,7 @@ pub fn Lines.rotate(edit self, slot: Slot, priority: Int) {
   claim never panics
   claim @has_put_at_back(old self, slot, priority) and @size() == (old self).size()
 
-  edit front = @fronts.get(priority) else panic("the channel is in that line")
-  front = @links[slot].next
+  @fronts.change(priority, @links[slot].next)
   @order = proof_only(@order.with_at_back(slot, priority))
 }
 
@@ -124,9 +115,7 @@ pub spec fn Lines.channel(self, slot: Int) -> Channel? { @links.get(slot)?.chann
 
 pub spec fn Lines.place(self, slot: Int) -> Place? { @order.place(slot) }
 
-pub spec fn Lines.first_slot(self) -> Int {
-  if @fronts.entries().last() is some(entry) { entry.value } else { -1 }
-}
+pub spec fn Lines.first_slot(self) -> Int { @fronts.highest() else -1 }
 
 pub spec fn Lines.is_ahead(self, other: Int, slot: Int) -> Bool { @order.is_ahead(other, slot) }
 
@@ -220,7 +209,7 @@ spec fn are_rings(links: [Link], order: Order) -> Bool {
   }
 }
 
-spec fn are_fronts(fronts: SortedMap<Int, Slot>, order: Order) -> Bool {
+spec fn are_fronts(fronts: Fronts, order: Order) -> Bool {
   (every slot in 0..order.places.size {
     if order.place(slot) is some(place) { fronts.get(place.priority) is not none }
   })

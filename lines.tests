@@ -4,7 +4,7 @@ type Step = join(Pick, Pick) | leave(Pick) | rotate
 
 data Standing { slot: Slot, priority: Int }
 
-const priorities: List<Int> = [Int.min_value(), 0, 0, 0, 1, Int.max_value()]
+const priorities: List<Int> = [Int.min_value(), 0, 0, 1, 1, Int.max_value()]
 
 // The plain version is one list, in the order of joining.
 fn first_of(plain: [Standing]) -> Standing? {
@@ -38,7 +38,7 @@ test "the first channel is the one that has waited longest in the highest line" 
   }
 }
 
-test "a line that has emptied takes no memory" {
+test "a line that has emptied is forgotten" {
   var lines = Lines.new()
   slot = lines.add(7)
   for priority in 0..100 {
@@ -46,5 +46,5 @@ test "a line that has emptied takes no memory" {
     lines.leave(slot, priority)
   }
 
-  expect lines.first() is none and lines.fronts.is_empty()
+  expect lines.first() is none and lines.fronts.get(each(0..100)) is none
 }

@@ -2,7 +2,8 @@
 part proofs/sender
 
 import sorted { Entry }
-import ./lines { Lines, Place, Slot }
+import ./fronts { Slot }
+import ./lines { Lines, Place }
 import ./message { Channel, Message }
 import ./outbox { Outbox }
 import ./reading { Mark, Piece, Reading, Report, Track, Wait }
