@@ -14,6 +14,8 @@ type Call =
   | abandon_newest
   | abandon_oldest
   | change_piece_size
+  | change_priority
+  | change_share
   | carry_a_little
   | carry_all
 
@@ -24,6 +26,7 @@ type Connection {
   receiver: Receiver = Receiver.new(),
   tickets: Deque<Ticket> = Deque(),
   last_channel: u64 = 0,
+  change_count: u64 = 0,
   idle_count: Int = 0,  // It's printed, so that the calls of is_idle can't be optimized away.
 }
 
@@ -37,6 +40,8 @@ fn Connection.make(edit self, call: Call) {
     :abandon_newest => if @tickets.pop_back() is some(ticket) { _ = @sender.abandon(ticket) }
     :abandon_oldest => if @tickets.pop_front() is some(ticket) { _ = @sender.abandon(ticket) }
     :change_piece_size => @sender.set_piece_size(if @sender.piece_size == 1 { 2 } else { 1 })
+    :change_priority => @change_priority()
+    :change_share => @sender.set_share(0, if @sender.share(0) == 1 { 65_535 } else { 1 })
     :carry_a_little => @receiver.push(@sender.next_bytes(2))
     :carry_all => @receiver.push(@sender.next_bytes(1 << 40))
   }
@@ -48,6 +53,13 @@ fn Connection.make(edit self, call: Call) {
 
 fn Connection.send(edit self, channel: u64) {
   @tickets.push_back(@sender.send(Message { channel, kind: 0, time: 0, body: [1, 2, 3] }))
+}
+
+// Moves a channel from anywhere in its line, to priority 0's or to a new one.
+fn Connection.change_priority(edit self) {
+  @change_count += 1
+  channel = (@change_count * @change_count) % (@last_channel + 1)
+  @sender.set_priority(channel, if @change_count % 3 == 0 { 0 } else { Int(@change_count) })
 }
 
 // Repeats the series, and then abandons all that it has left queued.

@@ -1,5 +1,6 @@
 // Times both ends together on large loads, and checks all that arrives.
 import interleave { Message, Receiver, Sender, Ticket }
+import random
 
 data Load {
   name: Text,
@@ -15,6 +16,7 @@ const loads: List<Load> = [
   Load { name: "one huge message", channels: 1, count: 1, size: 1 << 28, batch: 1 },
   Load { name: "large messages", channels: 8, count: 4000, size: 250_000, batch: 8 },
   Load { name: "short messages", channels: 8, count: 5_000_000, size: 32, batch: 8 },
+  Load { name: "one at a time", channels: 8, count: 5_000_000, size: 32, batch: 1 },
   Load { name: "a long queue", channels: 1, count: 1_000_000, size: 32, batch: 1_000_000 },
   Load {
     name: "one long turn",
@@ -103,8 +105,46 @@ fn abandon_channels(count: Int) {
   Console.print("abandoning: {count} channels in {(Clock.monotonic() - start).ms()} ms")
 }
 
+// The order in which channels are given their priorities.
+type Layout = rising | falling | shuffled
+
+// Queues a message on each of many channels, and moves them all to one priority and
+// then to one each. It does that several times, and checks that the last priorities are followed.
+fn rank_channels(count: Int, layout: Layout) {
+  var rng = random.new(1), channels = List.filled_by(count, i => u64(i))
+  match layout {
+    :rising => {}
+    :falling => channels.reverse()
+    :shuffled => rng.shuffle(edit channels)
+  }
+
+  var sender = Sender.new(), receiver = Receiver.new()
+  start = Clock.monotonic()
+  for channel in 0..count {
+    sender.send(Message { channel: u64(channel), kind: 1, time: 0, body: [1] })
+  }
+
+  for round in 0..3 {
+    for channel in channels { sender.set_priority(channel, round) }
+    for channel in channels {
+      sender.set_priority(channel, Int(channel) - count / 2)
+      sender.set_share(channel, 65_535 - round)
+    }
+  }
+
+  while not sender.is_idle() { receiver.push(sender.next_bytes(1500)) }
+  for channel in reverse 0..count {
+    :message(message) =
+      (receiver.next() else panic("a message is missing")) else panic("a message was abandoned")
+    if message.channel != channel { panic("channel {message.channel} went before {channel}") }
+  }
+
+  Console.print("priorities, {layout}: {count} channels in {(Clock.monotonic() - start).ms()} ms")
+}
+
 fn main() {
   for load in loads { run(load) }
   abandon_queue(1_000_000)
   abandon_channels(500_000)
+  for layout in Layout.all { rank_channels(500_000, layout) }
 }
