@@ -102,6 +102,8 @@ pub fn Lines.rotate(edit self, slot: Slot, priority: Int) {
 }
 
 fn link(edit links: List<Link>, previous: Slot, next: Slot) {
+  require previous < links.size and next < links.size
+
   links[previous].next = next
   links[next].previous = previous
 }
@@ -113,13 +115,25 @@ pub spec fn Lines.size(self) -> Int { @order.places.count(place => place is not 
 
 pub spec fn Lines.channel(self, slot: Int) -> Channel? { @links.get(slot)?.channel }
 
-pub spec fn Lines.place(self, slot: Int) -> Place? { @order.place(slot) }
+pub spec fn Lines.place(self, slot: Int) -> Place? {
+  opaque
+
+  claim result is none or 0 <= slot < @slot_count()
+
+  @order.place(slot)
+}
 
 pub spec fn Lines.first_slot(self) -> Int { @fronts.highest() else -1 }
 
-pub spec fn Lines.is_ahead(self, other: Int, slot: Int) -> Bool { @order.is_ahead(other, slot) }
+pub spec fn Lines.is_ahead(self, other: Int, slot: Int) -> Bool {
+  is_ahead(@place(other), @place(slot))
+}
 
-pub spec fn Lines.is_at_front(self, slot: Int) -> Bool { @order.is_at_front(slot) }
+pub spec fn Lines.is_at_front(self, slot: Int) -> Bool {
+  opaque
+
+  @order.is_at_front(slot)
+}
 
 // Whether it's at the front of the highest line.
 pub spec fn Lines.is_first(self, slot: Int) -> Bool {
@@ -144,10 +158,16 @@ pub spec fn Lines.has_only_moved(self, earlier: Lines, slot: Int) -> Bool {
 }
 
 pub spec fn Lines.keeps_others_of(self, earlier: Lines, slot: Int) -> Bool {
-  every other in 0..@slot_count() {
-    other == slot
-      or (@place(other) == earlier.place(other) and @channel(other) == earlier.channel(other))
-  }
+  (every other: Slot { other == slot or @place(other) == earlier.place(other) })
+    and (every other: Slot { other == slot or @channel(other) == earlier.channel(other) })
+    and every other: Slot {
+      if other != slot and earlier.is_at_front(other) { @is_at_front(other) }
+    }
+}
+
+// Whether both places are in one line, with the other nearer its front.
+pub spec fn is_ahead(other: Place?, place: Place?) -> Bool {
+  other is some(a) and place is some(b) and a.priority == b.priority and a.rank < b.rank
 }
 
 spec fn Order.place(self, slot: Int) -> Place? {
@@ -168,10 +188,7 @@ spec fn Order.are_in_one_line(self, other: Int, slot: Int) -> Bool {
 }
 
 spec fn Order.is_ahead(self, other: Int, slot: Int) -> Bool {
-  @place(other) is some(a)
-    and @place(slot) is some(b)
-    and a.priority == b.priority
-    and a.rank < b.rank
+  is_ahead(@place(other), @place(slot))
 }
 
 spec fn Order.is_at_front(self, slot: Int) -> Bool {
@@ -179,6 +196,8 @@ spec fn Order.is_at_front(self, slot: Int) -> Bool {
 }
 
 spec fn Order.has_distinct_ranks(self) -> Bool {
+  opaque
+
   (every slot in 0..@places.size {
     if @place(slot) is some(place) { place.rank < @next_rank }
   })
@@ -201,6 +220,8 @@ spec fn Order.are_neighbors(self, slot: Int, next: Int) -> Bool {
 }
 
 spec fn are_rings(links: [Link], order: Order) -> Bool {
+  opaque
+
   every slot in 0..links.size {
     if order.place(slot) is not none {
       order.are_neighbors(slot, links[slot].next)
@@ -210,6 +231,8 @@ spec fn are_rings(links: [Link], order: Order) -> Bool {
 }
 
 spec fn are_fronts(fronts: Fronts, order: Order) -> Bool {
+  opaque
+
   (every slot in 0..order.places.size {
     if order.place(slot) is some(place) { fronts.get(place.priority) is not none }
   })

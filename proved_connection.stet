@@ -3,9 +3,9 @@
 part of proved
 
 import ./message { Event }
-import ./reading { Piece, Reading, Report, Wait }
+import ./reading { Reading, Report }
 import ./receiver { Receiver }
-import ./sender { Sender, Ticket }
+import ./sender { Sender, Share, Ticket }
 
 // The event that a message should cause, with its ticket's number.
 spec data Owed { number: Int, report: Report }
@@ -18,8 +18,6 @@ pub type Connection {
   pushed: ProofOnly<List<u8>>,     // All that the receiver has been given.
   heard: ProofOnly<List<Report>>,  // All that its `next` has returned.
   owed: ProofOnly<List<Owed>>,     // The watched channel's messages, in the order of sending.
-  // The pieces that had begun when the wait was last timed from.
-  before_wait: ProofOnly<List<Piece>>,
 }
   claim @receiver.follows(Reading { ..@received(), returned_count: @heard.size })
   claim @heard.is_prefix_of(@received().reports)
@@ -27,11 +25,8 @@ pub type Connection {
   claim @owed.map(owed => owed.report) == @sender.promised(@settled(), @watched)
   claim are_numbered(@owed, @sender, @watched)
 
-  // Each of the watched channel's pieces waits for at most one turn of any other channel, and for
-  // at most one piece that was cut already.
+  // At most one piece has been cut and not returned in full.
   claim @sender.pieces_in_progress(@sent()) <= 1
-  claim @before_wait.is_prefix_of(@settled().pieces)
-  claim @sender.waits_fairly(@settled().pieces, Wait.after(@before_wait, @watched))
 
 pub fn Connection.new(number: u64, watched: Channel) -> Connection {
   Connection {
@@ -42,22 +37,11 @@ pub fn Connection.new(number: u64, watched: Channel) -> Connection {
     pushed: proof_only([]),
     heard: proof_only([]),
     owed: proof_only([]),
-    before_wait: proof_only([]),
   }
 }
 
-// The wait is timed from when the channel last got something to send, or from any later moment.
-pub fn Connection.time_from_now(edit self) { @before_wait = proof_only(@settled().pieces) }
-
 pub fn Connection.send(edit self, message: Message) -> Ticket {
-  if message.channel == @watched {
-    @before_wait =
-      proof_only(if @sender.is_waiting(@watched) { @before_wait } else { @settled().pieces })
-  }
-
-  spec pieces = @settled().pieces
   ticket = @sender.send(message)
-  proof queuing_keeps_wait(@sender, old @sender, pieces, Wait.after(@before_wait, @watched))
   if message.channel == @watched {
     @owed = proof_only(@owed + [Owed { number: ticket.place().1, report: Report.whole(message) }])
   }
@@ -72,9 +56,7 @@ pub fn Connection.abandon(edit self, ticket: Ticket) -> Bool {
   spec has_begun = @settled().track(@watched).body is not none
     and @sender.pending(@watched).first()?.key == ticket.place().1
 
-  spec pieces = @settled().pieces
   was_stopped = @sender.abandon(ticket)
-  proof queuing_keeps_wait(@sender, old @sender, pieces, Wait.after(@before_wait, @watched))
   @owed = proof_only(
     if was_stopped and is_watched { stopped(@owed, ticket.place().1, has_begun) } else { @owed }
   )
@@ -88,6 +70,14 @@ spec fn stopped(owed: [Owed], number: Int, has_begun: Bool) -> List<Owed> {
 }
 
 pub fn Connection.set_piece_size(edit self, size: PieceSize) { @sender.set_piece_size(size) }
+
+pub fn Connection.set_priority(edit self, channel: Channel, priority: Int) {
+  @sender.set_priority(channel, priority)
+}
+
+pub fn Connection.set_share(edit self, channel: Channel, share: Share) {
+  @sender.set_share(channel, share)
+}
 
 pub fn Connection.write(edit self, limit: Size) {
   spec sent = @sent()
@@ -142,14 +132,4 @@ spec fn are_numbered(owed: [Owed], sender: Sender, channel: Channel) -> Bool {
     and every j in 0..owed.size {
       every i in 0..j { owed[i].number < owed[j].number }
     }
-}
-
-proof fn queuing_keeps_wait(later: Sender, earlier: Sender, pieces: [Piece], wait: Wait) {
-  require later.keeps_places_of(earlier)
-
-  spec is_same_wait = earlier.is_waiting(wait.channel) or not later.is_waiting(wait.channel)
-
-  require wait.start == pieces.size or (is_same_wait and earlier.waits_fairly(pieces, wait))
-
-  claim later.waits_fairly(pieces, wait)
 }

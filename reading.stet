@@ -37,62 +37,6 @@ pub spec data Track { channel: Channel, history: History = History {}, body: Lis
 // read with.
 pub spec data Piece { channel: Channel, size: Int, piece_size: PieceSize }
 
-// A channel's wait, which is timed from when `start` pieces had begun.
-pub spec data Wait { channel: Channel, start: Int }
-
-pub spec fn Wait.after(pieces: [Piece], channel: Channel) -> Wait {
-  Wait { channel, start: pieces.size }
-}
-
-// Whether each other channel has had at most one turn since the waiting one's last piece, or since
-// the start if that's later. So a piece is either its channel's first, or comes straight after the
-// others and fits in the piece size with them.
-pub spec fn is_one_round(pieces: [Piece], wait: Wait) -> Bool {
-  last = pieces.last() else return true
-  if pieces.size <= wait.start or last.channel == wait.channel { return true }
-  earlier = pieces[..pieces.size - 1]
-  passed = bytes_passed(earlier, wait, last.channel)
-  is_one_round(earlier, wait)
-    and (passed == 0
-      or (earlier.last()?.channel == last.channel and passed + last.size <= last.piece_size))
-}
-
-// The size of the other channel's pieces in that same stretch.
-pub spec fn bytes_passed(pieces: [Piece], wait: Wait, other: Channel) -> Int {
-  last = pieces.last() else return 0
-  if pieces.size <= wait.start or last.channel == wait.channel { return 0 }
-  bytes_passed(pieces[..pieces.size - 1], wait, other)
-    + if last.channel == other { last.size } else { 0 }
-}
-
-// The size that a channel's turn had when `start` pieces had begun, or 0 if it wasn't having one.
-pub spec data Mark { channel: Channel, start: Int, turn_size: Int }
-
-// Whether each of the channel's pieces since the mark came straight after its latest turn, if it
-// fit in that turn.
-pub spec fn has_full_turns(pieces: [Piece], mark: Mark) -> Bool {
-  last = pieces.last() else return true
-  if pieces.size <= mark.start { return true }
-  earlier = pieces[..pieces.size - 1]
-  size = latest_turn_size(earlier, mark)
-  has_full_turns(earlier, mark)
-    and if last.channel == mark.channel and size > 0 and size + last.size <= last.piece_size {
-      is_uninterrupted(earlier, mark)
-    }
-}
-
-pub spec fn latest_turn_size(pieces: [Piece], mark: Mark) -> Int {
-  last = pieces.last() else return mark.turn_size
-  if pieces.size <= mark.start { return mark.turn_size }
-  size = latest_turn_size(pieces[..pieces.size - 1], mark)
-  if last.channel != mark.channel { return size }
-  if size + last.size <= last.piece_size { size + last.size } else { last.size }
-}
-
-pub spec fn is_uninterrupted(pieces: [Piece], mark: Mark) -> Bool {
-  pieces.size == mark.start or pieces.last()?.channel == mark.channel
-}
-
 // A piece that still lacks some bytes.
 pub spec data Rest { channel: Channel, remaining: Int }
 

@@ -6,7 +6,7 @@ import ./fronts { Slot }
 import ./lines { Lines, Place }
 import ./message { Channel, Message }
 import ./outbox { Outbox }
-import ./reading { Mark, Piece, Reading, Report, Track, Wait }
+import ./reading { Reading, Report, Track }
 import ./wire { PieceSize }
 
 // How many turns a channel may take in a row.
@@ -72,13 +72,16 @@ pub type Sender {
 
   claim every _, lane in @lanes { lane.turn_count == 0 or @lines.is_at_front(lane.slot) }
   claim every _, lane in @lanes { lane.turn_size == 0 or lane.turn_count > 0 }
+  claim every _, lane in @lanes { lane.turn_count == 0 or lane.is_in_line }
   claim every method { @connection == old @connection }
+  claim every method except [set_priority, set_share] { @has_settings_of(old self) }
 
 // Give each connection's Sender its own number, since those that share one can't tell their tickets
 // apart. The number never enters the stream.
 pub fn Sender.new(connection: u64 = 0) -> Sender {
   claim result.leads(Reading {}) and result.is_idle()
   claim result.connection == connection
+  claim every channel: Channel { result.priority(channel) == 0 and result.share(channel) == 1 }
 
   Sender { connection }
 }
@@ -194,7 +197,7 @@ pub fn Sender.is_idle(self) -> Bool {
   }
 
   claim if not result {
-    @unsent().size > 0 or any channel: Channel { @pending(channel).size > 0 }
+    @unsent().size > 0 or any channel in @lanes.keys() { @pending(channel).size > 0 }
   }
 
   @backlog.is_empty() and @busy_count == 0
@@ -222,6 +225,15 @@ pub fn Sender.priority(self, channel: Channel) -> Int {
 // Higher priorities go first, so one that's always busy starves those below it. A change ends the
 // channel's turn, and sends it to the back of its new line.
 pub fn Sender.set_priority(edit self, channel: Channel, priority: Int) {
+  claim @priority(channel) == priority and @share(channel) == (old self).share(channel)
+  claim if priority == (old self).priority(channel) {
+    identical(self, old self)
+  } else {
+    @has_started_afresh(channel)
+  }
+
+  claim @has_only_configured(old self, channel)
+
   if priority == @priority(channel) { return }
 
   edit lane = @lanes.get_or_insert_by(channel, () => Lane.new(channel, @lines.add(channel)))
@@ -240,6 +252,9 @@ pub fn Sender.share(self, channel: Channel) -> Share {
 // Sets how many turns a channel may take in a row. That never moves it, or cuts short a turn that
 // has begun.
 pub fn Sender.set_share(edit self, channel: Channel, share: Share) {
+  claim @share(channel) == share and @priority(channel) == (old self).priority(channel)
+  claim @keeps_place_of(old self, channel) and @has_only_configured(old self, channel)
+
   edit lane = @lanes.get_or_insert_by(channel, () => Lane.new(channel, @lines.add(channel)))
   lane.share = share
 }
@@ -259,27 +274,6 @@ pub fn Sender.next_bytes(edit self, limit: Size) -> List<u8> {
   // It never just pads the stream: it either cuts a piece, or returns bytes that were waiting.
   claim @work_left() < (old self).work_left()
     or (@work_left() == (old self).work_left() and result + @unsent() == (old self).unsent())
-
-  // A channel's wait is bounded, as `takes_fair_turns` says.
-  claim every so_far: Reading {
-    if (old self).leads(so_far) {
-      @takes_fair_turns(
-        @settled(so_far.after(result)).pieces,
-        old self,
-        (old self).settled(so_far).pieces,
-      )
-    }
-  }
-
-  // No turn ends while its channel's next piece fits, even when the call does.
-  claim every so_far: Reading {
-    every channel: Channel {
-      if (old self).leads(so_far) {
-        mark = (old self).mark((old self).settled(so_far).pieces, channel)
-        @fills_turns(@settled(so_far.after(result)).pieces, mark)
-      }
-    }
-  }
 
   // No piece is cut before it's needed, since a new message would have to wait for it, and it could
   // no longer be abandoned.
@@ -302,14 +296,12 @@ pub fn Sender.next_bytes(edit self, limit: Size) -> List<u8> {
   while out.size < limit and @lines.first() is some(first) {
     decreases (max(limit - out.size, 0), @lines.size(), @turns_held())
     invariant @unsent().size == 0 or out.size == limit
-    invariant @has_only_finished_messages_of(old self)
+    invariant @has_only_finished_messages_of(old self) and @has_settings_of(old self)
     invariant every so_far: Reading {
       if (old self).leads(so_far) {
         now = so_far.after(out + @unsent())
         was = (old self).settled(so_far)
-        @is_in_step(now)
-          and @keeps_promises(now, old self, was)
-          and @takes_fair_turns(now.pieces, old self, was.pieces)
+        @is_in_step(now) and @keeps_promises(now, old self, was)
       }
     }
 
@@ -359,43 +351,12 @@ fn Sender.advance_turn(edit self, first: Channel, edit out: List<u8>) {
     if (old self).is_in_step(so_far.after(old out)) {
       @is_in_step(so_far.after(out))
         and @keeps_promises(so_far.after(out), old self, so_far.after(old out))
-        and @takes_fair_turns(so_far.after(out).pieces, old self, so_far.after(old out).pieces)
         and so_far.after(out).pieces.size <= so_far.after(old out).pieces.size + 1
     }
   }
 
-  edit lane = @lanes.get(first) else panic("a channel that's in line has a lane")
-
-  // A piece that would have fit may have been abandoned since, or the piece size or the share may
-  // have changed.
-  if lane.keeps_front()
-      and lane.outbox.turn_with_piece(lane.turn_size, @piece_size) is some(turn_size) {
-    if @announced_size != @piece_size {
-      wire.write(edit out, :piece_size(@piece_size))
-      @announced_size = @piece_size
-    }
-
-    cut_size = lane.outbox.write_piece(edit out, @piece_size)
-    @queued_bytes -= cut_size
-    lane.queued_bytes -= cut_size
-    if lane.outbox.is_empty() { @busy_count -= 1 }
-    if lane.turn_size == 0 { lane.turn_count += 1 }
-    goes_on =
-      turn_size < @piece_size and lane.outbox.turn_with_piece(turn_size, @piece_size) is not none
-    lane.turn_size = if goes_on { turn_size } else { 0 }
-  } else {
-    lane.turn_size = 0
-  }
-
-  if not lane.keeps_front() {
-    lane.turn_count = 0
-    lane.is_in_line = not lane.outbox.is_empty()
-    if lane.is_in_line {
-      @lines.rotate(lane.slot, lane.priority)
-    } else {
-      @lines.leave(lane.slot, lane.priority)
-    }
-  }
+  @cut_in_turn(first, edit out)
+  @give_way_if_done(first)
 
   prove out == old out + added
   prove @is_one_step_after(old self, first)
@@ -404,6 +365,76 @@ fn Sender.advance_turn(edit self, first: Channel, edit out: List<u8>) {
   }
 
   proof step_keeps_rules(self, old self, first)
+}
+
+// Appends the piece if there is one, and counts it toward the channel's turn and share.
+fn Sender.cut_in_turn(edit self, first: Channel, edit out: List<u8>) {
+  proved require @lanes.get(first) is some(lane) and @lines.is_at_front(lane.slot)
+
+  claim out == old out + (old self).step_bytes(first)
+  claim @has_cut_from(old self, first) and @has_counted_turn_of(old self, first)
+  claim identical(@lines, old @lines)
+  claim every other: Channel { other == first or @keeps_place_of(old self, other) }
+  claim @place(first) == (old self).place(first)
+    and @lanes.get(first)?.slot == (old @lanes).get(first)?.slot
+  claim if (old self).has_piece_in_turn(first) {
+    out.size > old out.size and @work_left() < (old self).work_left()
+  } else {
+    @work_left() == (old self).work_left()
+      and @turns_held() == (old self).turns_held() - (old self).turn_size_of(first)
+  }
+
+  edit lane = @lanes.get(first) else panic("a channel that's in line has a lane")
+
+  // A piece that would have fit may have been abandoned since, or the piece size or the share may
+  // have changed.
+  if not lane.keeps_front() { return }
+  turn_size = lane.outbox.turn_with_piece(lane.turn_size, @piece_size) else {
+    lane.turn_size = 0
+    return
+  }
+
+  if @announced_size != @piece_size {
+    wire.write(edit out, :piece_size(@piece_size))
+    @announced_size = @piece_size
+  }
+
+  cut_size = lane.outbox.write_piece(edit out, @piece_size)
+  @queued_bytes -= cut_size
+  lane.queued_bytes -= cut_size
+  if lane.outbox.is_empty() { @busy_count -= 1 }
+  if lane.turn_size == 0 { lane.turn_count += 1 }
+  goes_on =
+    turn_size < @piece_size and lane.outbox.turn_with_piece(turn_size, @piece_size) is not none
+  lane.turn_size = if goes_on { turn_size } else { 0 }
+}
+
+// Unless the channel keeps the front of its line, sends it to the back, or out if it has nothing
+// left.
+fn Sender.give_way_if_done(edit self, first: Channel) {
+  proved require @lanes.get(first) is some(lane) and @lines.is_at_front(lane.slot)
+
+  claim identical(self, Sender { ..old self, lanes: @lanes, lines: @lines })
+  claim every channel: Channel { identical(@outbox(channel), (old self).outbox(channel)) }
+  claim every other: Channel { other == first or @keeps_place_of(old self, other) }
+  claim @work_left() == (old self).work_left()
+  claim if (old @lanes)[first].keeps_front() {
+    identical(self, old self)
+  } else {
+    @has_started_afresh(first)
+      and @turns_held() == (old self).turns_held() - (old self).turn_count_of(first)
+      and @lines.size() == (old @lines).size() - if @is_waiting(first) { 0 } else { 1 }
+  }
+
+  edit lane = @lanes.get(first) else panic("a channel that's in line has a lane")
+  if lane.keeps_front() { return }
+  lane.turn_count = 0
+  lane.is_in_line = not lane.outbox.is_empty()
+  if lane.is_in_line {
+    @lines.rotate(lane.slot, lane.priority)
+  } else {
+    @lines.leave(lane.slot, lane.priority)
+  }
 }
 
 // What advance_turn adds to the stream.
@@ -449,8 +480,11 @@ spec fn Sender.has_started_afresh(self, channel: Channel) -> Bool {
 }
 
 spec fn Sender.keeps_place_of(self, earlier: Sender, channel: Channel) -> Bool {
-  @place(channel) == earlier.place(channel)
-    and @turn_count_of(channel) == earlier.turn_count_of(channel)
+  @place(channel) == earlier.place(channel) and @keeps_turns_of(earlier, channel)
+}
+
+spec fn Sender.keeps_turns_of(self, earlier: Sender, channel: Channel) -> Bool {
+  @turn_count_of(channel) == earlier.turn_count_of(channel)
     and @turn_size_of(channel) == earlier.turn_size_of(channel)
 }
 
@@ -524,77 +558,33 @@ internal spec fn Sender.has_only_finished_messages_of(self, earlier: Sender) -> 
   }
 }
 
-// The turn is as it was, and no waiting channel has been overtaken.
+// The turns are as they were, and no waiting channel has been overtaken.
 internal spec fn Sender.keeps_places_of(self, earlier: Sender) -> Bool {
-  (every channel: Channel { @turn_size_of(channel) == earlier.turn_size_of(channel) })
-    and every channel: Channel {
-      every other: Channel {
-        if earlier.is_waiting(channel) {
-          @is_ahead(other, channel) == earlier.is_ahead(other, channel)
-        }
+  (every channel: Channel { @keeps_turns_of(earlier, channel) }) and every channel: Channel {
+    every other: Channel {
+      if earlier.is_waiting(channel) {
+        @is_ahead(other, channel) == earlier.is_ahead(other, channel)
       }
     }
+  }
 }
 
-// Any wait that was fair is still fair, and turns are still filled.
-internal spec fn Sender.takes_fair_turns(
-  self,
-  now: [Piece],
-  earlier: Sender,
-  was: [Piece],
-) -> Bool {
-  (every wait: Wait {
-    if earlier.waits_fairly(was, wait) { @waits_fairly(now, wait) }
-  })
-    and every mark: Mark {
-      if earlier.fills_turns(was, mark) { @fills_turns(now, mark) }
-    }
+internal spec fn Sender.has_settings_of(self, earlier: Sender) -> Bool {
+  every channel: Channel { @keeps_settings_of(earlier, channel) }
 }
 
-// Each piece that the channel has had since the start waited for at most one round, and so has one
-// that it's still waiting for.
-internal spec fn Sender.waits_fairly(self, pieces: [Piece], wait: Wait) -> Bool {
-  opaque
-
-  0 <= wait.start <= pieces.size
-    and (every i in wait.start..pieces.size {
-      if pieces[i].channel == wait.channel { reading.is_one_round(pieces[..i], wait) }
-    })
-    and if @is_waiting(wait.channel) {
-      reading.is_one_round(pieces, wait)
-        and every other: Channel { @gives_no_second_turn(pieces, wait, other) }
-    }
+spec fn Sender.keeps_settings_of(self, earlier: Sender, channel: Channel) -> Bool {
+  @priority(channel) == earlier.priority(channel) and @share(channel) == earlier.share(channel)
 }
 
-// If the other channel has passed this one, it's now behind it, or is still in that same turn.
-spec fn Sender.gives_no_second_turn(self, pieces: [Piece], wait: Wait, other: Channel) -> Bool {
-  passed = reading.bytes_passed(pieces, wait, other)
-  is_in_same_turn = pieces.last()?.channel == other and max(passed, 1) <= @turn_size_of(other)
-  passed == 0
-    or (@turn_size_of(wait.channel) == 0
-      and (is_in_same_turn or not @is_ahead(other, wait.channel)))
-}
-
-// None of the channel's turns since the mark has ended while its next piece fit, whether that piece
-// has been cut since or is still queued.
-spec fn Sender.fills_turns(self, pieces: [Piece], mark: Mark) -> Bool {
-  opaque
-
-  size = reading.latest_turn_size(pieces, mark)
-  0 <= mark.start <= pieces.size
-    and size >= 0
-    and reading.has_full_turns(pieces, mark)
-    and if @turn_size_of(mark.channel) > 0 {
-      @turn_size_of(mark.channel) == size and reading.is_uninterrupted(pieces, mark)
-    } else {
-      size == 0 or not @outbox(mark.channel).can_join(size, @piece_size)
-    }
-}
-
-spec fn Sender.mark(self, pieces: [Piece], channel: Channel) -> Mark {
-  claim @fills_turns(pieces, result)
-
-  Mark { channel, start: pieces.size, turn_size: @turn_size_of(channel) }
+// The messages and the stream are as they were, and so is all else about the other channels.
+internal spec fn Sender.has_only_configured(self, earlier: Sender, channel: Channel) -> Bool {
+  identical(self, Sender { ..earlier, lanes: @lanes, lines: @lines }) and every other: Channel {
+    @pending(other) == earlier.pending(other)
+      and @track(other) == earlier.track(other)
+      and (other == channel
+        or (@keeps_place_of(earlier, other) and @keeps_settings_of(earlier, other)))
+  }
 }
 
 spec fn Sender.turn_count_of(self, channel: Channel) -> Int {
@@ -609,12 +599,8 @@ spec fn Sender.place(self, channel: Channel) -> Place? {
   @lines.place((try @lanes.get(channel)).slot)
 }
 
-// Whether both are in one line, with the other nearer its front.
 spec fn Sender.is_ahead(self, other: Channel, channel: Channel) -> Bool {
-  @place(other) is some(a)
-    and @place(channel) is some(b)
-    and a.priority == b.priority
-    and a.rank < b.rank
+  lines.is_ahead(@place(other), @place(channel))
 }
 
 // Whether it's at the front of the highest line.

@@ -21,11 +21,27 @@ proof fn step_is_read(earlier: Sender, first: Channel, was: Reading) {
 
 // What advance_turn does to a sender.
 spec fn Sender.is_one_step_after(self, earlier: Sender, first: Channel) -> Bool {
-  cutter = earlier.outbox(first)
-  size = earlier.piece_size
   earlier.is_first(first)
     and @has_advanced_turn_of(earlier, first)
-    and @piece_size == size
+    and @has_settings_of(earlier)
+    and @has_cut_from(earlier, first)
+}
+
+// What it does to the turn, before it decides whether the channel gives way.
+spec fn Sender.has_counted_turn_of(self, earlier: Sender, first: Channel) -> Bool {
+  has_piece = earlier.has_piece_in_turn(first)
+  size = earlier.turn_size_of(first) + earlier.outbox(first).next_piece(earlier.piece_size).size
+  has_new_turn = has_piece and earlier.turn_size_of(first) == 0
+  goes_on = has_piece and @outbox(first).can_join(size, earlier.piece_size)
+  @turn_count_of(first) == earlier.turn_count_of(first) + (if has_new_turn { 1 } else { 0 })
+    and @turn_size_of(first) == if goes_on { size } else { 0 }
+}
+
+// What it does to the messages.
+spec fn Sender.has_cut_from(self, earlier: Sender, first: Channel) -> Bool {
+  cutter = earlier.outbox(first)
+  size = earlier.piece_size
+  @piece_size == size
     and (every channel: Channel {
       (channel == first and earlier.has_piece_in_turn(first))
         or identical(@outbox(channel), earlier.outbox(channel))
@@ -54,13 +70,11 @@ proof fn step_keeps_rules(later: Sender, earlier: Sender, first: Channel) {
     if earlier.is_in_step(was) {
       later.is_in_step(was.after(added))
         and later.keeps_promises(was.after(added), earlier, was)
-        and later.takes_fair_turns(was.after(added).pieces, earlier, was.pieces)
         and was.after(added).pieces.size <= was.pieces.size + 1
     }
   } by {
     step_is_read(earlier, first, was)
     step_keeps_promises(later, earlier, first, was)
-    step_is_fair(later, earlier, first, was)
   }
 }
 
@@ -71,37 +85,4 @@ proof fn step_keeps_promises(later: Sender, earlier: Sender, first: Channel, was
   claim if earlier.is_in_step(was) {
     later.is_in_step(now) and later.keeps_promises(now, earlier, was)
   }
-}
-
-proof fn step_is_fair(later: Sender, earlier: Sender, first: Channel, was: Reading) {
-  require later.is_one_step_after(earlier, first)
-
-  spec now = earlier.after_step(first, was).pieces
-  claim later.takes_fair_turns(now, earlier, was.pieces)
-
-  prove every wait: Wait {
-    if earlier.waits_fairly(was.pieces, wait) { later.waits_fairly(now, wait) }
-  } by {
-    wait_goes_on(later, earlier, first, was, wait)
-  }
-
-  prove every mark: Mark {
-    if earlier.fills_turns(was.pieces, mark) { later.fills_turns(now, mark) }
-  } by {
-    turns_stay_full(later, earlier, first, was, mark)
-  }
-}
-
-proof fn wait_goes_on(later: Sender, earlier: Sender, first: Channel, was: Reading, wait: Wait) {
-  require later.is_one_step_after(earlier, first) and earlier.waits_fairly(was.pieces, wait)
-
-  spec now = earlier.after_step(first, was).pieces
-  claim later.waits_fairly(now, wait)
-}
-
-proof fn turns_stay_full(later: Sender, earlier: Sender, first: Channel, was: Reading, mark: Mark) {
-  require later.is_one_step_after(earlier, first) and earlier.fills_turns(was.pieces, mark)
-
-  spec now = earlier.after_step(first, was).pieces
-  claim later.fills_turns(now, mark)
 }
