@@ -1,12 +1,12 @@
 // The sending end of a stream, which gives its channels turns.
-part proofs/sender
+part fairness, proofs/sender
 
 import sorted { Entry }
 import ./fronts { Slot }
 import ./lines { Lines, Place }
 import ./message { Channel, Message }
 import ./outbox { Outbox }
-import ./reading { Reading, Report, Track }
+import ./reading { Piece, Reading, Report, Track }
 import ./wire { PieceSize }
 
 // How many turns a channel may take in a row.
@@ -275,6 +275,16 @@ pub fn Sender.next_bytes(edit self, limit: Size) -> List<u8> {
   claim @work_left() < (old self).work_left()
     or (@work_left() == (old self).work_left() and result + @unsent() == (old self).unsent())
 
+  // No piece begins while a higher priority has one to be cut.
+  claim every so_far: Reading {
+    if (old self).leads(so_far) {
+      @follows_priorities(
+        @settled(so_far.after(result)).pieces,
+        (old self).settled(so_far).pieces.size,
+      )
+    }
+  }
+
   // No piece is cut before it's needed, since a new message would have to wait for it, and it could
   // no longer be abandoned.
   claim before Sender.advance_turn(_, _, gathered) { gathered.size < limit }
@@ -301,7 +311,9 @@ pub fn Sender.next_bytes(edit self, limit: Size) -> List<u8> {
       if (old self).leads(so_far) {
         now = so_far.after(out + @unsent())
         was = (old self).settled(so_far)
-        @is_in_step(now) and @keeps_promises(now, old self, was)
+        @is_in_step(now)
+          and @keeps_promises(now, old self, was)
+          and @follows_priorities(now.pieces, was.pieces.size)
       }
     }
 
@@ -351,6 +363,7 @@ fn Sender.advance_turn(edit self, first: Channel, edit out: List<u8>) {
     if (old self).is_in_step(so_far.after(old out)) {
       @is_in_step(so_far.after(out))
         and @keeps_promises(so_far.after(out), old self, so_far.after(old out))
+        and @takes_fair_turns(so_far.after(out).pieces, old self, so_far.after(old out).pieces)
         and so_far.after(out).pieces.size <= so_far.after(old out).pieces.size + 1
     }
   }

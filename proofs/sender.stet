@@ -70,11 +70,13 @@ proof fn step_keeps_rules(later: Sender, earlier: Sender, first: Channel) {
     if earlier.is_in_step(was) {
       later.is_in_step(was.after(added))
         and later.keeps_promises(was.after(added), earlier, was)
+        and later.takes_fair_turns(was.after(added).pieces, earlier, was.pieces)
         and was.after(added).pieces.size <= was.pieces.size + 1
     }
   } by {
     step_is_read(earlier, first, was)
     step_keeps_promises(later, earlier, first, was)
+    step_is_fair(later, earlier, first, was)
   }
 }
 
@@ -84,5 +86,48 @@ proof fn step_keeps_promises(later: Sender, earlier: Sender, first: Channel, was
   spec now = earlier.after_step(first, was)
   claim if earlier.is_in_step(was) {
     later.is_in_step(now) and later.keeps_promises(now, earlier, was)
+  }
+}
+
+proof fn step_is_fair(later: Sender, earlier: Sender, first: Channel, was: Reading) {
+  require later.is_one_step_after(earlier, first)
+
+  spec now = earlier.after_step(first, was).pieces
+  claim later.takes_fair_turns(now, earlier, was.pieces)
+
+  prove every start in 0..=was.pieces.size {
+    if earlier.follows_priorities(was.pieces, start) { later.follows_priorities(now, start) }
+  } by {
+    priorities_stay_in_order(later, earlier, first, was, start)
+  }
+}
+
+// What the lines say of the first channel and any other.
+proof fn first_leads(sender: Sender, first: Channel, other: Channel) {
+  require sender.is_first(first)
+
+  claim if sender.is_waiting(other) or sender.turn_count_of(other) > 0 {
+    sender.priority(other) <= sender.priority(first)
+  }
+}
+
+proof fn priorities_stay_in_order(
+  later: Sender,
+  earlier: Sender,
+  first: Channel,
+  was: Reading,
+  start: Int,
+) {
+  require later.is_one_step_after(earlier, first) and earlier.follows_priorities(was.pieces, start)
+
+  spec now = earlier.after_step(first, was).pieces
+  claim later.follows_priorities(now, start)
+
+  prove every channel: Channel {
+    if later.is_waiting(channel) {
+      earlier.is_waiting(channel) and earlier.priority(channel) <= earlier.priority(first)
+    }
+  } by {
+    first_leads(earlier, first, channel)
   }
 }
