@@ -5,7 +5,7 @@ part of proved
 import ./message { Event }
 import ./reading { Reading, Report }
 import ./receiver { Receiver }
-import ./sender { Sender, Share, Ticket }
+import ./sender { Sender, Share, Ticket, Wait }
 
 // The event that a message should cause, with its ticket's number.
 spec data Owed { number: Int, report: Report }
@@ -18,6 +18,7 @@ pub type Connection {
   pushed: ProofOnly<List<u8>>,     // All that the receiver has been given.
   heard: ProofOnly<List<Report>>,  // All that its `next` has returned.
   owed: ProofOnly<List<Owed>>,     // The watched channel's messages, in the order of sending.
+  wait: ProofOnly<Wait>,           // What its next piece has waited for.
 }
   claim @receiver.follows(Reading { ..@received(), returned_count: @heard.size })
   claim @heard.is_prefix_of(@received().reports)
@@ -25,22 +26,36 @@ pub type Connection {
   claim @owed.map(owed => owed.report) == @sender.promised(@settled(), @watched)
   claim are_numbered(@owed, @sender, @watched)
 
-  // At most one piece has been cut and not returned in full.
+  // Each of the watched channel's pieces waits only for one piece that was cut already, for higher
+  // priorities, and for one share of turns from any other channel.
   claim @sender.pieces_in_progress(@sent()) <= 1
+  claim @wait.channel == @watched and @wait.seen == @settled().pieces.size
+  claim @sender.is_fair(@wait)
 
-pub fn Connection.new(number: u64, watched: Channel) -> Connection {
+pub fn Connection.new(number: u64, watched: Channel, rival: Channel) -> Connection {
+  sender = Sender.new(number)
+  spec wait = sender.new_wait(watched, rival, 0)
   Connection {
     watched,
-    sender: Sender.new(number),
+    sender,
     in_flight: [],
     receiver: Receiver.new(),
     pushed: proof_only([]),
     heard: proof_only([]),
     owed: proof_only([]),
+    wait: proof_only(wait),
   }
 }
 
+// The wait is timed from when the channel last got something to send or changed its priority, or
+// from any later moment.
+pub fn Connection.time_from_now(edit self) { @wait = proof_only(@new_wait()) }
+
+spec fn Connection.new_wait(self) -> Wait { @sender.new_wait(@watched, @wait.rival, @wait.seen) }
+
 pub fn Connection.send(edit self, message: Message) -> Ticket {
+  spec is_new_wait = message.channel == @watched and not @sender.is_waiting(@watched)
+  @wait = proof_only(if is_new_wait { @new_wait() } else { @wait })
   ticket = @sender.send(message)
   if message.channel == @watched {
     @owed = proof_only(@owed + [Owed { number: ticket.place().1, report: Report.whole(message) }])
@@ -72,16 +87,23 @@ spec fn stopped(owed: [Owed], number: Int, has_begun: Bool) -> List<Owed> {
 pub fn Connection.set_piece_size(edit self, size: PieceSize) { @sender.set_piece_size(size) }
 
 pub fn Connection.set_priority(edit self, channel: Channel, priority: Int) {
+  spec is_new_wait = channel == @watched and priority != @sender.priority(channel)
+  @wait = proof_only(if is_new_wait { @new_wait() } else { @wait })
   @sender.set_priority(channel, priority)
 }
 
 pub fn Connection.set_share(edit self, channel: Channel, share: Share) {
   @sender.set_share(channel, share)
+  @wait = proof_only(
+    if channel == @wait.rival { Wait { ..@wait, share: max(@wait.share, share) } } else { @wait }
+  )
 }
 
 pub fn Connection.write(edit self, limit: Size) {
   spec sent = @sent()
+  prove @sender.waits_fairly(@settled().pieces, @wait)
   bytes = @sender.next_bytes(limit)
+  @wait = proof_only(@sender.wait_after(@sender.settled(sent.after(bytes)).pieces, @wait))
   prove sent.after(bytes) == Reading {}.after(@pushed + (@in_flight + bytes))
   @in_flight.extend(bytes)
 }

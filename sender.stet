@@ -285,6 +285,16 @@ pub fn Sender.next_bytes(edit self, limit: Size) -> List<u8> {
     }
   }
 
+  // A channel's wait is bounded, as `wait_after_piece` says.
+  claim every so_far: Reading {
+    every wait: Wait {
+      if (old self).leads(so_far)
+          and (old self).waits_fairly((old self).settled(so_far).pieces, wait) {
+        @waits_fairly(@settled(so_far.after(result)).pieces, wait)
+      }
+    }
+  }
+
   // No piece is cut before it's needed, since a new message would have to wait for it, and it could
   // no longer be abandoned.
   claim before Sender.advance_turn(_, _, gathered) { gathered.size < limit }
@@ -313,7 +323,7 @@ pub fn Sender.next_bytes(edit self, limit: Size) -> List<u8> {
         was = (old self).settled(so_far)
         @is_in_step(now)
           and @keeps_promises(now, old self, was)
-          and @follows_priorities(now.pieces, was.pieces.size)
+          and @takes_fair_turns(now.pieces, old self, was.pieces)
       }
     }
 

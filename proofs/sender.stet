@@ -100,6 +100,12 @@ proof fn step_is_fair(later: Sender, earlier: Sender, first: Channel, was: Readi
   } by {
     priorities_stay_in_order(later, earlier, first, was, start)
   }
+
+  prove every wait: Wait {
+    if earlier.waits_fairly(was.pieces, wait) { later.waits_fairly(now, wait) }
+  } by {
+    wait_goes_on(later, earlier, first, was, wait)
+  }
 }
 
 // What the lines say of the first channel and any other.
@@ -108,6 +114,9 @@ proof fn first_leads(sender: Sender, first: Channel, other: Channel) {
 
   claim if sender.is_waiting(other) or sender.turn_count_of(other) > 0 {
     sender.priority(other) <= sender.priority(first)
+      and (other == first
+        or sender.priority(other) < sender.priority(first)
+        or (sender.is_ahead(first, other) and sender.turn_count_of(other) == 0))
   }
 }
 
@@ -130,4 +139,82 @@ proof fn priorities_stay_in_order(
   } by {
     first_leads(earlier, first, channel)
   }
+}
+
+// What the type's claims say of one channel.
+proof fn is_in_its_line(sender: Sender, channel: Channel) {
+  claim if sender.is_waiting(channel) or sender.turn_count_of(channel) > 0 {
+    sender.place(channel) is not none
+  }
+
+  claim if sender.place(channel) is some(place) { place.priority == sender.priority(channel) }
+  claim sender.turn_size_of(channel) >= 0 and sender.turn_count_of(channel) >= 0
+  claim sender.turn_size_of(channel) == 0 or sender.turn_count_of(channel) > 0
+}
+
+proof fn wait_needs_only_settings(later: Sender, earlier: Sender, pieces: [Piece], wait: Wait) {
+  require later.has_settings_of(earlier)
+
+  claim later.wait_after(pieces, wait) == earlier.wait_after(pieces, wait)
+
+  if pieces.size > 0 {
+    wait_needs_only_settings(later, earlier, pieces[..pieces.size - 1], wait)
+  }
+}
+
+proof fn wait_goes_on(later: Sender, earlier: Sender, first: Channel, was: Reading, wait: Wait) {
+  require later.is_one_step_after(earlier, first) and earlier.waits_fairly(was.pieces, wait)
+
+  spec now = earlier.after_step(first, was).pieces
+  claim later.waits_fairly(now, wait)
+
+  wait_needs_only_settings(later, earlier, now, wait)
+  prove now[..was.pieces.size] == was.pieces
+  before = earlier.wait_after(was.pieces, wait)
+  prove if later.is_waiting(wait.channel) { earlier.is_waiting(wait.channel) }
+  if earlier.has_piece_in_turn(first) {
+    prove now == was.pieces + [earlier.next_piece(first)]
+    piece_keeps_wait(later, earlier, first, before)
+  } else {
+    prove now == was.pieces
+    giving_way_keeps_wait(later, earlier, first, before)
+  }
+}
+
+spec fn Sender.next_piece(self, first: Channel) -> Piece {
+  Piece {
+    channel: first,
+    size: @outbox(first).next_piece(@piece_size).size,
+    piece_size: @piece_size,
+  }
+}
+
+proof fn piece_keeps_wait(later: Sender, earlier: Sender, first: Channel, wait: Wait) {
+  require earlier.is_first(first) and later.has_advanced_turn_of(earlier, first)
+  require later.has_settings_of(earlier)
+    and earlier.has_piece_in_turn(first)
+    and earlier.is_fair(wait)
+  require if later.is_waiting(wait.channel) { earlier.is_waiting(wait.channel) }
+
+  claim later.is_fair(earlier.wait_after_piece(earlier.next_piece(first), wait))
+
+  first_leads(earlier, first, wait.channel)
+  first_leads(earlier, first, wait.rival)
+  is_in_its_line(earlier, wait.channel)
+  is_in_its_line(earlier, wait.rival)
+  is_in_its_line(later, wait.rival)
+  prove earlier.is_waiting(first)
+}
+
+proof fn giving_way_keeps_wait(later: Sender, earlier: Sender, first: Channel, wait: Wait) {
+  require earlier.is_first(first) and later.has_advanced_turn_of(earlier, first)
+  require later.has_settings_of(earlier)
+    and not earlier.has_piece_in_turn(first)
+    and earlier.is_fair(wait)
+  require if later.is_waiting(wait.channel) { earlier.is_waiting(wait.channel) }
+
+  claim later.is_fair(wait)
+
+  is_in_its_line(earlier, wait.channel)
+  is_in_its_line(earlier, wait.rival)
 }
