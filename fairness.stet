@@ -101,12 +101,93 @@ internal spec fn Sender.waits_fairly(self, pieces: [Piece], wait: Wait) -> Bool 
   0 <= wait.seen <= pieces.size and @is_fair(@wait_after(pieces, wait))
 }
 
+// A channel's latest turns in a row, counted on from those that it had when the mark was made.
+spec data Mark {
+  channel: Channel,
+  seen: Int,  // How many of the stream's pieces this covers.
+  turn_count: Int,
+  turn_size: Int,               // The bytes of the latest.
+  has_given_way: Bool = false,  // Whether a piece of no higher priority has come since.
+  was_cut_short: Bool = false,  // Whether its next piece ever showed that it gave way too soon.
+}
+
+spec fn Sender.mark(self, pieces: [Piece], channel: Channel) -> Mark {
+  claim @fills_turns(pieces, result)
+
+  Mark {
+    channel,
+    seen: pieces.size,
+    turn_count: @turn_count_of(channel),
+    turn_size: @turn_size_of(channel),
+  }
+}
+
+spec fn Sender.mark_after(self, pieces: [Piece], mark: Mark) -> Mark {
+  claim result.channel == mark.channel
+
+  last = pieces.last() else return mark
+  if pieces.size <= mark.seen { return mark }
+  Mark {
+    ..@mark_after_piece(last, @mark_after(pieces[..pieces.size - 1], mark)),
+    seen: pieces.size,
+  }
+}
+
+// Only a higher priority may come before a piece that fits in its channel's turn, or that the share
+// has room for.
+spec fn Sender.mark_after_piece(self, piece: Piece, mark: Mark) -> Mark {
+  if @priority(piece.channel) > @priority(mark.channel) { return mark }
+  if piece.channel != mark.channel { return Mark { ..mark, has_given_way: true } }
+
+  fits = mark.turn_size > 0 and mark.turn_size + piece.size <= piece.piece_size
+  if mark.has_given_way {
+    was_cut_short = mark.was_cut_short or fits or 0 < mark.turn_count < @share(mark.channel)
+    Mark { ..mark, turn_count: 1, turn_size: piece.size, has_given_way: false, was_cut_short }
+  } else if fits {
+    Mark { ..mark, turn_size: mark.turn_size + piece.size }
+  } else {
+    Mark { ..mark, turn_count: mark.turn_count + 1, turn_size: piece.size }
+  }
+}
+
+// No turn or share has been cut short, whether the channel's next piece has been cut since or is
+// still queued.
+spec fn Sender.is_full(self, mark: Mark) -> Bool {
+  channel = mark.channel
+  has_full_turn = if @turn_size_of(channel) > 0 {
+    @turn_size_of(channel) == mark.turn_size
+  } else {
+    mark.turn_size == 0 or not @outbox(channel).can_join(mark.turn_size, @piece_size)
+  }
+
+  has_full_share = if @turn_count_of(channel) > 0 {
+    @turn_count_of(channel) <= mark.turn_count and not mark.has_given_way
+  } else {
+    mark.turn_count == 0 or mark.turn_count >= @share(channel) or not @is_waiting(channel)
+  }
+
+  not mark.was_cut_short
+    and mark.turn_count >= 0
+    and mark.turn_size >= 0
+    and has_full_turn
+    and has_full_share
+}
+
+spec fn Sender.fills_turns(self, pieces: [Piece], mark: Mark) -> Bool {
+  opaque
+
+  0 <= mark.seen <= pieces.size and @is_full(@mark_after(pieces, mark))
+}
+
 // Each of those rules that held earlier still does.
 spec fn Sender.takes_fair_turns(self, now: [Piece], earlier: Sender, was: [Piece]) -> Bool {
   (every start in 0..=was.size {
     if earlier.follows_priorities(was, start) { @follows_priorities(now, start) }
   })
-    and every wait: Wait {
+    and (every wait: Wait {
       if earlier.waits_fairly(was, wait) { @waits_fairly(now, wait) }
+    })
+    and every mark: Mark {
+      if earlier.fills_turns(was, mark) { @fills_turns(now, mark) }
     }
 }

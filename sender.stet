@@ -295,6 +295,17 @@ pub fn Sender.next_bytes(edit self, limit: Size) -> List<u8> {
     }
   }
 
+  // No turn ends while its channel's next piece fits, and no channel that has more to send gives
+  // way before it has had its share, even when the call ends or a higher priority cuts in.
+  claim every so_far: Reading {
+    every channel: Channel {
+      if (old self).leads(so_far) {
+        mark = (old self).mark((old self).settled(so_far).pieces, channel)
+        @fills_turns(@settled(so_far.after(result)).pieces, mark)
+      }
+    }
+  }
+
   // No piece is cut before it's needed, since a new message would have to wait for it, and it could
   // no longer be abandoned.
   claim before Sender.advance_turn(_, _, gathered) { gathered.size < limit }
@@ -313,6 +324,7 @@ pub fn Sender.next_bytes(edit self, limit: Size) -> List<u8> {
   }
 
   var out = @backlog.take_up_to(limit)
+  proof fairness_ignores_backlog(self, old self)
   while out.size < limit and @lines.first() is some(first) {
     decreases (max(limit - out.size, 0), @lines.size(), @turns_held())
     invariant @unsent().size == 0 or out.size == limit
@@ -346,7 +358,9 @@ pub fn Sender.next_bytes(edit self, limit: Size) -> List<u8> {
   }
 
   spec all = out + @unsent()
+  spec after_cutting = self
   if out.size > limit { @backlog.add(out.split_off(limit)) }
+  proof fairness_ignores_backlog(self, after_cutting)
   prove out + @unsent() == all
   out
 }

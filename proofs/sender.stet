@@ -106,6 +106,12 @@ proof fn step_is_fair(later: Sender, earlier: Sender, first: Channel, was: Readi
   } by {
     wait_goes_on(later, earlier, first, was, wait)
   }
+
+  prove every mark: Mark {
+    if earlier.fills_turns(was.pieces, mark) { later.fills_turns(now, mark) }
+  } by {
+    turns_stay_full(later, earlier, first, was, mark)
+  }
 }
 
 // What the lines say of the first channel and any other.
@@ -217,4 +223,72 @@ proof fn giving_way_keeps_wait(later: Sender, earlier: Sender, first: Channel, w
 
   is_in_its_line(earlier, wait.channel)
   is_in_its_line(earlier, wait.rival)
+}
+
+proof fn mark_needs_only_settings(later: Sender, earlier: Sender, pieces: [Piece], mark: Mark) {
+  require later.has_settings_of(earlier)
+
+  claim later.mark_after(pieces, mark) == earlier.mark_after(pieces, mark)
+
+  if pieces.size > 0 {
+    mark_needs_only_settings(later, earlier, pieces[..pieces.size - 1], mark)
+  }
+}
+
+proof fn turns_stay_full(later: Sender, earlier: Sender, first: Channel, was: Reading, mark: Mark) {
+  require later.is_one_step_after(earlier, first) and earlier.fills_turns(was.pieces, mark)
+
+  spec now = earlier.after_step(first, was).pieces
+  claim later.fills_turns(now, mark)
+
+  mark_needs_only_settings(later, earlier, now, mark)
+  prove now[..was.pieces.size] == was.pieces
+  before = earlier.mark_after(was.pieces, mark)
+  if earlier.has_piece_in_turn(first) {
+    prove now == was.pieces + [earlier.next_piece(first)]
+    piece_keeps_mark(later, earlier, first, before)
+  } else {
+    prove now == was.pieces
+    giving_way_keeps_mark(later, earlier, first, before)
+  }
+}
+
+proof fn piece_keeps_mark(later: Sender, earlier: Sender, first: Channel, mark: Mark) {
+  require later.is_one_step_after(earlier, first)
+    and earlier.has_piece_in_turn(first)
+    and earlier.is_full(mark)
+
+  claim later.is_full(earlier.mark_after_piece(earlier.next_piece(first), mark))
+
+  first_leads(earlier, first, mark.channel)
+  is_in_its_line(earlier, mark.channel)
+  prove earlier.is_waiting(first) and earlier.next_piece(first).size > 0
+}
+
+proof fn giving_way_keeps_mark(later: Sender, earlier: Sender, first: Channel, mark: Mark) {
+  require later.is_one_step_after(earlier, first)
+    and not earlier.has_piece_in_turn(first)
+    and earlier.is_full(mark)
+
+  claim later.is_full(mark)
+
+  is_in_its_line(earlier, mark.channel)
+}
+
+proof fn fairness_ignores_backlog(later: Sender, earlier: Sender) {
+  require identical(later, Sender { ..earlier, backlog: later.backlog })
+
+  claim every now: Reading { later.takes_fair_turns(now.pieces, earlier, now.pieces) } by {
+    prove every wait: Wait {
+      if earlier.waits_fairly(now.pieces, wait) { later.waits_fairly(now.pieces, wait) }
+    } by {
+      wait_needs_only_settings(later, earlier, now.pieces, wait)
+    }
+
+    prove every mark: Mark {
+      if earlier.fills_turns(now.pieces, mark) { later.fills_turns(now.pieces, mark) }
+    } by {
+      mark_needs_only_settings(later, earlier, now.pieces, mark)
+    }
+  }
 }
