@@ -1,8 +1,8 @@
 # interleave
 A Stet package that sends messages from many channels through one byte stream, so that a large
-transfer doesn't hold up a short message. It cuts messages into pieces, gives the channels turns, and
-leaves out of each piece's header whatever its channel said last. A steady series of messages needs
-one byte of header for each.
+transfer doesn't hold up a short message. It cuts messages into pieces, gives the channels turns by
+their priorities and shares, and leaves out of each piece's header whatever its channel said last. A
+steady series of messages needs one byte of header for each.
 
 It does no input or output. You carry the bytes, over anything that's reliable and ordered, such as
 TCP or a pipe. For two directions, use a Sender and a Receiver at each end.
@@ -44,6 +44,8 @@ A channel and a kind are any u64. A time is any Int, in a unit of your choice, a
 | `next_bytes(limit)` | Returns the next `limit` bytes, or fewer if that's all. Nothing can overtake them, so ask only for what the connection can take now. |
 | `abandon(ticket)` | Stops a message and returns true, unless its last piece has begun, it's stopped already or the ticket is another connection's. |
 | `set_piece_size(size)` | Sets the size of the pieces that haven't begun. It starts at 1,024. |
+| `set_priority(channel, priority)`, `priority(channel)` | Sets or reads a channel's priority, which is any Int. It starts at 0, and higher goes first. |
+| `set_share(channel, share)`, `share(channel)` | Sets or reads how many turns a channel may take in a row, from 1 to 65,535. It starts at 1. `Share.of(n)` is none for any other number. |
 | `is_idle()`, `queued_bytes` | Whether all has been sent, and how many bytes are still to be cut into pieces. |
 | `queued_bytes_on(channel)` | One channel's part of `queued_bytes`, which is 0 if it's unused. |
 
@@ -74,22 +76,67 @@ apart,** so one may stop an unrelated message, and return true. The number never
 | `finish()` | Fails if the stream is damaged, or has ended inside a header or a message. |
 | `held_bytes`, `channel_count()` | The bytes of incomplete messages, and how many channels have been used. |
 
-A short message waits for the rest of the piece in progress, and for one turn of each other busy
-channel. On its own channel it waits for all that's ahead of it, so give large transfers their own.
+A short message waits for the rest of the piece in progress, for higher priorities, and for one share
+of turns from each other busy channel of its priority. On its own channel it waits for all that's ahead
+of it, so give large transfers their own.
 
 **A turn is measured in bytes,** so a series of short messages keeps moving beside a large transfer.
 A turn's first piece always goes. The channel's next piece joins it if the turn's pieces then come to at
 most the piece size, counting their headers but no notices. If there's no next piece or it doesn't fit,
 the turn ends, and its unused bytes aren't saved. That's judged when a piece is cut, and again when the
 next one's first byte is asked for, by the message that's then next and the piece size that's then set.
-Over time, a busy channel gets at least about half the bytes that a large transfer does. There are no
-priorities, so one that needs more than its share still falls behind.
+Over time, a busy channel gets at least about half the bytes that a large transfer with the same priority
+and share does. If it needs more, raise one of those.
 
-The package sets no limits. Both ends remember every channel that has been used, so reuse their
-numbers. If you don't trust the peer, push a bounded amount at a time, call `next` until it's none
+The package sets no limits. Both ends remember every channel that has been used, and the sender any
+that has a setting, so reuse their numbers. If you don't trust the peer, push a bounded amount at a time, call `next` until it's none
 after each `push`, and drop the connection when `held_bytes` or `channel_count()` is more than you
 allow. Each byte can complete an empty message, which takes about 80 bytes until it's read and isn't
 in `held_bytes`. Nor does `queued_bytes` show empty messages.
+
+## Priorities and shares
+Here voice goes before video, and video before eight uploads, of which the first gets three times the
+bytes of each other one:
+
+```stet
+const voice = 0
+const video = 1
+
+var sender = Sender.new()
+sender.set_priority(voice, 2)
+sender.set_priority(video, 1)
+sender.set_share(2, 3)  // The uploads are on channels 2 to 9, and keep the priority 0.
+
+// The connection carries 125 bytes in each millisecond.
+for time in 0..10_000 {
+  if time % 20 == 0 { sender.send(Message { channel: voice, kind: 8, time, body: sound() }) }
+  if time % 40 == 0 { sender.send(Message { channel: video, kind: 7, time, body: picture() }) }
+
+  // Each upload is paced by its own queue, so voice never has to pause for it.
+  for channel in u64(2)..=9 {
+    if sender.queued_bytes_on(channel) < 65_536 {
+      sender.send(Message { channel, kind: 9, time: 0, body: next_block(channel) })
+    }
+  }
+
+  write(sender.next_bytes(125))
+}
+```
+
+**A priority that's always busy starves those below it.** They get nothing at all until it has nothing
+left to send. So raise only what needs less than the whole connection, and use shares to favor an upload.
+
+- Each priority has its own line, and each new piece comes from the highest that has something to send.
+  A piece that has begun is always finished first, and notices don't wait for any priority.
+- A higher priority can cut in between any two pieces. That only pauses the lower channel, which resumes
+  at the front of its line with the bytes and turns that it had used.
+- Changing a channel's priority ends its turn. If it has something to send, it joins the back of its new
+  line with no turns used, and a begun message carries on. Setting the priority that it has changes nothing.
+- When a turn ends, its channel stays at the front if it has more queued and has had fewer turns in a row
+  than its share. That's judged again when the next turn's first byte is asked for, and unused turns aren't
+  saved. Setting a share never moves a channel, or cuts short a turn that has begun.
+- You can set either at any time, even before a channel's first message. They last while it's idle and
+  through abandoning, and never enter the stream or make an idle sender busy.
 
 ## The format
 The stream is a series of pieces and notices, with no checksum. Numbers are unsigned LEB128, of at
@@ -114,9 +161,9 @@ with a kind, size, time and step of 0, and a message that has begun counts even 
 
 ## What's proved
 The first three hold for a real Sender and Receiver, after any series of calls on any channels, with
-any piece sizes, and wherever the stream is cut. proved_connection.stet joins the two ends, and it
-and sender.stet state them. They suppose that all of the sender's bytes reach the receiver in order,
-and no others do.
+any piece sizes, priorities and shares, and wherever the stream is cut. proved_connection.stet joins the
+two ends, and it, sender.stet and fairness.stet state them. They suppose that all of the sender's bytes
+reach the receiver in order, and no others do.
 
 - **Messages arrive once, whole and in order,** with their exact kinds and times. What `next` has
   returned on a channel is always the start of what was sent there and not stopped. It's all of it once
@@ -126,14 +173,26 @@ and no others do.
   its place on its channel. Otherwise nothing is heard of it. `abandon` returns true just when the
   ticket has this Sender's number and its message still has a piece to be cut. No other channel's
   messages, history or place in line changes.
-- **A message's wait is bounded.** While a channel has something to send, each of its pieces waits for at
-  most one turn of each other channel, and for the one piece in progress. That's measured in the stream:
-  another channel gets one piece, or several in a row that come to at most the piece size with their
-  headers. Notices aren't counted. Each new piece is cut to the size that was last set, and only once
-  the caller has asked for more than was cut already.
+- **A message's wait is bounded.** While a channel has something to send and its priority stays the same,
+  each of its pieces waits only for the one piece in progress, for higher priorities, and for at most one
+  share of turns from each other channel of its priority. If that share changes meanwhile, the largest
+  counts. That's measured in the stream: another channel's pieces come in a row, apart from higher ones, and
+  each turn is one piece, or several that come to at most the piece size with their headers. Notices aren't
+  counted. Each new piece is cut to the size that was last set, and only once the caller has asked for more
+  than was cut already.
+- **No piece begins while a channel of higher priority has a piece still to be cut.**
 - **A turn is one piece, or several that come to at most the piece size** with their headers, going by the
   size that was set when each joined. It never ends while its channel's next queued piece fits, even
-  between calls. It does end when a piece is cut and there's no next one that fits.
+  between calls or while a higher priority cuts in, unless that channel's priority is changed. It does end
+  when a piece is cut and there's no next one that fits.
+- **A channel gets its whole share.** While it has more queued and its priority stays the same, only a higher
+  priority comes between its turns until it has had as many in a row as its share then allows.
+- **A setting changes only what it should.** A channel starts with the priority 0 and the share 1, and
+  reads back what was last set. A new priority leaves it with no turns used, at the back of that line if it
+  has something to send. Its own priority changes nothing, and a share changes no place or turn. Neither
+  touches a message, the bytes that were cut, whether the sender is idle, or another channel.
+- `queued_bytes_on` is the bytes of that channel's messages that are still to be cut, and `queued_bytes`
+  is their sum.
 - **A ticket does nothing to a Sender with another connection number.** `abandon` returns false, and
   leaves that Sender as it was.
 - **The receiver reports just what its bytes mean,** even if no Sender wrote them: the same events in the
@@ -152,13 +211,14 @@ and no others do.
 - **That the claims' definition of the format is the one above.** tests/ runs both ends through generated
   calls, and compares every byte and event with a plain sender that's written from the description and
   tries all the possible headers.
-- That the channels take their turns in exactly the plain sender's order, and that asking for the stream
-  in other amounts gives the same bytes.
+- That the channels take their turns in exactly the plain sender's order, whatever is set, and that asking
+  for the stream in other amounts gives the same bytes.
 - That a series keeps up. On a link of 125 bytes a millisecond, 160 bytes every 20 ms are at most 35 ms
-  late beside three uploads, and 76 ms beside eight.
+  late beside three uploads, and 76 ms beside eight. With the settings above and eight uploads, they're at
+  most 10 ms late, and 2,000 bytes of video every 40 ms are at most 26 ms late.
 - That `push` sets no memory aside for the size that a header states. Only one of its steps,
   `Inbox.begin_piece`, is proved not to allocate. The tests count what the whole call allocates, and expect
   that to be the same for any stated size, and in proportion to the bytes that have come.
 - That `channel_count()` is right, and that `Sender.new()` has the number 0.
 - Speed and real sizes. test/large.sh runs a message of 256 MiB, five million short ones, and 500,000
-  channels. test/growth.sh checks that no series of three calls gets slower as it's repeated.
+  channels, also with a priority each that keeps changing. test/growth.sh checks that no series of three calls gets slower as it's repeated.
