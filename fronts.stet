@@ -27,8 +27,6 @@ pub fn Fronts.highest(self) -> Slot? {
   }
 
   last = @others.last() else return @at_zero
-  prove @others.get(last.key) == last.value
-  prove every priority: Int { @others.get(priority) is none or priority <= last.key }
   if last.key > 0 or @at_zero is none { last.value } else { @at_zero }
 }
 

@@ -328,7 +328,6 @@ pub fn Sender.next_bytes(edit self, limit: Size) -> List<u8> {
   while out.size < limit and @lines.first() is some(first) {
     decreases (max(limit - out.size, 0), @lines.size(), @turns_held())
     invariant @unsent().size == 0 or out.size == limit
-    invariant @has_only_finished_messages_of(old self) and @has_settings_of(old self)
     invariant every so_far: Reading {
       if (old self).leads(so_far) {
         now = so_far.after(out + @unsent())

@@ -177,12 +177,9 @@ proof fn wait_goes_on(later: Sender, earlier: Sender, first: Channel, was: Readi
   wait_needs_only_settings(later, earlier, now, wait)
   prove now[..was.pieces.size] == was.pieces
   before = earlier.wait_after(was.pieces, wait)
-  prove if later.is_waiting(wait.channel) { earlier.is_waiting(wait.channel) }
   if earlier.has_piece_in_turn(first) {
-    prove now == was.pieces + [earlier.next_piece(first)]
     piece_keeps_wait(later, earlier, first, before)
   } else {
-    prove now == was.pieces
     giving_way_keeps_wait(later, earlier, first, before)
   }
 }
@@ -221,7 +218,6 @@ proof fn giving_way_keeps_wait(later: Sender, earlier: Sender, first: Channel, w
 
   claim later.is_fair(wait)
 
-  is_in_its_line(earlier, wait.channel)
   is_in_its_line(earlier, wait.rival)
 }
 
@@ -242,13 +238,10 @@ proof fn turns_stay_full(later: Sender, earlier: Sender, first: Channel, was: Re
   claim later.fills_turns(now, mark)
 
   mark_needs_only_settings(later, earlier, now, mark)
-  prove now[..was.pieces.size] == was.pieces
   before = earlier.mark_after(was.pieces, mark)
   if earlier.has_piece_in_turn(first) {
-    prove now == was.pieces + [earlier.next_piece(first)]
     piece_keeps_mark(later, earlier, first, before)
   } else {
-    prove now == was.pieces
     giving_way_keeps_mark(later, earlier, first, before)
   }
 }
@@ -287,8 +280,6 @@ proof fn fairness_ignores_backlog(later: Sender, earlier: Sender) {
 
     prove every mark: Mark {
       if earlier.fills_turns(now.pieces, mark) { later.fills_turns(now.pieces, mark) }
-    } by {
-      mark_needs_only_settings(later, earlier, now.pieces, mark)
     }
   }
 }
