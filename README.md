@@ -189,8 +189,8 @@ reach the receiver in order, and no others do.
   priority comes between its turns until it has had as many in a row as its share then allows.
 - **A setting changes only what it should.** A channel starts with the priority 0 and the share 1, and
   reads back what was last set. A new priority leaves it with no turns used, at the back of that line if it
-  has something to send. Its own priority changes nothing, and a share changes no place or turn. Neither
-  touches a message, the bytes that were cut, whether the sender is idle, or another channel.
+  has something to send. Setting the priority that it has changes nothing, and a share changes no place
+  or turn. Neither touches a message, the bytes that were cut, whether the sender is idle, or another channel.
 - `queued_bytes_on` is the bytes of that channel's messages that are still to be cut, and `queued_bytes`
   is their sum.
 - **A ticket does nothing to a Sender with another connection number.** `abandon` returns false, and

@@ -8,7 +8,7 @@ type Link { channel: Channel, previous: Slot, next: Slot }
 // Where a channel stands, for claims. In one line, a lower rank is nearer the front.
 pub spec data Place { priority: Priority, rank: Int }
 
-// This is any Int, which would have no limits in a `spec data`.
+// A plain Int has no limits in a `spec data`, but a priority has 64 bits.
 type Priority = Int where Int.min_value() <= it <= Int.max_value()
 
 spec data Order { places: List<Place?> = [], next_rank: Int = 0 }
