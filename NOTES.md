@@ -22,6 +22,9 @@ None.
 9. No piece begins while a channel of higher priority has a piece still to be cut.
 10. A channel that has more queued keeps the front of its line until it has had its share of turns,
     unless I change its priority.
+11. If I keep taking its bytes, the sender's memory depends on the most channels that it has remembered
+    at once, and not on how many I've closed.
+12. Closing a channel changes no other channel's messages, settings, turn or place in line.
 
 ## Other rules
 - The receiver hears of an abandoned message just when one of its pieces had begun. It hears once, after
@@ -29,7 +32,7 @@ None.
 - A new piece size is announced just before the first piece that uses it, so the receiver's
   `piece_size` can lag behind the sender's.
 - A channel that starts sending joins the back of its priority's line, unless it's still there: one whose
-  messages were abandoned keeps its place until its turn comes, or its priority changes.
+  messages were abandoned keeps its place until its turn comes, its priority changes or it's closed.
 - When a new piece is asked for, the channels that have nothing left to send leave every line above the
   one that the piece comes from, or every line if there's no piece. Those in lower lines keep their places.
 - A turn whose remaining messages are abandoned goes on until a byte beyond those already cut is asked
@@ -38,6 +41,10 @@ None.
 - Whether a channel takes another turn in a row is judged when a turn ends, and again when the next one's
   first byte is asked for. So a lower share can take that turn away, but a higher one doesn't bring back
   a channel that has gone to the back.
+- Closing a channel is announced just when one of its pieces has begun since it was last closed. The notice
+  goes behind the bytes that were cut already and before any later piece, so an idle sender has bytes again.
+- On that notice the receiver forgets the channel too, and its `channel_count()` drops. It refuses the notice
+  as `interrupted_message` if the channel has an incomplete message, and ignores it if the channel is unknown.
 - A message may be empty.
 - The receiver accepts a header or a number that's longer than it has to be, up to 10 bytes a number,
   and ignores a notice that abandons nothing. But it refuses a message's later piece if its header
@@ -45,6 +52,6 @@ None.
 - The receiver has no limits of its own. They're the caller's job, as README.md describes.
 - The format is the package's own, and needn't match any other.
 - The shortest header is the fewest bytes that the format allows, given what the piece's own channel
-  said last. A header always names its channel.
+  said last, since it was last closed. A header always names its channel.
 - A message can't be abandoned once its last piece, or the notice of that piece's size, has begun. It
   arrives whole, and `abandon` returns false.
