@@ -79,7 +79,7 @@ pub type Sender {
 // Give each connection's Sender its own number, since those that share one can't tell their tickets
 // apart. The number never enters the stream.
 pub fn Sender.new(connection: u64 = 0) -> Sender {
-  claim result.leads(Reading {}) and result.is_idle()
+  claim result.leads(Reading {}) and result.is_idle() and result.channel_count() == 0
   claim result.connection == connection
   claim every channel: Channel { result.priority(channel) == 0 and result.share(channel) == 1 }
 
@@ -210,6 +210,10 @@ pub fn Sender.queued_bytes_on(self, channel: Channel) -> Size {
   @lanes.get(channel)?.queued_bytes else 0
 }
 
+// How many channels the sender remembers. It remembers one from when you send on it or change one
+// of its settings.
+pub fn Sender.channel_count(self) -> Size { @lanes.size }
+
 // Sets the size of the pieces that haven't begun, even those of a message that has. Smaller pieces
 // let short messages through sooner, and larger ones need fewer headers.
 pub fn Sender.set_piece_size(edit self, size: PieceSize) {
@@ -254,6 +258,8 @@ pub fn Sender.share(self, channel: Channel) -> Share {
 pub fn Sender.set_share(edit self, channel: Channel, share: Share) {
   claim @share(channel) == share and @priority(channel) == (old self).priority(channel)
   claim @keeps_place_of(old self, channel) and @has_only_configured(old self, channel)
+
+  if share == @share(channel) { return }
 
   edit lane = @lanes.get_or_insert_by(channel, () => Lane.new(channel, @lines.add(channel)))
   lane.share = share

@@ -272,3 +272,17 @@ test "a turn whose other messages are abandoned goes on until more bytes are ask
   for channel in [2, 1] { sender.send(plain(u64(channel), "")) }
   expect sender.next_bytes(everything) == if limit == 0 { [0x01, 0x02] } else { [0x02, 0x01] }
 }
+
+test "a channel is remembered once it's sent on or a setting changes, and not when one is read" {
+  var sender = Sender.new()
+  sender.set_priority(1, sender.priority(1))
+  sender.set_share(1, sender.share(1))
+  expect sender.queued_bytes_on(1) == 0 and sender.channel_count() == 0
+
+  sender.set_priority(1, 2)
+  sender.set_share(2, 3)
+  for channel in [1, 3, 3] { sender.send(plain(u64(channel), "")) }
+  expect sender.channel_count() == 3
+  _ = sender.next_bytes(everything)
+  expect sender.channel_count() == 3
+}

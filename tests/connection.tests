@@ -50,6 +50,7 @@ fn Connection.take_step(edit self, step: Step) {
   }
 
   expect @sender.queued_bytes == @plain.queued_bytes() and @sender.is_idle() == @plain.is_idle()
+  expect @sender.channel_count() == @plain.channel_count()
   for channel in channels {
     expect @sender.queued_bytes_on(channel) == @plain.queued_bytes_on(channel)
     expect @sender.priority(channel) == @plain.priority(channel)
@@ -90,7 +91,7 @@ fn Connection.set_priority(edit self, channel: u64, priority: Int) {
 
 fn Connection.set_share(edit self, channel: u64, share: Share) {
   @sender.set_share(channel, share)
-  @plain.shares[channel] = share
+  @plain.set_share(channel, share)
 }
 
 fn Connection.push(edit self, limit: Size) {

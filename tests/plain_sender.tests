@@ -16,7 +16,8 @@ pub type PlainSender {
   queue: List<Queued> = [],
   begun: List<Message> = [],
   priorities: Map<u64, Int> = Map(),
-  pub shares: Map<u64, Int> = Map(),
+  shares: Map<u64, Int> = Map(),
+  remembered: Set<u64> = Set(),
   lines: Map<Int, Line> = Map(),
   unsent: List<u8> = [],
   returned_size: Int = 0,
@@ -26,6 +27,7 @@ pub type PlainSender {
 pub fn PlainSender.new() -> PlainSender { PlainSender {} }
 
 pub fn PlainSender.send(edit self, number: Int, message: Message) {
+  @remembered.add(message.channel)
   @queue.push(Queued { number, message })
   @join_line(message.channel)
 }
@@ -36,10 +38,18 @@ pub fn PlainSender.share(self, channel: u64) -> Int { @shares.get(channel) else 
 
 pub fn PlainSender.set_priority(edit self, channel: u64, priority: Int) {
   if priority == @priority(channel) { return }
+  @remembered.add(channel)
   @leave_line(channel)
   @priorities[channel] = priority
   @join_line(channel)
 }
+
+pub fn PlainSender.set_share(edit self, channel: u64, share: Int) {
+  if share != @share(channel) { @remembered.add(channel) }
+  @shares[channel] = share
+}
+
+pub fn PlainSender.channel_count(self) -> Int { @remembered.size }
 
 pub fn PlainSender.abandon(edit self, number: Int) -> Bool {
   index = @queue.find_where(queued => queued.number == number) else return false
