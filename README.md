@@ -158,6 +158,7 @@ with a kind, size, time and step of 0, and a message that has begun counts even 
 |-|-|
 | `0x0f`, size | The pieces that follow have this size, from 1 to 2^56. |
 | `0x1f`, channel | The channel's incomplete message is abandoned. |
+| `0x2f`, channel | The channel is closed, and starts again as an unused one does. It can't have an incomplete message. |
 
 ## What's proved
 The first three hold for a real Sender and Receiver, after any series of calls on any channels, with

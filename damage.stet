@@ -16,7 +16,8 @@ pub Damage is Shown {
       :unknown_notice(code) => "the stream has a notice of the unknown type 0x{code.hex(2)}"
       :zero_piece_size => "the stream sets the piece size to 0"
       :time_out_of_range(channel) => "a time on channel {channel} doesn't fit in 64 bits"
-      :interrupted_message(channel) => "channel {channel} began a message inside another"
+      :interrupted_message(channel) =>
+        "channel {channel} began a message inside another, or was closed inside one"
       :cut_short => "the stream ended inside a header or a message"
     }
   }

@@ -80,6 +80,7 @@ pub spec fn Reading.after_frame(self, frame: Frame) -> Reading {
     :piece(header) => @after_header(header)
     :piece_size(size) => Reading { ..self, piece_size: size }
     :abandon(channel) => @after_abandoning(channel)
+    :close(channel) => @after_closing(channel)
   }
 }
 
@@ -136,6 +137,14 @@ pub spec fn Reading.after_abandoning(self, channel: Channel) -> Reading {
     reports: @reports + [report],
     tracks: with_track(@tracks, Track { channel, history }),
   }
+}
+
+pub spec fn Reading.after_closing(self, channel: Channel) -> Reading {
+  if @track(channel).body is not none {
+    return Reading { ..self, damage: Damage.interrupted_message(channel) }
+  }
+
+  Reading { ..self, tracks: with_track(@tracks, Track { channel }) }
 }
 
 pub spec fn Reading.reports_on(self, channel: Channel) -> List<Report> {

@@ -109,8 +109,7 @@ pub fn Receiver.finish(self) fails Damage {
   }
 }
 
-// How many channels the stream has used. Each one's last header is kept for as long as the
-// receiver.
+// How many channels the stream has used and not closed. Each one's last header is kept.
 pub fn Receiver.channel_count(self) -> Size { @inboxes.size }
 
 // Reads up to the end of one frame or one piece, and returns how many bytes that took.
@@ -173,6 +172,7 @@ fn Receiver.apply(edit self, frame: Frame) fails Damage {
     :piece(header) => @begin_piece(header)
     :piece_size(size) => @piece_size = size
     :abandon(channel) => @abandon(channel)
+    :close(channel) => @close(channel)
   }
 }
 
@@ -196,6 +196,22 @@ fn Receiver.abandon(edit self, channel: Channel) {
   edit inbox = @inboxes.get(channel) else return
   @held_bytes -= inbox.held()
   if inbox.abandon() is some(abandoned) { @ready.push_back(:abandoned(abandoned)) }
+}
+
+// The sender has forgotten what the channel said last, so its next header inherits from zeros.
+fn Receiver.close(edit self, channel: Channel) fails Damage {
+  proved require @piece is none
+
+  claim every so_far: Reading {
+    if (old self).keeps_up_with(so_far) {
+      (if succeeds { @keeps_up_with(so_far.after_closing(channel)) })
+        and if fails damage { @stops_at(damage, so_far.after_closing(channel)) }
+    }
+  }
+
+  // Reading on would lose the open message without a word.
+  if @inboxes.get(channel) is some(inbox) and inbox.is_open() { fail :interrupted_message(channel) }
+  @inboxes.swap_remove(channel)
 }
 
 fn Receiver.begin_piece(edit self, header: Header) fails Damage {

@@ -71,6 +71,28 @@ test "a notice that abandons nothing is ignored" {
   expect receiver.drain() == [plain(1, "")]
 }
 
+test "a closed channel inherits from zeros again, and the others from what they said last" {
+  var receiver = given(concat([[0xe1, 8, 1, 20], "a", [0xe2, 9, 1, 30], "b"]))
+  expect receiver.drain().size == 2
+  receiver.push([0x2f, 1])
+  expect receiver.next() is none and receiver.channel_count() == 1
+
+  receiver.push([0x11, 0x12, 'c'])
+  expect receiver.drain() == [plain(1, ""), Message { channel: 2, kind: 9, time: 60, body: ['c'] }]
+  receiver.finish()
+}
+
+test "a notice that closes an unknown channel is ignored" {
+  var receiver = given([0x2f, 1, 0x01, 0x2f, 1, 0x2f, 1])
+  expect receiver.drain() == [plain(1, "")] and receiver.channel_count() == 0
+  receiver.finish()
+}
+
+test "a channel can't be closed inside a message" {
+  var receiver = given(concat([[0x0f, 1, 0x41, 2], "a", [0x2f, 1]]))
+  expect receiver.next() fails :interrupted_message(1)
+}
+
 test "the longest header can be split anywhere" {
   most = u64.max_value()
   message = Message { channel: most, kind: most, time: Int.min_value(), body: run('a', 200) }

@@ -13,7 +13,7 @@ pub type PieceSize = Size where it >= 1
 pub const default_piece_size: PieceSize = 1024
 
 // The stream is a series of these. A piece's header is followed by the piece's bytes.
-pub type Frame = piece(Header) | piece_size(PieceSize) | abandon(Channel)
+pub type Frame = piece(Header) | piece_size(PieceSize) | abandon(Channel) | close(Channel)
 
 // A first byte and four numbers.
 pub const max_header_size = 1 + 4 * leb128.max_size
@@ -37,6 +37,7 @@ const is_notice: u8 = 15
 // The first byte of each notice.
 const piece_size_notice: u8 = 0x0f
 const abandon_notice: u8 = 0x1f
+const close_notice: u8 = 0x2f
 
 pub fn write(edit out: List<u8>, frame: Frame) {
   claim out == old out + encoding(frame)
@@ -49,6 +50,10 @@ pub fn write(edit out: List<u8>, frame: Frame) {
     }
     :abandon(channel) => {
       out.push(abandon_notice)
+      leb128.put(edit out, channel)
+    }
+    :close(channel) => {
+      out.push(close_notice)
       leb128.put(edit out, channel)
     }
   }
@@ -138,6 +143,7 @@ fn read_notice(first: u8, bytes: [u8], edit at: Int) -> Frame? fails Damage {
   claim old at <= at <= bytes.size
 
   if first == abandon_notice { return :abandon(try read_number(bytes, edit at)) }
+  if first == close_notice { return :close(try read_number(bytes, edit at)) }
   if first != piece_size_notice { fail :unknown_notice(first) }
   size = try read_size(bytes, edit at)
   if size == 0 { fail :zero_piece_size }  // No message could make progress.
@@ -209,6 +215,7 @@ pub spec fn encoding(frame: Frame) -> List<u8> {
       + time_field(header)
     :piece_size(size) => [0x0f] + varint(u64(size))
     :abandon(channel) => [0x1f] + varint(channel)
+    :close(channel) => [0x2f] + varint(channel)
   }
 }
 
@@ -257,10 +264,11 @@ pub spec fn first_frame(bytes: [u8]) -> Parsed {
 }
 
 spec fn notice_in(first: u8, bytes: [u8]) -> Parsed {
-  if first != 0x0f and first != 0x1f { return :damaged(:unknown_notice(first)) }
+  if first != 0x0f and first != 0x1f and first != 0x2f { return :damaged(:unknown_notice(first)) }
   number = number_at(bytes, 1)
   :found(n, end) = number else return number.problem()
   if first == 0x1f { return :found(:abandon(n), end) }
+  if first == 0x2f { return :found(:close(n), end) }
   if n > 1 << 56 { return :damaged(:number_too_large) }
   if n == 0 { :damaged(:zero_piece_size) } else { :found(:piece_size(Int(n)), end) }
 }

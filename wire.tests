@@ -19,6 +19,7 @@ test "the format, worked by hand" {
 
   expect encoded(:piece_size(300)) == [0x0f, 0xac, 0x02]
   expect encoded(:abandon(3)) == [0x1f, 3]
+  expect encoded(:close(300)) == [0x2f, 0xac, 0x02]
 }
 
 test "a channel below 14 fits in the first byte" {
