@@ -15,6 +15,7 @@ spec data Order { places: List<Place?> = [], next_rank: Int = 0 }
 
 pub type Lines {
   links: List<Link> = [],
+  free_slots: List<Slot> = [],  // Those whose channels were removed.
   fronts: Fronts = Fronts.new(),
   order: ProofOnly<Order> = proof_only(Order {}),
 }
@@ -29,16 +30,28 @@ pub fn Lines.new() -> Lines {
   Lines {}
 }
 
-// Makes a slot for a channel, which isn't in any line yet.
+// Finds a slot for a channel, which isn't in any line yet.
 pub fn Lines.add(edit self, channel: Channel) -> Slot {
   claim result == (old self).slot_count() and @slot_count() == result + 1
   claim @channel(result) == channel and @place(result) is none
   claim @keeps_others_of(old self, result)
 
+  if @free_slots.pop() is some(free) {
+    @links[free].channel = channel
+    return free
+  }
+
   slot = @links.size
   @links.push(Link { channel, previous: slot, next: slot })
   @order = proof_only(Order { ..@order, places: @order.places + [none] })
   slot
+}
+
+// Frees the slot of a channel that's in no line.
+pub fn Lines.remove(edit self, slot: Slot) {
+  proved require @channel(slot) is not none and @place(slot) is none
+
+  @free_slots.push(slot)
 }
 
 // The channel at the front of the highest line that has any.

@@ -48,3 +48,19 @@ test "a line that has emptied is forgotten" {
 
   expect lines.first() is none and lines.fronts.get(each(0..100)) is none
 }
+
+test "a removed channel's slot goes to the next that's added" {
+  var lines = Lines.new()
+  for channel in 0..3 { lines.join(lines.add(u64(channel)), 0) }
+  lines.leave(1, 0)
+  lines.remove(1)
+  expect lines.add(7) == 1 and lines.add(8) == 3
+
+  lines.join(1, 0)
+  for (slot, channel) in [(0, 0), (2, 2), (1, 7)] {
+    expect lines.first() == u64(channel)
+    lines.leave(slot, 0)
+  }
+
+  expect lines.first() is none
+}
