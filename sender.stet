@@ -25,6 +25,7 @@ type Lane {
   queued_bytes: Size = 0,
   priority: Int = default_priority,
   share: Share = default_share,
+  is_known_to_receiver: Bool = false,  // Whether any of its pieces has been cut.
   is_in_line: Bool = false,
   turn_count: Size = 0,  // How many turns it has begun since it came to the front of its line.
   turn_size: Size = 0,   // The bytes of its turn so far, or 0 if it isn't in one.
@@ -74,7 +75,7 @@ pub type Sender {
   claim every _, lane in @lanes { lane.turn_size == 0 or lane.turn_count > 0 }
   claim every _, lane in @lanes { lane.turn_count == 0 or lane.is_in_line }
   claim every method { @connection == old @connection }
-  claim every method except [set_priority, set_share] { @has_settings_of(old self) }
+  claim every method except [set_priority, set_share, close] { @has_settings_of(old self) }
 
 // Give each connection's Sender its own number, since those that share one can't tell their tickets
 // apart. The number never enters the stream.
@@ -190,6 +191,27 @@ pub fn Sender.abandon(edit self, ticket: Ticket) -> Bool {
   true
 }
 
+// Forgets a channel and returns true, unless one of its messages still has a piece to be cut. The
+// channel is then like one that was never used. If it has had a piece, the receiver has to forget
+// it too, so there's a notice for next_bytes to return.
+pub fn Sender.close(edit self, channel: Channel) -> Bool {
+  lane = @lanes.get(channel) else return true
+  if not lane.outbox.is_empty() { return false }
+
+  // Each notice needs a piece before it, and cutting a piece empties the backlog. So closing can't
+  // keep the backlog growing, or hold up the pieces forever.
+  if lane.is_known_to_receiver {
+    var notice = List<u8>()
+    wire.write(edit notice, :close(channel))
+    @backlog.add(notice)
+  }
+
+  if lane.is_in_line { @lines.leave(lane.slot, lane.priority) }
+  @lines.remove(lane.slot)
+  @lanes.swap_remove(channel)
+  true
+}
+
 // Whether next_bytes has nothing more to return.
 pub fn Sender.is_idle(self) -> Bool {
   claim if result {
@@ -211,7 +233,7 @@ pub fn Sender.queued_bytes_on(self, channel: Channel) -> Size {
 }
 
 // How many channels the sender remembers. It remembers one from when you send on it or change one
-// of its settings.
+// of its settings, until you close it.
 pub fn Sender.channel_count(self) -> Size { @lanes.size }
 
 // Sets the size of the pieces that haven't begun, even those of a message that has. Smaller pieces
@@ -442,6 +464,7 @@ fn Sender.cut_in_turn(edit self, first: Channel, edit out: List<u8>) {
   }
 
   cut_size = lane.outbox.write_piece(edit out, @piece_size)
+  lane.is_known_to_receiver = true
   @queued_bytes -= cut_size
   lane.queued_bytes -= cut_size
   if lane.outbox.is_empty() { @busy_count -= 1 }

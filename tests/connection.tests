@@ -21,6 +21,7 @@ type Step =
   | set_piece_size(Pick)
   | set_priority(Pick, Pick)
   | set_share(Pick, Pick)
+  | close(Pick)
   | transfer(u8)
   | push(u8)
 
@@ -45,6 +46,7 @@ fn Connection.take_step(edit self, step: Step) {
       @set_priority(channels[channel % channels.size], priorities[pick % priorities.size])
     :set_share(channel, pick) =>
       @set_share(channels[channel % channels.size], shares[pick % shares.size])
+    :close(channel) => @close(channels[channel % channels.size])
     :transfer(limit) => @transfer(limit)
     :push(limit) => @push(limit)
   }
@@ -94,6 +96,10 @@ fn Connection.set_share(edit self, channel: u64, share: Share) {
   @plain.set_share(channel, share)
 }
 
+fn Connection.close(edit self, channel: u64) {
+  expect @sender.close(channel) == @plain.close(channel)
+}
+
 fn Connection.push(edit self, limit: Size) {
   bytes = @sender.next_bytes(limit)
   expect bytes == @plain.next_bytes(limit)
@@ -120,9 +126,7 @@ fn Connection.finish(edit self) {
   @transfer(0)
   @receiver.finish()
   expect @receiver.held_bytes == 0
-
-  used = @arrived.map(message => message.channel) + @abandoned.map(message => message.channel)
-  expect @receiver.channel_count() == Set.of(used).size
+  expect @receiver.channel_count() == @plain.begun_channel_count()
 
   wanted = @sent.filter(sent => not sent.was_stopped).map(sent => sent.message)
   expect @arrived.sorted_by(message => message.channel)
@@ -141,6 +145,15 @@ test "every message that isn't stopped arrives, in the plain sender's bytes" (st
   connection.finish()
 }
 
+fn random_draft(edit rng: random.Rng) -> Draft {
+  Draft {
+    channel: rng.below(84),
+    kind: rng.below(2) == 0,
+    time: rng.below(84),
+    size: rng.below(84),
+  }
+}
+
 // Generated lists are short, and seldom have several channels in the middle of a message at once.
 test "so it does on a long, busy connection" {
   var rng = random.new(each(0..20)), connection = Connection {}
@@ -155,12 +168,7 @@ test "so it does on a long, busy connection" {
     }
 
     connection.take_step(match rng.below(10) {
-      0..=2 => :send(Draft {
-        channel: rng.below(84),
-        kind: rng.below(2) == 0,
-        time: rng.below(84),
-        size: rng.below(84),
-      })
+      0..=2 => :send(random_draft(edit rng))
       3 => :abandon(rng.below(8))
       4 => :set_piece_size(rng.below(8))
       5 => :push(u8(rng.below(50)))
@@ -170,6 +178,29 @@ test "so it does on a long, busy connection" {
 
   connection.finish()
   expect connection.abandoned.size > 0
+}
+
+// The load is lighter, so that a channel often has nothing left while others are still busy.
+test "and on one whose channels keep being closed and used again" {
+  var rng = random.new(each(0..20)), connection = Connection {}, closed_count = 0
+  for _ in 0..2000 {
+    count = connection.sender.channel_count()
+    connection.take_step(match rng.below(16) {
+      0..=2 => :send(random_draft(edit rng))
+      3..=4 => :abandon(rng.below(3))
+      5 => :set_piece_size(rng.below(16))
+      6 => :set_priority(rng.below(84), rng.below(84))
+      7 => :set_share(rng.below(84), rng.below(84))
+      8..=11 => :close(rng.below(84))
+      12 => :push(u8(rng.below(20)))
+      else => :transfer(u8(rng.below(150)))
+    })
+
+    if connection.sender.channel_count() < count { closed_count += 1 }
+  }
+
+  connection.finish()
+  expect closed_count > 100 and connection.abandoned.size > 0
 }
 
 fn counting(channel: u64, size: Size) -> Message {

@@ -63,6 +63,25 @@ pub fn PlainSender.abandon(edit self, number: Int) -> Bool {
   true
 }
 
+pub fn PlainSender.close(edit self, channel: u64) -> Bool {
+  if @has_queued(channel) { return false }
+  if @begun.any(message => message.channel == channel) {
+    @unsent += concat([[0x2f], varint(channel)])
+  }
+
+  @leave_line(channel)
+  @begun.retain(message => message.channel != channel)
+  @priorities.swap_remove(channel)
+  @shares.swap_remove(channel)
+  @remembered.swap_remove(channel)
+  true
+}
+
+// How many channels a receiver should remember, once it has the whole stream.
+pub fn PlainSender.begun_channel_count(self) -> Int {
+  Set.of(@begun.map(message => message.channel)).size
+}
+
 pub fn PlainSender.queued_bytes(self) -> Int {
   @queue.sum(queued => queued.message.body.size - queued.offset)
 }
