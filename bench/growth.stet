@@ -16,6 +16,7 @@ type Call =
   | change_piece_size
   | change_priority
   | change_share
+  | close_newest_channel
   | carry_a_little
   | carry_all
 
@@ -42,6 +43,7 @@ fn Connection.make(edit self, call: Call) {
     :change_piece_size => @sender.set_piece_size(if @sender.piece_size == 1 { 2 } else { 1 })
     :change_priority => @change_priority()
     :change_share => @sender.set_share(0, if @sender.share(0) == 1 { 65_535 } else { 1 })
+    :close_newest_channel => _ = @sender.close(@last_channel)
     :carry_a_little => @receiver.push(@sender.next_bytes(2))
     :carry_all => @receiver.push(@sender.next_bytes(1 << 40))
   }

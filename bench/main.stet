@@ -105,19 +105,24 @@ fn abandon_channels(count: Int) {
   Console.print("abandoning: {count} channels in {(Clock.monotonic() - start).ms()} ms")
 }
 
-// The order in which channels are given their priorities.
+// The order in which channels are given their priorities, or closed.
 type Layout = rising | falling | shuffled
 
-// Queues a message on each of many channels, and moves them all to one priority and
-// then to one each. It does that several times, and checks that the last priorities are followed.
-fn rank_channels(count: Int, layout: Layout) {
+fn Layout.channels(self, count: Int) -> List<u64> {
   var rng = random.new(1), channels = List.filled_by(count, i => u64(i))
-  match layout {
+  match self {
     :rising => {}
     :falling => channels.reverse()
     :shuffled => rng.shuffle(edit channels)
   }
 
+  channels
+}
+
+// Queues a message on each of many channels, and moves them all to one priority and
+// then to one each. It does that several times, and checks that the last priorities are followed.
+fn rank_channels(count: Int, layout: Layout) {
+  channels = layout.channels(count)
   var sender = Sender.new(), receiver = Receiver.new()
   start = Clock.monotonic()
   for channel in 0..count {
@@ -142,9 +147,70 @@ fn rank_channels(count: Int, layout: Layout) {
   Console.print("priorities, {layout}: {count} channels in {(Clock.monotonic() - start).ms()} ms")
 }
 
+// Gives each reply a channel of its own, and closes that once its bytes have been taken.
+fn send_replies(count: Int) {
+  body = List.filled_by(32, i => u8(i))
+  var sender = Sender.new(), receiver = Receiver.new()
+  start = Clock.monotonic()
+  for channel in 0..count {
+    reply = Message { channel: u64(channel), kind: 0, time: 0, body }
+    sender.send(reply)
+    receiver.push(sender.next_bytes(1500))
+    if not sender.close(reply.channel) { panic("channel {channel} is busy") }
+    if receiver.next() != :message(reply) { panic("reply {channel} is wrong") }
+  }
+
+  if sender.channel_count() > 0 { panic("the sender remembers a closed channel") }
+  finish_closing(edit sender, edit receiver)
+  Console.print("replies: {count} channels in {(Clock.monotonic() - start).ms()} ms")
+}
+
+// Closes many channels that have each carried a byte. If `are_in_line`, each has also given up a
+// message, and so still has a place in one of a thousand lines.
+fn close_channels(count: Int, layout: Layout, are_in_line: Bool) {
+  var sender = Sender.new(), receiver = Receiver.new()
+  for channel in 0..count {
+    sender.send(Message { channel: u64(channel), kind: 0, time: 0, body: [1] })
+  }
+
+  while not sender.is_idle() { receiver.push(sender.next_bytes(1500)) }
+  for channel in 0..count {
+    if receiver.next() is none { panic("a message is missing") }
+    if are_in_line {
+      sender.set_priority(u64(channel), channel % 1000)
+      _ = sender.abandon(sender.send(Message { channel: u64(channel), kind: 0, time: 0, body: [] }))
+    }
+  }
+
+  channels = layout.channels(count)
+  start = Clock.monotonic()
+  for index, channel in channels {
+    if not sender.close(channel) { panic("channel {channel} is busy") }
+    if sender.channel_count() != count - index - 1 { panic("the count didn't drop by 1") }
+  }
+
+  finish_closing(edit sender, edit receiver)
+  place = if are_in_line { "waiting" } else { "idle" }
+  Console.print(
+    "closing, {layout}: {count} {place} channels in {(Clock.monotonic() - start).ms()} ms"
+  )
+}
+
+// Carries the last notices, which should leave the receiver with nothing.
+fn finish_closing(edit sender: Sender, edit receiver: Receiver) {
+  while not sender.is_idle() { receiver.push(sender.next_bytes(1500)) }
+  if receiver.next() is not none { panic("closing caused an event") }
+  if receiver.channel_count() > 0 { panic("the receiver remembers a closed channel") }
+  receiver.finish()
+}
+
 fn main() {
   for load in loads { run(load) }
   abandon_queue(1_000_000)
   abandon_channels(500_000)
   for layout in Layout.all { rank_channels(500_000, layout) }
+  send_replies(1_000_000)
+  for layout in Layout.all {
+    for are_in_line in [false, true] { close_channels(500_000, layout, are_in_line) }
+  }
 }

@@ -1,5 +1,6 @@
 // What closing a channel does at both ends.
 import interleave { Abandoned, Event, Message, Receiver, Sender }
+import sim
 import ../helpers { everything, plain, run }
 
 type Ends { sender: Sender = Sender.new(), receiver: Receiver = Receiver.new() }
@@ -138,4 +139,29 @@ test "only a channel that has had a piece takes a notice to close, and only once
   sender.set_share(1, 2)
   expect sender.close(1)
   expect sender.next_bytes(everything) == [1, 'a', 0x2f, 1]
+}
+
+// What the sender asks the heap for while it sends a thousand replies, and closes the channel of
+// each once `overlap` later ones have been sent.
+fn allocated_for_replies(edit sender: Sender, first: u64, overlap: u64) -> Int {
+  sim.bytes_allocated(() => {
+    for channel in first..first + 1000 {
+      sender.set_priority(channel, Int(channel % 2))
+      sender.send(plain(channel, run('x', 32)))
+      _ = sender.next_bytes(everything)
+      expect sender.close(channel - overlap)
+    }
+  })
+}
+
+// A list or a map that kept anything for a closed channel would have to grow now and then.
+test "each thousand replies take the same memory, however many channels have been closed" {
+  overlap = u64(each(0, 100))
+  var sender = Sender.new()
+  _ = allocated_for_replies(edit sender, 100_000, overlap)
+  usual = allocated_for_replies(edit sender, 101_000, overlap)
+  for first in u64(102_000)..150_000 by 1000 {
+    expect allocated_for_replies(edit sender, first, overlap) == usual
+    expect sender.channel_count() == overlap
+  }
 }
