@@ -23,16 +23,21 @@ pub type Lines {
   claim @order.has_distinct_ranks()
   claim are_rings(@links, @order)
   claim are_fronts(@fronts, @order)
+  claim every slot in @free_slots { slot < @links.size and @order.place(slot) is none }
+  claim every j in 0..@free_slots.size {
+    every i in 0..j { @free_slots[i] != @free_slots[j] }
+  }
 
 pub fn Lines.new() -> Lines {
-  claim result.slot_count() == 0 and result.size() == 0
+  claim result.slot_count() == 0 and result.channel_count() == 0 and result.size() == 0
 
   Lines {}
 }
 
 // Finds a slot for a channel, which isn't in any line yet.
 pub fn Lines.add(edit self, channel: Channel) -> Slot {
-  claim result == (old self).slot_count() and @slot_count() == result + 1
+  claim (old self).channel(result) is none and @channel_count() == (old self).channel_count() + 1
+  claim @slot_count() == max((old self).slot_count(), @channel_count())
   claim @channel(result) == channel and @place(result) is none
   claim @keeps_others_of(old self, result)
 
@@ -51,6 +56,10 @@ pub fn Lines.add(edit self, channel: Channel) -> Slot {
 pub fn Lines.remove(edit self, slot: Slot) {
   proved require @channel(slot) is not none and @place(slot) is none
 
+  claim never panics
+  claim @channel(slot) is none and @channel_count() == (old self).channel_count() - 1
+  claim @keeps_others_of(old self, slot) and @slot_count() == (old self).slot_count()
+
   @free_slots.push(slot)
 }
 
@@ -68,7 +77,7 @@ pub fn Lines.first(self) -> Channel? {
 
 // Puts a channel that's in no line at the back of one.
 pub fn Lines.join(edit self, slot: Slot, priority: Int) {
-  proved require slot < @slot_count() and @place(slot) is none
+  proved require @channel(slot) is not none and @place(slot) is none
 
   claim @has_put_at_back(old self, slot, priority) and @size() == (old self).size() + 1
 
@@ -123,10 +132,15 @@ fn link(edit links: List<Link>, previous: Slot, next: Slot) {
 
 pub spec fn Lines.slot_count(self) -> Int { @links.size }
 
+// How many channels have a slot.
+pub spec fn Lines.channel_count(self) -> Int { @links.size - @free_slots.size }
+
 // How many channels are in all of the lines.
 pub spec fn Lines.size(self) -> Int { @order.places.count(place => place is not none) }
 
-pub spec fn Lines.channel(self, slot: Int) -> Channel? { @links.get(slot)?.channel }
+pub spec fn Lines.channel(self, slot: Int) -> Channel? {
+  if @free_slots.any(free => free == slot) { none } else { @links.get(slot)?.channel }
+}
 
 pub spec fn Lines.place(self, slot: Int) -> Place? {
   opaque
@@ -167,6 +181,7 @@ pub spec fn Lines.has_put_at_back(self, earlier: Lines, slot: Int, priority: Int
 pub spec fn Lines.has_only_moved(self, earlier: Lines, slot: Int) -> Bool {
   @keeps_others_of(earlier, slot)
     and @slot_count() == earlier.slot_count()
+    and @channel_count() == earlier.channel_count()
     and @channel(slot) == earlier.channel(slot)
 }
 

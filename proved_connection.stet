@@ -99,6 +99,9 @@ pub fn Connection.set_share(edit self, channel: Channel, share: Share) {
   )
 }
 
+// Closing leaves what every channel is owed as it was, even its own.
+pub fn Connection.close(edit self, channel: Channel) -> Bool { @sender.close(channel) }
+
 pub fn Connection.write(edit self, limit: Size) {
   spec sent = @sent()
   prove @sender.waits_fairly(@settled().pieces, @wait)

@@ -61,7 +61,14 @@ pub type Sender {
   // Each channel has a slot of its own.
   claim every channel, lane in @lanes { @lines.channel(lane.slot) == channel }
   claim every slot in 0..@lines.slot_count() {
-    @lines.channel(slot) is some(channel) and @lanes.get(channel)?.slot == slot
+    if @lines.channel(slot) is some(channel) { @lanes.get(channel)?.slot == slot }
+  }
+
+  claim @lines.channel_count() == @lanes.size
+
+  // A channel that has had no piece can be forgotten without a notice.
+  claim every channel, lane in @lanes {
+    lane.is_known_to_receiver or lane.outbox.track() == Track { channel }
   }
 
   // A channel that has something to send is in its priority's line, and is in a turn only at the
@@ -195,6 +202,30 @@ pub fn Sender.abandon(edit self, ticket: Ticket) -> Bool {
 // channel is then like one that was never used. If it has had a piece, the receiver has to forget
 // it too, so there's a notice for next_bytes to return.
 pub fn Sender.close(edit self, channel: Channel) -> Bool {
+  claim never panics
+  claim result == not (old self).is_waiting(channel)
+  claim if not result or not (old self).remembers(channel) { identical(self, old self) }
+  claim if result { not @remembers(channel) }
+
+  // No other channel's messages, settings, turn or place in line changes.
+  claim identical(self, Sender { ..old self, lanes: @lanes, lines: @lines, backlog: @backlog })
+  claim every other: Channel {
+    other == channel
+      or (identical(@lanes.get(other), (old @lanes).get(other))
+        and @place(other) == (old self).place(other))
+  }
+
+  // The stream gains a notice at most, which keeps the receiver in step and causes no event.
+  claim @unsent() == (old self).unsent()
+    or @unsent() == (old self).unsent() + wire.encoding(:close(channel))
+  claim every so_far: Reading {
+    if (old self).leads(so_far) {
+      @leads(so_far)
+        and @settled(so_far).pieces == (old self).settled(so_far).pieces
+        and @settled(so_far).reports == (old self).settled(so_far).reports
+    }
+  }
+
   lane = @lanes.get(channel) else return true
   if not lane.outbox.is_empty() { return false }
 
@@ -203,7 +234,19 @@ pub fn Sender.close(edit self, channel: Channel) -> Bool {
   if lane.is_known_to_receiver {
     var notice = List<u8>()
     wire.write(edit notice, :close(channel))
+    prove every so_far: Reading {
+      if (old self).leads(so_far) {
+        so_far.after((old self).unsent() + notice)
+          == (old self).settled(so_far).after_closing(channel)
+      }
+    } by {
+      reading.ignores_cuts(so_far, (old self).unsent(), notice)
+      reading.reads_encoding((old self).settled(so_far), :close(channel))
+    }
+
+    spec unsent = (old self).unsent() + notice
     @backlog.add(notice)
+    prove @backlog.unsent() == unsent
   }
 
   if lane.is_in_line { @lines.leave(lane.slot, lane.priority) }
@@ -556,6 +599,8 @@ spec fn Sender.keeps_turns_of(self, earlier: Sender, channel: Channel) -> Bool {
 spec fn Sender.turns_held(self) -> Int {
   @lanes.values().sum(lane => lane.turn_count + lane.turn_size)
 }
+
+spec fn Sender.remembers(self, channel: Channel) -> Bool { @lanes.has(channel) }
 
 spec fn Sender.outbox(self, channel: Channel) -> Outbox {
   if @lanes.get(channel) is some(lane) { lane.outbox } else { Outbox.new(channel) }
