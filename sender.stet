@@ -83,6 +83,14 @@ pub type Sender {
   claim every _, lane in @lanes { lane.turn_count == 0 or lane.is_in_line }
   claim every method { @connection == old @connection }
   claim every method except [set_priority, set_share, close] { @has_settings_of(old self) }
+  claim every method except [send, set_priority, set_share, close] {
+    every channel: Channel { @remembers(channel) == (old self).remembers(channel) }
+  }
+
+  // There are only as many slots as the most channels that it has remembered at once.
+  claim every method {
+    @lines.slot_count() == max((old @lines).slot_count(), @channel_count())
+  }
 
 // Give each connection's Sender its own number, since those that share one can't tell their tickets
 // apart. The number never enters the stream.
@@ -106,7 +114,7 @@ pub fn Sender.send(edit self, take message: Message) -> ignorable Ticket {
     other == result.channel or @pending(other) == (old self).pending(other)
   }
 
-  claim @keeps_places_of(old self)
+  claim @keeps_places_of(old self) and @also_remembers(old self, result.channel)
   claim @unsent() == (old self).unsent()
   claim every so_far: Reading {
     if (old self).leads(so_far) { @leads(so_far) }
@@ -205,7 +213,10 @@ pub fn Sender.close(edit self, channel: Channel) -> Bool {
   claim never panics
   claim result == not (old self).is_waiting(channel)
   claim if not result or not (old self).remembers(channel) { identical(self, old self) }
-  claim if result { not @remembers(channel) }
+  claim if result { not @remembers(channel) and @is_unused(channel) }
+  claim if result and (old self).remembers(channel) {
+    @channel_count() == (old self).channel_count() - 1
+  }
 
   // No other channel's messages, settings, turn or place in line changes.
   claim identical(self, Sender { ..old self, lanes: @lanes, lines: @lines, backlog: @backlog })
@@ -298,7 +309,7 @@ pub fn Sender.set_priority(edit self, channel: Channel, priority: Int) {
   claim if priority == (old self).priority(channel) {
     identical(self, old self)
   } else {
-    @has_started_afresh(channel)
+    @has_started_afresh(channel) and @also_remembers(old self, channel)
   }
 
   claim @has_only_configured(old self, channel)
@@ -323,6 +334,11 @@ pub fn Sender.share(self, channel: Channel) -> Share {
 pub fn Sender.set_share(edit self, channel: Channel, share: Share) {
   claim @share(channel) == share and @priority(channel) == (old self).priority(channel)
   claim @keeps_place_of(old self, channel) and @has_only_configured(old self, channel)
+  claim if share == (old self).share(channel) {
+    identical(self, old self)
+  } else {
+    @also_remembers(old self, channel)
+  }
 
   if share == @share(channel) { return }
 
@@ -601,6 +617,22 @@ spec fn Sender.turns_held(self) -> Int {
 }
 
 spec fn Sender.remembers(self, channel: Channel) -> Bool { @lanes.has(channel) }
+
+// It remembers this channel as well as those that it did earlier, and counts it just once.
+spec fn Sender.also_remembers(self, earlier: Sender, channel: Channel) -> Bool {
+  @channel_count() == earlier.channel_count() + (if earlier.remembers(channel) { 0 } else { 1 })
+    and every other: Channel {
+      @remembers(other) == (other == channel or earlier.remembers(other))
+    }
+}
+
+spec fn Sender.is_unused(self, channel: Channel) -> Bool {
+  @priority(channel) == 0
+    and @share(channel) == 1
+    and not @is_waiting(channel)
+    and @has_started_afresh(channel)
+    and @track(channel) == Track { channel }
+}
 
 spec fn Sender.outbox(self, channel: Channel) -> Outbox {
   if @lanes.get(channel) is some(lane) { lane.outbox } else { Outbox.new(channel) }
