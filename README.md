@@ -48,6 +48,8 @@ A channel and a kind are any u64. A time is any Int, in a unit of your choice, a
 | `set_share(channel, share)`, `share(channel)` | Sets or reads how many turns a channel may take in a row, from 1 to 65,535. It starts at 1. `Share.of(n)` is none for any other number. |
 | `is_idle()`, `queued_bytes` | Whether all has been sent, and how many bytes are still to be cut into pieces. |
 | `queued_bytes_on(channel)` | One channel's part of `queued_bytes`, which is 0 if it's unused. |
+| `close(channel)` | Forgets a channel and returns true, unless one of its messages still has a piece to be cut. |
+| `channel_count()` | How many channels it remembers: those that you've sent on or changed a setting of, and not closed since. |
 
 A piece has begun once `next_bytes` has returned its first byte, or that of the notice of its new size.
 
@@ -74,7 +76,7 @@ apart,** so one may stop an unrelated message, and return true. The number never
 | `push(bytes)` | Takes the stream's next bytes, cut anywhere. |
 | `next()` | Returns the next `:message` or `:abandoned`, or none until more is pushed. If the stream is damaged, it returns all that came before, and from then on fails with a `Damage`. |
 | `finish()` | Fails if the stream is damaged, or has ended inside a header or a message. |
-| `held_bytes`, `channel_count()` | The bytes of incomplete messages, and how many channels have been used. |
+| `held_bytes`, `channel_count()` | The bytes of incomplete messages, and how many channels have been used and not closed since. |
 
 A short message waits for the rest of the piece in progress, for higher priorities, and for one share
 of turns from each other busy channel of its priority. On its own channel it waits for all that's ahead
@@ -89,10 +91,36 @@ Over time, a busy channel gets at least about half the bytes that a large transf
 and share does. If it needs more, raise one of those.
 
 The package sets no limits. Both ends remember every channel that has been used, and the sender any
-that has a setting, so reuse their numbers. If you don't trust the peer, push a bounded amount at a time, call `next` until it's none
-after each `push`, and drop the connection when `held_bytes` or `channel_count()` is more than you
-allow. Each byte can complete an empty message, which takes about 80 bytes until it's read and isn't
+whose setting has changed, so close them or reuse their numbers. If you don't trust the peer, push a
+bounded amount at a time, call `next` until it's none after each `push`, and drop the connection when
+the receiver's `held_bytes` or `channel_count()` is more than you allow.
+Each byte can complete an empty message, which takes about 80 bytes until it's read and isn't
 in `held_bytes`. Nor does `queued_bytes` show empty messages.
+
+## Closing a channel
+Here a reply gets its own channel, numbered by its request:
+
+```stet
+sender.send(Message { channel: request, kind: 1, time: 0, body: reply })
+
+// Closing returns false, and changes nothing, until the reply's last piece has begun.
+while not sender.close(request) { write(sender.next_bytes(1500)) }
+
+// The rest of that piece is still to go, and so is a notice of the closing.
+while not sender.is_idle() { write(sender.next_bytes(1500)) }
+```
+
+A server with several replies under way can keep their channels in a list, and try them after it
+writes, with `replying.retain(channel => not sender.close(channel))`.
+
+- A closed channel is like one that you never used, and you can use it again at once. It has left its
+  line, its settings are gone, and `abandon` returns false for its old tickets.
+- Closing a channel that the sender doesn't remember returns true, and changes nothing.
+- **Closing a channel that has had a piece adds a notice of 2 to 11 bytes to the stream,** so that the
+  receiver forgets it too. That causes no event. But a receiver from before `close` was added fails
+  with `unknown_notice`, so update your receivers first.
+- Notices don't wait for any priority. Closing 500,000 channels at once puts about 2 MB ahead of the next
+  piece, so close them as you go if you have urgent messages.
 
 ## Priorities and shares
 Here voice goes before video, and video before eight uploads, of which the first gets three times the
@@ -136,7 +164,7 @@ left to send. So raise only what needs less than the whole connection, and use s
   than its share. That's judged again when the next turn's first byte is asked for, and unused turns aren't
   saved. Setting a share never moves a channel, or cuts short a turn that has begun.
 - You can set either at any time, even before a channel's first message. They last while it's idle and
-  through abandoning, and never enter the stream or make an idle sender busy.
+  through abandoning, until you close it, and never enter the stream or make an idle sender busy.
 
 ## The format
 The stream is a series of pieces and notices, with no checksum. Numbers are unsigned LEB128, of at
@@ -162,7 +190,7 @@ with a kind, size, time and step of 0, and a message that has begun counts even 
 
 ## What's proved
 The first three hold for a real Sender and Receiver, after any series of calls on any channels, with
-any piece sizes, priorities and shares, and wherever the stream is cut. proved_connection.stet joins the
+any piece sizes, priorities, shares and closings, and wherever the stream is cut. proved_connection.stet joins the
 two ends, and it, sender.stet and fairness.stet state them. They suppose that all of the sender's bytes
 reach the receiver in order, and no others do.
 
@@ -189,9 +217,15 @@ reach the receiver in order, and no others do.
 - **A channel gets its whole share.** While it has more queued and its priority stays the same, only a higher
   priority comes between its turns until it has had as many in a row as its share then allows.
 - **A setting changes only what it should.** A channel starts with the priority 0 and the share 1, and
-  reads back what was last set. A new priority leaves it with no turns used, at the back of that line if it
+  reads back what was last set, until it's closed. A new priority leaves it with no turns used, at the back of that line if it
   has something to send. Setting the priority that it has changes nothing, and a share changes no place
   or turn. Neither touches a message, the bytes that were cut, whether the sender is idle, or another channel.
+- **Closing forgets just that channel.** `close` returns true just when none of its messages has a piece
+  to be cut. It then has the priority 0, the share 1, no place in line and no turn. No other channel's
+  messages, settings, turn or place changes, and the stream gains at most one notice, which causes no
+  event. If it returns false, or the channel wasn't remembered, nothing changes at all.
+- The sender's `channel_count()` counts the channels that have been sent on or had a setting changed, and
+  not been closed since. Its lines have room for just the most that it has remembered at once.
 - `queued_bytes_on` is the bytes of that channel's messages that are still to be cut, and `queued_bytes`
   is their sum.
 - **A ticket does nothing to a Sender with another connection number.** `abandon` returns false, and
@@ -206,7 +240,7 @@ reach the receiver in order, and no others do.
 - `next_bytes` returns exactly what was asked for, or less when the sender is idle. Calling it often
   enough, for a byte or more, leaves the sender idle.
 - No bytes make `push` panic or loop forever, short of running out of memory, and `held_bytes` grows
-  by no more than was pushed. Nor do `next`, `finish`, `next_bytes` or `abandon` panic.
+  by no more than was pushed. Nor do `next`, `finish`, `next_bytes`, `abandon` or `close` panic.
 
 ## What's only tested
 - **That the claims' definition of the format is the one above.** tests/ runs both ends through generated
@@ -220,6 +254,9 @@ reach the receiver in order, and no others do.
 - That `push` sets no memory aside for the size that a header states. Only one of its steps,
   `Inbox.begin_piece`, is proved not to allocate. The tests count what the whole call allocates, and expect
   that to be the same for any stated size, and in proportion to the bytes that have come.
-- That `channel_count()` is right, and that `Sender.new()` has the number 0.
-- Speed and real sizes. test/large.sh runs a message of 256 MiB, five million short ones, and 500,000
-  channels, also with a priority each that keeps changing. test/growth.sh checks that no series of three calls gets slower as it's repeated.
+- That the sender's memory as a whole doesn't grow with the channels that were closed, and that only a
+  channel that has had a piece takes a notice to close. The tests count what each thousand replies allocate.
+- That the receiver's `channel_count()` is right, and that `Sender.new()` has the number 0.
+- Speed and real sizes. test/large.sh runs a message of 256 MiB, five million short ones, a million
+  replies that are each closed, and 500,000 channels, also with a priority each that keeps changing, and
+  closed in any order. test/growth.sh checks that no series of three calls gets slower as it's repeated.
