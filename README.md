@@ -189,58 +189,68 @@ with a kind, size, time and step of 0, and a message that has begun counts even 
 | `0x2f`, channel | The channel is closed, and starts again as an unused one does. It can't have an incomplete message. |
 
 ## What's proved
-The first three hold for a real Sender and Receiver, after any series of calls on any channels, with
-any piece sizes, priorities, shares and closings, and wherever the stream is cut. proved_connection.stet joins the
-two ends, and it, sender.stet and fairness.stet state them. They suppose that all of the sender's bytes
-reach the receiver in order, and no others do.
+These rules hold after any series of calls, with any piece sizes, priorities, shares and closings, and
+wherever the stream is cut. Most are stated in proved_connection.stet, sender.stet and receiver.stet.
 
-- **Messages arrive once, whole and in order,** with their exact kinds and times. What `next` has
-  returned on a channel is always the start of what was sent there and not stopped. It's all of it once
-  the sender is idle, its bytes have been pushed and `next` returns none. Then `finish` succeeds, and
-  `next` never fails.
+### Delivery
+This supposes that all of the sender's bytes reach the receiver unchanged and in order, and no others do.
+There's no checksum, so a byte that changes on the way can go unnoticed.
+
+- **Messages arrive once, whole and in order,** with their exact kinds and times, unless you abandon them.
+  They have all arrived once the sender is idle, its bytes have been pushed and `next` returns none.
+  `finish` then succeeds, and `next` never fails.
 - **Abandoning costs just that message.** If it had begun, it's reported as `:abandoned`, once and in
-  its place on its channel. Otherwise nothing is heard of it. `abandon` returns true just when the
-  ticket has this Sender's number and its message still has a piece to be cut. No other channel's
-  messages, history or place in line changes.
-- **A message's wait is bounded.** While a channel has something to send and its priority stays the same,
-  each of its pieces waits only for the one piece in progress, for higher priorities, and for at most one
-  share of turns from each other channel of its priority. If that share changes meanwhile, the largest
-  counts. That's measured in the stream: another channel's pieces come in a row, apart from higher ones, and
-  each turn is one piece, or several that come to at most the piece size with their headers. Notices aren't
-  counted. Each new piece is cut to the size that was last set, and only once the caller has asked for more
-  than was cut already.
+  its place on its channel. Otherwise nothing is heard of it. No other channel's messages, headers or place
+  in line changes.
+- `abandon` returns true just when the ticket has this Sender's connection number and its message still has
+  a piece to be cut. **A ticket with another number changes nothing.**
+- **A message's first header is the shortest that the format allows,** given what its channel said last.
+  Its later headers name only the channel. A turn adds nothing to the stream but its pieces, and a notice if
+  the piece size has changed.
+
+### Whose piece goes next
+These rules count pieces, and **don't limit how long a message waits.** It also waits for the earlier
+messages on its channel, for higher priorities as long as they're busy, and for any number of notices.
+
 - **No piece begins while a channel of higher priority has a piece still to be cut.**
-- **A turn is one piece, or several that come to at most the piece size** with their headers, going by the
-  size that was set when each joined. It never ends while its channel's next queued piece fits, even
-  between calls or while a higher priority cuts in, unless that channel's priority is changed. It does end
-  when a piece is cut and there's no next one that fits.
-- **A channel gets its whole share.** While it has more queued and its priority stays the same, only a higher
-  priority comes between its turns until it has had as many in a row as its share then allows.
+- **A channel waits for at most one share of turns from each other channel of its priority,** before each
+  of its pieces. The only other pieces that go first are the one in progress and those of higher priorities.
+  If a share changes meanwhile, the largest counts. Changing the channel's own priority starts its wait again.
+- **A turn is one piece, or several that come to at most the piece size** with their headers. It goes on
+  just as long as its channel's next queued piece fits, by the size that's then set, unless you change that
+  channel's priority. The end of a call, or a higher priority, only pauses it.
+- **A channel gets its whole share.** While it has more queued and its priority stays the same, only higher
+  priorities come between its turns, until it has had its share of them in a row.
+- A piece is cut only when one of its bytes, or the notice of its size, is asked for. It's cut to the size
+  that was last set.
+
+### The sender's other calls
 - **A setting changes only what it should.** A channel starts with the priority 0 and the share 1, and
-  reads back what was last set, until it's closed. A new priority leaves it with no turns used, at the back of that line if it
-  has something to send. Setting the priority that it has changes nothing, and a share changes no place
-  or turn. Neither touches a message, the bytes that were cut, whether the sender is idle, or another channel.
+  reads back what was last set, until it's closed. A new priority leaves it with no turns used, at the back
+  of that line if it has something to send. A new share changes no place or turn. Neither touches a message,
+  the bytes that were cut, whether the sender is idle, or another channel. Setting what a channel already
+  has changes nothing.
 - **Closing forgets just that channel.** `close` returns true just when none of its messages has a piece
   to be cut. It then has the priority 0, the share 1, no place in line and no turn. No other channel's
   messages, settings, turn or place changes, and the stream gains at most one notice, which causes no
   event. If it returns false, or the channel wasn't remembered, nothing changes at all.
+- **The sender's memory doesn't grow with the channels that were closed, but only part of that is proved:**
+  it drops a closed channel's record, and reuses the room that the channel had in the lines.
 - The sender's `channel_count()` counts the channels that have been sent on or had a setting changed, and
-  not been closed since. Its lines have room for just the most that it has remembered at once.
+  not been closed since.
 - `queued_bytes_on` is the bytes of that channel's messages that are still to be cut, and `queued_bytes`
   is their sum.
-- **A ticket does nothing to a Sender with another connection number.** `abandon` returns false, and
-  leaves that Sender as it was.
-- **The receiver reports just what its bytes mean,** even if no Sender wrote them: the same events in the
-  same order, and then the same damage, however they're cut. reading.stet and the end of wire.stet say
-  what bytes mean, and header.stet's claims say how a field is inherited. A later piece that states or
-  steps any field is damage.
-- **A message's first header is as short as any bytes** from which the receiver would get the same
-  channel, kind, size and time. Its later headers name only the channel. A channel's turn adds nothing
-  but its pieces, and a notice if the piece size has changed.
-- `next_bytes` returns exactly what was asked for, or less when the sender is idle. Calling it often
-  enough, for a byte or more, leaves the sender idle.
-- No bytes make `push` panic or loop forever, short of running out of memory, and `held_bytes` grows
-  by no more than was pushed. Nor do `next`, `finish`, `next_bytes`, `abandon` or `close` panic.
+- `next_bytes` returns exactly what was asked for, or less if that leaves the sender idle. If you stop
+  sending and keep asking for a byte or more, the sender becomes idle.
+- `next_bytes`, `abandon` and `close` never panic. That isn't proved of `send` or the settings.
+
+### The receiver, given any bytes
+- **It reports just what its bytes mean,** even if no Sender wrote them. However they're cut, it gives the
+  same events in the same order, and then the same `Damage` if they break the format. reading.stet, the
+  end of wire.stet and header.stet's claims define that format.
+- No bytes make `push` panic or loop forever, short of running out of memory. Nor do `next` or `finish` panic.
+- `held_bytes` is the bytes of incomplete messages, and grows by no more than was pushed. That doesn't
+  limit the receiver's memory, since it leaves out unread events and what's kept for each channel.
 
 ## What's only tested
 - **That the claims' definition of the format is the one above.** tests/ runs both ends through generated
