@@ -35,3 +35,39 @@ These were tried too, and do what README.md warns of. Earlier tickets settled th
 - A priority that's always busy starves those below it.
 - 10 MB of zeros in one `push` takes 770 MB, while `held_bytes` is 0.
 - The format has no checksum, so a changed byte in a body arrives as a good message.
+
+## 2027-01-07, a second look at the same code (267395d)
+**No bug was found.**
+
+### What was tried
+This looked where the review above didn't, from a program that took the package in with `stet add`.
+- README.md's four samples and its `retain` line, as they're written. They all build and run.
+- Other builds. 500,000 random calls, with channels, kinds and times around 2^53 and at their limits, gave
+  the same bytes in optimized, development, JavaScript and Wasm builds. Each message that wasn't abandoned
+  arrived whole and in order. Copying both ends in midstream and draining the copies disturbed nothing.
+- A stream inside another, three deep, beside abandoned and closed channels. Also 300 MB through real
+  pipes, with a sender piped into a sender and then into two receivers. Both came out unchanged.
+- The ticket's promise to a caller who never closes. Random calls gave the same bytes as at 51ff796, and
+  five loads of 5 million messages took about as long.
+- A message of 4.4 GB, in pieces of 1,024 bytes and in one piece. Every byte arrived, in under 10 s.
+- Memory after bursts. 20,000 open channels that had each queued 2,000 messages peaked at 13 MB. Abandoning
+  499 of every 500 of 20 million messages, in batches, peaked at 21 MB.
+
+### For the owner to decide
+None of these is counted as a bug, for the reason given with it. The three questions above are still open.
+1. **Should README.md say that reconnecting needs a new Receiver too?** Its sample replaces only the Sender.
+   Send "one" on channel 1 with the kind 7 and the time 1,000, and move it. Make `Sender.new(1)`, send "two"
+   on channel 1 with the kind 0 and the time 2,000, and move that to the same Receiver. "two" arrives with
+   the kind 7 and the time 3,000, and `finish` succeeds. That's the caller's mistake, but nothing reports it,
+   and only "and no others do" under "What's proved" warns of it.
+2. **Should a stream mark its end?** Queue two messages of 3 bytes on channel 1, move 5 bytes, and lose the
+   connection. The first arrives and `finish` succeeds, though the second is lost. README.md promises only
+   that it fails inside a header or a message, so a caller can't take success to mean that all has come.
+3. **Does one channel need to hold tens of millions of messages?** The time to drain its queue then grows
+   with about the square of its length. For empty messages it's 0.14 s for 2 million, 3.3 s for 20 million
+   and about 70 s for 80 million, which take 13 s when they're spread over 1,000 channels. That queue
+   takes 5 GB, so a real user is unlikely to have it. The tests stop at a million.
+4. **Should "at least about half the bytes" say that it counts headers?** Beside an upload, with the
+   default settings, send a series on channel 1,000,000 whose kind changes and whose time moves by about a
+   million, unevenly. Bodies of 4 bytes get 33% of the bytes that the upload's body does, and bodies of
+   1 byte get 11%. The rest of their turns goes to headers, which the rule for a turn counts.
