@@ -1,7 +1,8 @@
 // The sending end of one channel, which cuts its messages into pieces.
-import sorted { Entry, SortedMap }
+import sorted { Entry }
 import ./header { Header, History, Label }
 import ./message { Channel, Message }
+import ./queue { Queue }
 import ./reading { Piece, Reading, Report, Track }
 import ./wire { PieceSize }
 
@@ -12,9 +13,8 @@ pub type Outbox {
   pub readonly channel: Channel,
   pub readonly history: History = History {},
   started: Started? = none,
-  waiting: SortedMap<Int, Message> = SortedMap.new(),  // By number, which is the order of sending.
+  waiting: Queue<Message> = Queue.new(),  // By number, which is the order of sending.
 }
-  claim @waiting.is_valid()
   claim every entry in @waiting.entries() { entry.value.channel == @channel }
   claim if @started is some(started) {
     started.body.size == @history.last.size
@@ -42,7 +42,7 @@ pub fn Outbox.add(edit self, number: Int, take message: Message) {
   claim @has_numbers_below(number + 1) and not @is_empty()
   claim @track() == (old self).track() and @started_number() == (old self).started_number()
 
-  _ = @waiting.put(number, message)
+  @waiting.add(number, message)
 }
 
 // Drops a message and returns how many of its bytes were left, or none if it has no pieces left.

@@ -52,7 +52,14 @@ fn time_leaving(way: Way, length: Int) -> Duration {
     }
   }
 
-  Clock.monotonic() - start
+  elapsed = Clock.monotonic() - start
+
+  // This comes last, so that freeing the rest of the queue isn't timed.
+  if sender.is_idle() != (length == leaving and way is not :taken_and_replaced) {
+    panic("the wrong messages are left")
+  }
+
+  elapsed
 }
 
 fn main() {
