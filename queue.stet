@@ -1,4 +1,6 @@
 // A queue of numbered items, any of which can leave before its turn.
+part proofs/queue
+
 import sorted { Entry, SortedMap }
 
 // A SortedMap shifts its list of blocks whenever one empties, which shows once it has millions of
@@ -31,6 +33,7 @@ pub fn Queue.first(self) -> read Entry<Int, T>? {
   claim (result is none) == (@entries().size == 0)
   claim if result is some(entry) { identical(entry, @entries()[0]) }
 
+  proof splits_at(@pages, 0)
   if @pages.first() is some(page) { page.first() } else { @newest.first() }
 }
 
@@ -53,7 +56,11 @@ pub fn Queue.pop_first(edit self) -> Entry<Int, T>? {
 
   edit page = @pages.first() else return @newest.pop_first()
   entry = page.pop_first()
+  proof splits_at(old @pages, 0)
+  proof splits_at(@pages, 0)
   if page.is_empty() { _ = @pages.remove(0) }
+  prove entry is some(oldest) and identical((old self).entries(), [oldest] + @entries())
+  prove identical(@entries(), (old self).entries()[1..])
   entry
 }
 
@@ -67,9 +74,23 @@ pub fn Queue.remove(edit self, number: Int) -> T? {
   }
 
   index = @pages.partition_point(page => page.last() is some(last) and last.key < number)
-  edit page = @pages.get(index) else return @newest.remove(number)
+  proof finds_page(self, index, number)
+  edit page = @pages.get(index) else {
+    proof removes_key(@newest, number)
+    item = @newest.remove(number)
+    proof removes_within(entries_of(@pages), (old @newest).entries(), [], @newest.entries(), number)
+    return item
+  }
+
+  spec front = entries_of(old @pages[..index])
+  spec back = entries_of(old @pages[index + 1..]) + old @newest.entries()
+  proof removes_key(page, number)
   item = page.remove(number)
+  spec left = page.entries()
+  proof removes_within(front, (old @pages)[index].entries(), back, left, number)
+  proof splits_at(@pages, index)
   if page.is_empty() { _ = @pages.remove(index) }
+  prove identical(@entries(), front + left + back)
   item
 }
 
@@ -77,7 +98,11 @@ pub fn Queue.remove(edit self, number: Int) -> T? {
 pub spec fn Queue.entries(self) -> List<Entry<Int, T>> {
   opaque
 
-  @pages.flat_map(page => page.entries()) + @newest.entries()
+  entries_of(@pages) + @newest.entries()
+}
+
+spec fn entries_of<T: Owned>(pages: [Page<T>]) -> List<Entry<Int, T>> {
+  pages.flat_map(page => page.entries())
 }
 
 spec fn rises<T: Owned>(entries: [Entry<Int, T>]) -> Bool {
