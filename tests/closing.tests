@@ -1,19 +1,8 @@
 // What closing a channel does at both ends.
-import interleave { Abandoned, Event, Message, Receiver, Sender }
+import interleave { Abandoned, Message, Sender }
 import sim
 import ../helpers { everything, plain, run }
-
-type Ends { sender: Sender = Sender.new(), receiver: Receiver = Receiver.new() }
-
-// Carries some bytes, and returns the new events.
-fn Ends.move(edit self, limit: Size = everything) -> List<Event> {
-  @receiver.push(@sender.next_bytes(limit))
-  var events = List<Event>()
-  while @receiver.next() is some(event) { events.push(event) }
-  events
-}
-
-fn arrival(channel: u64, body: [u8]) -> Event { :message(plain(channel, body)) }
+import ./ends { Ends, arrival }
 
 test "a closed channel is like one that was never used" {
   var ends = Ends {}
