@@ -203,6 +203,30 @@ test "and on one whose channels keep being closed and used again" {
   expect closed_count > 100 and connection.abandoned.size > 0
 }
 
+// Many channels give up and close at once, so that notices queue up while the channels are reused.
+test "and on one where notices come in bursts" {
+  var rng = random.new(each(0..20)), connection = Connection {}
+  for _ in 0..40 {
+    connection.set_piece_size(1 + rng.below(6))
+    for _ in 0..12 {
+      channel = u64(8 + rng.below(12))
+      if rng.below(8) == 0 { connection.set_priority(channel, rng.below(2)) }
+      connection.queue(Message { ..counting(channel, rng.below(20)), time: rng.below(3) })
+      connection.transfer(rng.below(10))
+    }
+
+    for _ in 0..30 {
+      connection.abandon(connection.sent.size - 1 - rng.below(min(connection.sent.size, 16)))
+      connection.close(u64(8 + rng.below(12)))
+    }
+
+    connection.take_step(:transfer(u8(rng.below(4))))
+  }
+
+  connection.finish()
+  expect connection.abandoned.size > 40
+}
+
 fn counting(channel: u64, size: Size) -> Message {
   Message { channel, kind: 0, time: 0, body: List.filled_by(size, i => u8.wrap(i % 251)) }
 }

@@ -1,5 +1,6 @@
 // How the notices of closing and abandoning take turns with pieces.
-import interleave { Abandoned, Event, Message }
+import interleave { Abandoned, Event, Message, Sender }
+import sim
 import ../helpers { everything, plain, run }
 import ./ends { Ends, arrival }
 
@@ -114,4 +115,69 @@ test "asking for a notice costs no channel its place in line" {
   expect ends.move(10) == [] and ends.sender.is_idle()
   for channel in [7, 6] { ends.sender.send(plain(u64(channel), "")) }
   expect expect_rest(edit ends, [0x06, 0x07]) == [arrival(6, ""), arrival(7, "")]
+}
+
+type Ending = closed | abandoned | abandoned_and_closed
+
+// Whatever the rule is, other channels mustn't be able to hold up the top priority. This lets them
+// end in any mix of ways, and measures the wait in bytes.
+test "an urgent message's wait doesn't depend on how many channels have ended" (
+  endings: List<Ending>,
+  taken: u8,
+  urgent_size: u8,
+) {
+  var ends = Ends {}
+  ends.sender.set_piece_size(16)
+  ends.sender.set_priority(0, 1)
+
+  // Each channel has one piece, and a message that's to be abandoned needs more.
+  kinds = endings.flat_map(ending => List.filled(10, ending))
+  tickets = List.filled_by(kinds.size, i => {
+    ends.sender.send(plain(u64(1 + i), run('x', if kinds[i] is :closed { 16 } else { 32 })))
+  })
+
+  left = 16 * kinds.count(ending => ending is not :closed)
+  while ends.sender.queued_bytes > left { _ = ends.move(1) }
+  for i, ending in kinds {
+    if ending is not :closed { expect ends.sender.abandon(tickets[i]) }
+    if ending is not :abandoned { expect ends.sender.close(u64(1 + i)) }
+  }
+
+  _ = ends.move(taken % 32)
+  urgent = plain(0, run('u', 1 + urgent_size % 64))
+  ends.sender.send(urgent)
+
+  // It may wait for the piece in progress, and for two notices before each of its own.
+  (longest_piece, longest_notice) = (4 + 16, 3)
+  pieces = urgent.body.size.ceil_div(16)
+  events = ends.move(longest_piece + pieces * (2 * longest_notice + longest_piece))
+  expect events.has(:message(urgent))
+}
+
+// What the sender asks the heap for while a thousand messages each begin, are abandoned and have
+// their channels closed. It's given no more time than it takes to begin them.
+fn allocated_for_losses(edit sender: Sender, first: u64, channel_count: u64) -> Int {
+  sim.bytes_allocated(() => {
+    for number in first..first + 1000 {
+      channel = 100_000 + number % channel_count
+      ticket = sender.send(plain(channel, run('x', 32)))
+      while sender.queued_bytes_on(channel) == 32 { _ = sender.next_bytes(1) }
+      expect sender.abandon(ticket) and sender.close(channel)
+    }
+  })
+}
+
+// Each piece here causes two notices, so they would pile up if any fewer went with it.
+test "notices don't pile up, however many messages are abandoned and channels closed" {
+  channel_count = u64(each(1, 2, 1_000_000))
+  var sender = Sender.new()
+  sender.set_piece_size(16)
+  _ = allocated_for_losses(edit sender, 0, channel_count)
+  usual = allocated_for_losses(edit sender, 1000, channel_count)
+  for first in u64(2000)..10_000 by 1000 {
+    expect allocated_for_losses(edit sender, first, channel_count) == usual
+  }
+
+  // All that's left is the last piece without its first byte, and two notices.
+  expect sender.next_bytes(everything).size == 4 + 16 + 2 * 4
 }

@@ -6,6 +6,9 @@ type Queued { number: Int, message: Message, has_begun: Bool = false, offset: In
 // An event that the receiver owes once it has the stream's first `end` bytes.
 type Due { end: Int, event: Event }
 
+// A notice that hasn't begun, and the event that it will cause, if any.
+type Notice { channel: u64, bytes: List<u8>, event: Event? = none }
+
 // A priority's channels, how many turns in a row the first has ended, and the pieces of its next
 // turn if that has begun.
 type Line { channels: List<u64> = [], turns_had: Int = 0, turn: List<u8> = [] }
@@ -19,6 +22,8 @@ pub type PlainSender {
   shares: Map<u64, Int> = Map(),
   remembered: Set<u64> = Set(),
   lines: Map<Int, Line> = Map(),
+  notices: List<Notice> = [],
+  notices_since_piece: Int = 0,
   unsent: List<u8> = [],
   returned_size: Int = 0,
   due: List<Due> = [],
@@ -56,8 +61,8 @@ pub fn PlainSender.abandon(edit self, number: Int) -> Bool {
   queued = @queue.remove(index)
   if queued.has_begun {
     Message { channel, kind, time, .. } = queued.message
-    @unsent += concat([[0x1f], varint(channel)])
-    @owe(:abandoned(Abandoned { channel, kind, time }))
+    event = Event.abandoned(Abandoned { channel, kind, time })
+    @notices.push(Notice { channel, bytes: concat([[0x1f], varint(channel)]), event })
   }
 
   true
@@ -66,7 +71,7 @@ pub fn PlainSender.abandon(edit self, number: Int) -> Bool {
 pub fn PlainSender.close(edit self, channel: u64) -> Bool {
   if @has_queued(channel) { return false }
   if @begun.any(message => message.channel == channel) {
-    @unsent += concat([[0x2f], varint(channel)])
+    @notices.push(Notice { channel, bytes: concat([[0x2f], varint(channel)]) })
   }
 
   @leave_line(channel)
@@ -92,10 +97,19 @@ pub fn PlainSender.queued_bytes_on(self, channel: u64) -> Int {
     .sum(queued => queued.message.body.size - queued.offset)
 }
 
-pub fn PlainSender.is_idle(self) -> Bool { @queue.is_empty() and @unsent.is_empty() }
+pub fn PlainSender.is_idle(self) -> Bool {
+  @queue.is_empty() and @notices.is_empty() and @unsent.is_empty()
+}
 
 pub fn PlainSender.next_bytes(edit self, limit: Int) -> List<u8> {
-  while @unsent.size < limit and @highest_line() is some(priority) {
+  while @unsent.size < limit {
+    is_piece_due = @notices_since_piece >= 2 and not @queue.is_empty()
+    if not @notices.is_empty() and not is_piece_due {
+      @send_notice(0)
+      continue
+    }
+
+    priority = @highest_line() else break
     if @lines[priority].turn.is_empty() and not @may_begin_turn(priority) {
       @give_way(priority)
     } else if @next_in_turn(priority) is some(index) {
@@ -120,6 +134,13 @@ pub fn PlainSender.next_event(edit self) -> Event? {
 
 fn PlainSender.owe(edit self, event: Event) {
   @due.push(Due { end: @returned_size + @unsent.size, event })
+}
+
+fn PlainSender.send_notice(edit self, index: Int) {
+  notice = @notices.remove(index)
+  @unsent += notice.bytes
+  @notices_since_piece += 1
+  if notice.event is some(event) { @owe(event) }
 }
 
 fn PlainSender.highest_line(self) -> Int? {
@@ -178,6 +199,10 @@ fn PlainSender.next_piece(self, index: Int) -> List<u8> {
 }
 
 fn PlainSender.cut(edit self, index: Int) {
+  channel = @queue[index].message.channel
+  while @notices.find_where(notice => notice.channel == channel) is some(own) { @send_notice(own) }
+  @notices_since_piece = 0
+
   if @announced_size != @piece_size { @unsent += concat([[0x0f], varint(@piece_size)]) }
   @announced_size = @piece_size
 
