@@ -10,7 +10,8 @@ None.
 3. Abandoning a message costs me that message and no other, and no part of it arrives as a message.
 4. While its channel's priority stays the same, each piece of my message waits only for the piece in
    progress, for higher priorities, and for at most one share of turns from each other channel of its
-   priority. If that share changes meanwhile, the largest counts.
+   priority, with the notices that go before each of those pieces and its own. If that share changes
+   meanwhile, the largest counts.
 5. I never get more bytes than I asked for, and it doesn't matter where the stream is cut into reads
    and writes, or when the piece size changes.
 6. No bytes from a peer can crash my receiver, or make it set memory aside for data that hasn't come.
@@ -23,12 +24,16 @@ None.
 10. A channel that has more queued keeps the front of its line until it has had its share of turns,
     unless I change its priority.
 11. If I keep taking its bytes, the sender's memory depends on the most channels that it has remembered
-    at once, and not on how many I've closed.
+    at once, and not on how many I've closed or how many messages I've abandoned.
 12. Closing a channel changes no other channel's messages, settings, turn or place in line.
+13. However many notices of closing and abandoning are waiting, at most two of other channels begin between
+    two pieces while a piece is waiting to be cut.
 
 ## Other rules
 - The receiver hears of an abandoned message just when one of its pieces had begun. It hears once, after
-  the events of the pieces that had begun by then, and before those of any later piece.
+  the events of the pieces that had begun by then, and before any later message on its channel.
+- A notice that goes in its turn, as the oldest, doesn't begin a piece, even if its channel's piece is next.
+  Asking for its bytes ends no turn, and takes no channel out of a line.
 - A new piece size is announced just before the first piece that uses it, so the receiver's
   `piece_size` can lag behind the sender's.
 - A channel that starts sending joins the back of its priority's line, unless it's still there: one whose
@@ -41,8 +46,7 @@ None.
 - Whether a channel takes another turn in a row is judged when a turn ends, and again when the next one's
   first byte is asked for. So a lower share can take that turn away, but a higher one doesn't bring back
   a channel that has gone to the back.
-- Closing a channel is announced just when one of its pieces has begun since it was last closed. The notice
-  goes behind the bytes that were cut already and before any later piece, so an idle sender has bytes again.
+- Closing a channel is announced just when one of its pieces has begun since it was last closed.
 - On that notice the receiver forgets the channel too, and its `channel_count()` drops. It refuses the notice
   as `interrupted_message` if the channel has an incomplete message, and ignores it if the channel is unknown.
 - A message may be empty.
@@ -53,5 +57,5 @@ None.
 - The format is the package's own, and needn't match any other.
 - The shortest header is the fewest bytes that the format allows, given what the piece's own channel
   said last, since it was last closed. A header always names its channel.
-- A message can't be abandoned once its last piece, or the notice of that piece's size, has begun. It
-  arrives whole, and `abandon` returns false.
+- A message can't be abandoned once its last piece has begun, even if only with a notice that goes just
+  before it. It arrives whole, and `abandon` returns false.

@@ -46,12 +46,13 @@ A channel and a kind are any u64. A time is any Int, in a unit of your choice, a
 | `set_piece_size(size)` | Sets the size of the pieces that haven't begun. It starts at 1,024. |
 | `set_priority(channel, priority)`, `priority(channel)` | Sets or reads a channel's priority, which is any Int. It starts at 0, and higher goes first. |
 | `set_share(channel, share)`, `share(channel)` | Sets or reads how many turns a channel may take in a row, from 1 to 65,535. It starts at 1. `Share.of(n)` is none for any other number. |
-| `is_idle()`, `queued_bytes` | Whether all has been sent, and how many bytes are still to be cut into pieces. |
+| `is_idle()`, `queued_bytes` | Whether all has been sent, even the notices, and how many bytes are still to be cut into pieces. |
 | `queued_bytes_on(channel)` | One channel's part of `queued_bytes`, which is 0 if it's unused. |
 | `close(channel)` | Forgets a channel and returns true, unless one of its messages still has a piece to be cut. |
 | `channel_count()` | How many channels it remembers: those that you've sent on or changed a setting of, and not closed since. |
 
-A piece has begun once `next_bytes` has returned its first byte, or that of the notice of its new size.
+A piece has begun once `next_bytes` has returned its first byte, or that of a notice that goes just before
+it: one of its channel's own, or that of its new size.
 
 When you reconnect, give the new Sender a number that no earlier one had. For an old ticket, its
 `abandon` then returns false and changes nothing:
@@ -79,8 +80,8 @@ apart,** so one may stop an unrelated message, and return true. The number never
 | `held_bytes`, `channel_count()` | The bytes of incomplete messages, and how many channels have been used and not closed since. |
 
 A short message waits for the rest of the piece in progress, for higher priorities, and for one share
-of turns from each other busy channel of its priority. On its own channel it waits for all that's ahead
-of it, so give large transfers their own.
+of turns from each other busy channel of its priority. Up to two notices of other channels go before each
+piece. On its own channel it waits for all that's ahead of it, so give large transfers their own.
 
 **A turn is measured in bytes,** so a series of short messages keeps moving beside a large transfer.
 A turn's first piece always goes. The channel's next piece joins it if the turn's pieces then come to at
@@ -119,8 +120,18 @@ writes, with `replying.retain(channel => not sender.close(channel))`.
 - **Closing a channel that has had a piece adds a notice of 2 to 11 bytes to the stream,** so that the
   receiver forgets it too. That causes no event. But a receiver from before `close` was added fails
   with `unknown_notice`, so update your receivers first.
-- Notices don't wait for any priority. Closing 500,000 channels at once puts about 2 MB ahead of the next
-  piece, so close them as you go if you have urgent messages.
+
+## Notices take turns with pieces
+Closing a channel that has had a piece causes a notice, and so does abandoning a message that has begun.
+You can cause any number at once without holding up an urgent message.
+
+- They wait in the order in which you caused them, whatever the priorities. A piece or a notice that has
+  begun is finished first.
+- When another byte is asked for, the oldest notice goes, unless two or more have gone since the last piece
+  and there's a piece to be cut. Then the piece goes.
+- A channel's own notices that are still waiting go just before its next piece, in order, and before any
+  notice of a new size. So the receiver hears of an abandoned message before any later message on its
+  channel, but perhaps after those on others.
 
 ## Priorities and shares
 Here voice goes before video, and video before eight uploads, of which the first gets three times the
@@ -155,7 +166,7 @@ for time in 0..10_000 {
 left to send. So raise only what needs less than the whole connection, and use shares to favor an upload.
 
 - Each priority has its own line, and each new piece comes from the highest that has something to send.
-  A piece that has begun is always finished first, and notices don't wait for any priority.
+  A piece that has begun is always finished first.
 - A higher priority can cut in between any two pieces. That only pauses the lower channel, which resumes
   at the front of its line with the bytes and turns that it had used.
 - Changing a channel's priority ends its turn. If it has something to send, it joins the back of its new

@@ -33,6 +33,9 @@ pub fn Outbox.is_empty(self) -> Bool {
   @started is none and @waiting.is_empty()
 }
 
+// The number of the message that has begun and isn't finished.
+pub fn Outbox.started_number(self) -> Int? { @started?.number }
+
 // Each message's number has to be higher than those before it.
 pub fn Outbox.add(edit self, number: Int, take message: Message) {
   proved require message.channel == @channel and @has_numbers_below(number)
@@ -46,8 +49,8 @@ pub fn Outbox.add(edit self, number: Int, take message: Message) {
 }
 
 // Drops a message and returns how many of its bytes were left, or none if it has no pieces left.
-// If it had begun, this appends a notice, since the receiver is waiting for the rest.
-pub fn Outbox.abandon(edit self, number: Int, edit out: List<u8>) -> Size? {
+// If it had begun, the receiver has to be told, since it's waiting for the rest.
+pub fn Outbox.abandon(edit self, number: Int) -> Size? {
   spec before = (old self).pending()
   claim if before.find_where(entry => entry.key == number) is some(index) {
     result is not none and @pending() == before.without(index)
@@ -62,15 +65,13 @@ pub fn Outbox.abandon(edit self, number: Int, edit out: List<u8>) -> Size? {
 
   claim if (old self).is_empty() { @is_empty() }
   claim if (old self).started_number() == number {
-    out == old out + wire.encoding(:abandon(@channel))
-      and @track() == Track { ..(old self).track(), body: none }
+    @track() == Track { ..(old self).track(), body: none }
   } else {
-    out == old out and @track() == (old self).track()
+    @track() == (old self).track()
   }
 
-  if @started?.number != number { return @waiting.remove(number)?.body.size }
+  if @started_number() != number { return @waiting.remove(number)?.body.size }
   started = @started.take() else never
-  wire.write(edit out, :abandon(@channel))
   started.body.size - started.offset
 }
 
@@ -190,9 +191,6 @@ pub spec fn Outbox.sent_part(self) -> [u8]? {
   started = try @started
   started.body[..started.offset]
 }
-
-// The number of the message that has begun and isn't finished.
-pub spec fn Outbox.started_number(self) -> Int? { @started?.number }
 
 // What the receiver knows of this channel, once it has read all that's been written.
 pub spec fn Outbox.track(self) -> Track {

@@ -110,9 +110,8 @@ pub fn queue_message(edit outbox: Outbox, inbox: Inbox, number: Int, message: Me
 pub fn abandon_message(edit outbox: Outbox, edit inbox: Inbox, number: Int) {
   proved require are_in_step(outbox, inbox)
 
-  claim succeeds and are_in_step(outbox, inbox)
+  claim are_in_step(outbox, inbox)
 
-  var bytes = List<u8>()
-  _ = outbox.abandon(number, edit bytes)
-  if wire.read(bytes) == (:abandon(inbox.channel), bytes.size) { _ = inbox.abandon() }
+  if outbox.started_number() == number { _ = inbox.abandon() }
+  _ = outbox.abandon(number)
 }

@@ -5,6 +5,7 @@ import sorted { Entry }
 import ./fronts { Slot }
 import ./lines { Lines, Place }
 import ./message { Channel, Message }
+import ./notices { Notices }
 import ./outbox { Outbox }
 import ./reading { Piece, Reading, Report, Track }
 import ./wire { PieceSize }
@@ -49,6 +50,7 @@ pub type Sender {
   lines: Lines = Lines.new(),  // The channels that are waiting for a turn.
   busy_count: Int = 0,         // How many of them have something to send.
   message_count: Int = 0,
+  notices: Notices = Notices.new(),
   backlog: Backlog = Backlog {},
 }
   claim @queued_bytes == @lanes.values().sum(lane => lane.outbox.queued())
@@ -138,7 +140,8 @@ pub fn Sender.send(edit self, take message: Message) -> ignorable Ticket {
 
 // Gives up a message, and returns true if that stopped it. It's false if the message's last piece
 // has begun, in which case it arrives whole, if it had been abandoned already, or if the ticket is
-// another connection's. A piece that has a new size begins with the notice of that size.
+// another connection's. A piece begins with the notices that go just before it: its channel's own,
+// and that of a new size.
 pub fn Sender.abandon(edit self, ticket: Ticket) -> Bool {
   claim never panics
 
@@ -177,32 +180,12 @@ pub fn Sender.abandon(edit self, ticket: Ticket) -> Bool {
 
   if ticket.connection != @connection { return false }
   edit lane = @lanes.get(ticket.channel) else return false
-
-  // A piece that has begun has to be finished, or the receiver would take the next header for its
-  // bytes. So a notice goes behind the backlog.
-  var notice = List<u8>()
-  dropped = lane.outbox.abandon(ticket.number, edit notice) else return false
+  has_begun = lane.outbox.started_number() == ticket.number
+  dropped = lane.outbox.abandon(ticket.number) else return false
   @queued_bytes -= dropped
   lane.queued_bytes -= dropped
   if lane.outbox.is_empty() { @busy_count -= 1 }
-  prove every so_far: Reading {
-    so_far.after((old self).unsent() + notice) == (old self).settled(so_far).after(notice)
-  } by {
-    reading.ignores_cuts(so_far, (old self).unsent(), notice)
-  }
-
-  prove every was: Reading {
-    if (old self).is_in_step(was) {
-      was.after(notice) == if notice.size == 0 { was } else { was.after_abandoning(ticket.channel) }
-    }
-  } by {
-    reading.reads_encoding(was, :abandon(ticket.channel))
-    if notice.size == 0 { unfold was.after(notice) }
-  }
-
-  spec unsent = (old self).unsent() + notice
-  @backlog.add(notice)
-  prove @unsent() == unsent
+  if has_begun { @notices.add(:abandon(ticket.channel)) }
   true
 }
 
@@ -239,27 +222,7 @@ pub fn Sender.close(edit self, channel: Channel) -> Bool {
 
   lane = @lanes.get(channel) else return true
   if not lane.outbox.is_empty() { return false }
-
-  // Each notice needs a piece before it, and cutting a piece empties the backlog. So closing can't
-  // keep the backlog growing, or hold up the pieces forever.
-  if lane.is_known_to_receiver {
-    var notice = List<u8>()
-    wire.write(edit notice, :close(channel))
-    prove every so_far: Reading {
-      if (old self).leads(so_far) {
-        so_far.after((old self).unsent() + notice)
-          == (old self).settled(so_far).after_closing(channel)
-      }
-    } by {
-      reading.ignores_cuts(so_far, (old self).unsent(), notice)
-      reading.reads_encoding((old self).settled(so_far), :close(channel))
-    }
-
-    spec unsent = (old self).unsent() + notice
-    @backlog.add(notice)
-    prove @backlog.unsent() == unsent
-  }
-
+  if lane.is_known_to_receiver { @notices.add(:close(channel)) }
   if lane.is_in_line { @lines.leave(lane.slot, lane.priority) }
   @lines.remove(lane.slot)
   @lanes.swap_remove(channel)
@@ -276,7 +239,7 @@ pub fn Sender.is_idle(self) -> Bool {
     @unsent().size > 0 or any channel in @lanes.keys() { @pending(channel).size > 0 }
   }
 
-  @backlog.is_empty() and @busy_count == 0
+  @backlog.is_empty() and @notices.is_empty() and @busy_count == 0
 }
 
 // One channel's part of `queued_bytes`, so that its producer can wait while the others go on.
@@ -412,7 +375,7 @@ pub fn Sender.next_bytes(edit self, limit: Size) -> List<u8> {
 
   var out = @backlog.take_up_to(limit)
   proof fairness_ignores_backlog(self, old self)
-  while out.size < limit and @lines.first() is some(first) {
+  while out.size < limit {
     decreases (max(limit - out.size, 0), @lines.size(), @turns_held())
     invariant @unsent().size == 0 or out.size == limit
     invariant every so_far: Reading {
@@ -433,7 +396,12 @@ pub fn Sender.next_bytes(edit self, limit: Size) -> List<u8> {
     }
 
     spec start = out
-    @advance_turn(first, edit out)
+    if @notices.have_turn(is_piece_waiting: @busy_count > 0) {
+      @notices.write_oldest(edit out)
+    } else {
+      @advance_turn(@lines.first() else break, edit out)
+    }
+
     spec shown = out[start.size..min(limit, out.size)]
     prove start + shown == out[..min(limit, out.size)]
     prove every so_far: Reading {
@@ -517,6 +485,7 @@ fn Sender.cut_in_turn(edit self, first: Channel, edit out: List<u8>) {
     return
   }
 
+  @notices.write_before_piece(first, edit out)
   if @announced_size != @piece_size {
     wire.write(edit out, :piece_size(@piece_size))
     @announced_size = @piece_size

@@ -1,5 +1,5 @@
 // Times both ends together on large loads, and checks all that arrives.
-import interleave { Message, Receiver, Sender, Ticket }
+import interleave { Event, Message, Receiver, Sender, Ticket }
 import random
 
 data Load {
@@ -196,6 +196,63 @@ fn close_channels(count: Int, layout: Layout, are_in_line: Bool) {
   )
 }
 
+// Closes many channels at once, or abandons a begun message on each, and then sends 160 bytes of
+// voice over a link that carries 125 bytes at a time.
+fn overtake_notices(count: Int, is_abandoning: Bool) {
+  var sender = Sender.new(), receiver = Receiver.new()
+  sender.set_priority(0, 9)
+  sender.set_piece_size(1)
+  body = List.filled(if is_abandoning { 2 } else { 1 }, u8(1))
+  tickets =
+    List.filled_by(count, i => sender.send(Message { channel: u64(1 + i), kind: 0, time: 0, body }))
+  while sender.queued_bytes > count * (body.size - 1) { receiver.push(sender.next_bytes(1)) }
+  if not is_abandoning { receiver.push(sender.next_bytes(1500)) }
+  while receiver.next() is not none {}
+
+  start = Clock.monotonic()
+  for i, ticket in tickets {
+    has_ended = if is_abandoning { sender.abandon(ticket) } else { sender.close(u64(1 + i)) }
+    if not has_ended { panic("channel {1 + i} is busy") }
+  }
+
+  voice = Message { channel: 0, kind: 8, time: 0, body: List.filled(160, u8(2)) }
+  sender.set_piece_size(1024)
+  sender.send(voice)
+  for _ in 0..2 { receiver.push(sender.next_bytes(125)) }
+  var lost = 0
+  heard = Event.message(voice)
+  while (receiver.next() else panic("the voice is late")) != heard { lost += 1 }
+
+  while not sender.is_idle() { receiver.push(sender.next_bytes(1500)) }
+  while receiver.next() is not none { lost += 1 }
+  receiver.finish()
+  if (lost, receiver.channel_count()) != if is_abandoning { (count, count + 1) } else { (0, 1) } {
+    panic("a notice is missing")
+  }
+
+  way = if is_abandoning { "abandoning" } else { "closing" }
+  Console.print("voice after {way}: {count} channels in {(Clock.monotonic() - start).ms()} ms")
+}
+
+// Gives up each of many messages once it has begun, and closes its channel.
+fn abandon_and_close(count: Int) {
+  var sender = Sender.new(), receiver = Receiver.new(), lost = 0
+  sender.set_piece_size(16)
+  start = Clock.monotonic()
+  for channel in u64(0)..u64(count) {
+    ticket = sender.send(Message { channel, kind: 0, time: 0, body: List.filled(32, u8(1)) })
+    while sender.queued_bytes > 16 { receiver.push(sender.next_bytes(1)) }
+    if not (sender.abandon(ticket) and sender.close(channel)) { panic("channel {channel} is busy") }
+    while receiver.next() is some(:abandoned(_)) { lost += 1 }
+  }
+
+  // Notices that had piled up wouldn't fit in this.
+  receiver.push(sender.next_bytes(32))
+  if receiver.next() is not some(:abandoned(_)) or lost + 1 != count { panic("a notice is late") }
+  finish_closing(edit sender, edit receiver)
+  Console.print("abandoning and closing: {count} channels in {(Clock.monotonic() - start).ms()} ms")
+}
+
 // Carries the last notices, which should leave the receiver with nothing.
 fn finish_closing(edit sender: Sender, edit receiver: Receiver) {
   while not sender.is_idle() { receiver.push(sender.next_bytes(1500)) }
@@ -213,4 +270,7 @@ fn main() {
   for layout in Layout.all {
     for are_in_line in [false, true] { close_channels(500_000, layout, are_in_line) }
   }
+
+  for is_abandoning in [false, true] { overtake_notices(500_000, is_abandoning) }
+  abandon_and_close(1_000_000)
 }
