@@ -1,6 +1,5 @@
 // The notices of abandoning and closing that are waiting to enter the stream.
 import ./message { Channel }
-import ./queue { Queue }
 import ./wire { Frame }
 
 // How many may go between two pieces. A piece can cause two, one for its message and one for its
@@ -19,20 +18,19 @@ fn Notice.frame(self) -> Frame {
 // A channel has at most one of each kind, since it takes a piece to cause another, and a piece
 // takes its channel's notices with it.
 pub type Notices {
-  queue: Queue<Notice> = Queue.new(),
-  numbers: Map<Notice, Int> = Map(),  // The number that each has in the queue.
-  next_number: Int = 0,
+  queue: Deque<Notice?> = Deque(),    // One that went early leaves a gap, but never at the front.
+  numbers: Map<Notice, u64> = Map(),  // Their sequence numbers, which wrap.
+  first_number: u64 = 0,
   turn_left: Size = turn_length,  // How many more may go while a piece waits.
 }
 
 pub fn Notices.new() -> Notices { Notices {} }
 
-pub fn Notices.is_empty(self) -> Bool { @numbers.is_empty() }
+pub fn Notices.is_empty(self) -> Bool { @queue.is_empty() }
 
 pub fn Notices.add(edit self, notice: Notice) {
-  @queue.add(@next_number, notice)
-  @numbers[notice] = @next_number
-  @next_number += 1
+  @numbers[notice] = @first_number +% u64(@queue.size)
+  @queue.push_back(notice)
 }
 
 // Whether the stream's next frame is the oldest notice.
@@ -43,9 +41,7 @@ pub fn Notices.have_turn(self, is_piece_waiting: Bool) -> Bool {
 pub fn Notices.write_oldest(edit self, edit out: List<u8>) {
   proved require not @is_empty()
 
-  oldest = @queue.pop_first() else panic("a notice that has a number is in the queue")
-  @numbers.swap_remove(oldest.value)
-  wire.write(edit out, oldest.value.frame())
+  @write_if_waiting(@queue[0] else panic("the front is never a gap"), edit out)
   if @turn_left > 0 { @turn_left -= 1 }
 }
 
@@ -60,6 +56,10 @@ pub fn Notices.write_before_piece(edit self, channel: Channel, edit out: List<u8
 
 fn Notices.write_if_waiting(edit self, notice: Notice, edit out: List<u8>) {
   number = @numbers.swap_remove(notice) else return
-  _ = @queue.remove(number)
   wire.write(edit out, notice.frame())
+  @queue[Int(number -% @first_number)] = none
+  while @queue.first() is some(none) {
+    @queue.pop_front()
+    @first_number +%= 1
+  }
 }
