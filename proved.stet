@@ -39,8 +39,14 @@ pub fn drain(edit sender: Sender, limit: Size) {
   claim sender.is_idle()
 
   while not sender.is_idle() {
-    // Each call cuts a piece, shortens the backlog, or comes up short and leaves the sender idle.
-    decreases (sender.work_left(), sender.unsent().size, if sender.is_idle() { 0 } else { 1 })
+    // Each call cuts a piece, sends a notice, shortens the backlog, or comes up short and leaves
+    // the sender idle.
+    decreases (
+      sender.work_left(),
+      sender.notice_room(),
+      sender.unsent().size,
+      if sender.is_idle() { 0 } else { 1 },
+    )
 
     _ = sender.next_bytes(limit)
   }

@@ -69,7 +69,7 @@ pub fn Connection.send(edit self, message: Message) -> Ticket {
 pub fn Connection.abandon(edit self, ticket: Ticket) -> Bool {
   spec is_watched = ticket.place().0 == @watched
   spec has_begun = @settled().track(@watched).body is not none
-    and @sender.pending(@watched).first()?.key == ticket.place().1
+    and @owed.get(@settled().reports_on(@watched).size)?.number == ticket.place().1
 
   was_stopped = @sender.abandon(ticket)
   @owed = proof_only(

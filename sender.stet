@@ -5,7 +5,7 @@ import sorted { Entry }
 import ./fronts { Slot }
 import ./lines { Lines, Place }
 import ./message { Channel, Message }
-import ./notices { Notices }
+import ./notices { Notice, Notices }
 import ./outbox { Outbox }
 import ./reading { Piece, Reading, Report, Track }
 import ./wire { PieceSize }
@@ -71,6 +71,12 @@ pub type Sender {
   // A channel that has had no piece can be forgotten without a notice.
   claim every channel, lane in @lanes {
     lane.is_known_to_receiver or lane.outbox.track() == Track { channel }
+  }
+
+  // It takes a piece to cause a notice that's already waiting, and that piece takes it along.
+  claim every channel, lane in @lanes {
+    not (lane.outbox.started_number() is not none and @notices.has_any_of(channel))
+      and not (lane.is_known_to_receiver and @notices.has(:close(channel)))
   }
 
   // A channel that has something to send is in its priority's line, and is in a turn only at the
@@ -155,17 +161,24 @@ pub fn Sender.abandon(edit self, ticket: Ticket) -> Bool {
     not result and @pending(ticket.channel) == before
   }
 
-  // The receiver will hear of it just if it has begun, and right after what's already settled.
+  // The receiver will hear of it just if it has begun, and next of all on its channel.
+  spec has_notice = is_ours and (old self).outbox(ticket.channel).started_number() == ticket.number
+  claim @has_added_notice(old self, if has_notice { Notice.abandon(ticket.channel) } else { none })
   claim every so_far: Reading {
     if (old self).leads(so_far) {
       was = (old self).settled(so_far)
-      has_begun = is_ours
+      is_open = is_ours
         and before.first()?.key == ticket.number
         and was.track(ticket.channel).body is not none
-      @leads(so_far)
-        and @settled(so_far).pieces == was.pieces
-        and @settled(so_far).reports
-          == was.reports + if has_begun { [Report.abandoned(before[0].value)] } else { [] }
+        and (old self).untold(was, ticket.channel).size == 0
+      @leads(so_far) and every channel: Channel {
+        @untold(was, channel)
+          == if is_open and channel == ticket.channel {
+            [Report.abandoned(before[0].value)]
+          } else {
+            (old self).untold(was, channel)
+          }
+      }
     }
   }
 
@@ -175,8 +188,7 @@ pub fn Sender.abandon(edit self, ticket: Ticket) -> Bool {
   }
 
   claim identical(@lines, old @lines) and @keeps_places_of(old self)
-  claim @backlog.unsent() == old @backlog.unsent()
-    or @backlog.unsent() == old @backlog.unsent() + wire.encoding(:abandon(ticket.channel))
+  claim @unsent() == (old self).unsent()
 
   if ticket.connection != @connection { return false }
   edit lane = @lanes.get(ticket.channel) else return false
@@ -202,7 +214,7 @@ pub fn Sender.close(edit self, channel: Channel) -> Bool {
   }
 
   // No other channel's messages, settings, turn or place in line changes.
-  claim identical(self, Sender { ..old self, lanes: @lanes, lines: @lines, backlog: @backlog })
+  claim identical(self, Sender { ..old self, lanes: @lanes, lines: @lines, notices: @notices })
   claim every other: Channel {
     other == channel
       or (identical(@lanes.get(other), (old @lanes).get(other))
@@ -210,13 +222,13 @@ pub fn Sender.close(edit self, channel: Channel) -> Bool {
   }
 
   // The stream gains a notice at most, which keeps the receiver in step and causes no event.
-  claim @unsent() == (old self).unsent()
-    or @unsent() == (old self).unsent() + wire.encoding(:close(channel))
+  claim @has_added_notice(old self, none) or @has_added_notice(old self, Notice.close(channel))
   claim every so_far: Reading {
     if (old self).leads(so_far) {
-      @leads(so_far)
-        and @settled(so_far).pieces == (old self).settled(so_far).pieces
-        and @settled(so_far).reports == (old self).settled(so_far).reports
+      was = (old self).settled(so_far)
+      @leads(so_far) and every any_channel: Channel {
+        @untold(was, any_channel) == (old self).untold(was, any_channel)
+      }
     }
   }
 
@@ -232,11 +244,15 @@ pub fn Sender.close(edit self, channel: Channel) -> Bool {
 // Whether next_bytes has nothing more to return.
 pub fn Sender.is_idle(self) -> Bool {
   claim if result {
-    @unsent().size == 0 and every channel: Channel { @pending(channel).size == 0 }
+    @unsent().size == 0 and @notice_room() == 0 and every channel: Channel {
+      @pending(channel).size == 0 and not @notices.has_any_of(channel)
+    }
   }
 
   claim if not result {
-    @unsent().size > 0 or any channel in @lanes.keys() { @pending(channel).size > 0 }
+    @unsent().size > 0
+      or @notice_room() > 0
+      or any channel in @lanes.keys() { @pending(channel).size > 0 }
   }
 
   @backlog.is_empty() and @notices.is_empty() and @busy_count == 0
@@ -321,9 +337,13 @@ pub fn Sender.next_bytes(edit self, limit: Size) -> List<u8> {
   claim @piece_size == old @piece_size and @message_count == old @message_count
   claim @has_only_finished_messages_of(old self)
 
-  // It never just pads the stream: it either cuts a piece, or returns bytes that were waiting.
+  // It never just pads the stream: it cuts a piece, sends a notice, or returns bytes that were
+  // waiting.
   claim @work_left() < (old self).work_left()
-    or (@work_left() == (old self).work_left() and result + @unsent() == (old self).unsent())
+    or (@work_left() == (old self).work_left()
+      and (@notice_room() < (old self).notice_room()
+        or (@notice_room() == (old self).notice_room()
+          and result + @unsent() == (old self).unsent())))
 
   // No piece begins while a higher priority has one to be cut.
   claim every so_far: Reading {
@@ -359,6 +379,7 @@ pub fn Sender.next_bytes(edit self, limit: Size) -> List<u8> {
   // No piece is cut before it's needed, since a new message would have to wait for it, and it could
   // no longer be abandoned.
   claim before Sender.advance_turn(_, _, gathered) { gathered.size < limit }
+  claim before Sender.send_oldest_notice(_, gathered) { gathered.size < limit }
   claim every so_far: Reading {
     if (old self).leads(so_far) and (old self).pieces_in_progress(so_far) <= 1 {
       @pieces_in_progress(so_far.after(result)) <= 1
@@ -374,7 +395,7 @@ pub fn Sender.next_bytes(edit self, limit: Size) -> List<u8> {
   }
 
   var out = @backlog.take_up_to(limit)
-  proof fairness_ignores_backlog(self, old self)
+  proof fairness_ignores_bytes(self, old self)
   while out.size < limit {
     decreases (max(limit - out.size, 0), @lines.size(), @turns_held())
     invariant @unsent().size == 0 or out.size == limit
@@ -396,8 +417,9 @@ pub fn Sender.next_bytes(edit self, limit: Size) -> List<u8> {
     }
 
     spec start = out
+    prove if @lines.first() is none { @busy_count == 0 }
     if @notices.have_turn(is_piece_waiting: @busy_count > 0) {
-      @notices.write_oldest(edit out)
+      @send_oldest_notice(edit out)
     } else {
       @advance_turn(@lines.first() else break, edit out)
     }
@@ -414,9 +436,38 @@ pub fn Sender.next_bytes(edit self, limit: Size) -> List<u8> {
   spec all = out + @unsent()
   spec after_cutting = self
   if out.size > limit { @backlog.add(out.split_off(limit)) }
-  proof fairness_ignores_backlog(self, after_cutting)
+  proof fairness_ignores_bytes(self, after_cutting)
   prove out + @unsent() == all
   out
+}
+
+// A notice leaves the lines alone, so it doesn't change the order of the pieces.
+fn Sender.send_oldest_notice(edit self, edit out: List<u8>) {
+  proved require @notice_room() > 0
+
+  spec oldest = (old @notices).waiting()[0]
+  spec added = wire.encoding(oldest.frame())
+  claim out == old out + added and out.size > old out.size
+  claim @notices.waiting() == (old @notices).waiting().filter(other => other != oldest)
+  claim @notice_room() < (old self).notice_room()
+  claim identical(self, Sender { ..old self, notices: @notices })
+  claim every so_far: Reading {
+    if (old self).is_in_step(so_far.after(old out)) {
+      @is_in_step(so_far.after(out))
+        and @keeps_promises(so_far.after(out), old self, so_far.after(old out))
+        and @takes_fair_turns(so_far.after(out).pieces, old self, so_far.after(old out).pieces)
+        and so_far.after(out).pieces == so_far.after(old out).pieces
+    }
+  }
+
+  @notices.write_oldest(edit out)
+
+  prove every so_far: Reading { so_far.after(out) == so_far.after(old out).after(added) } by {
+    reading.ignores_cuts(so_far, old out, added)
+  }
+
+  proof notice_keeps_rules(self, old self, oldest)
+  proof fairness_ignores_bytes(self, old self)
 }
 
 // Appends the first channel's next piece if it fits in that channel's turn, and ends the turn
@@ -424,7 +475,8 @@ pub fn Sender.next_bytes(edit self, limit: Size) -> List<u8> {
 fn Sender.advance_turn(edit self, first: Channel, edit out: List<u8>) {
   proved require @is_first(first)
 
-  // It adds just a piece with the shortest header, and a notice if the piece size has changed.
+  // It adds just a piece with the shortest header, after its channel's own notices and one of the
+  // piece size if that has changed.
   spec added = (old self).step_bytes(first)
   claim out == old out + added
 
@@ -434,7 +486,9 @@ fn Sender.advance_turn(edit self, first: Channel, edit out: List<u8>) {
       and (@lines.size() < (old @lines).size()
         or (@lines.size() == (old @lines).size() and @turns_held() < (old self).turns_held())))
   claim @work_left() < (old self).work_left()
-    or (@work_left() == (old self).work_left() and out == old out)
+    or (@work_left() == (old self).work_left()
+      and out == old out
+      and identical(@notices, old @notices))
 
   claim @has_only_finished_messages_of(old self)
   claim every so_far: Reading {
@@ -533,6 +587,10 @@ fn Sender.give_way_if_done(edit self, first: Channel) {
 // What advance_turn adds to the stream.
 spec fn Sender.step_bytes(self, first: Channel) -> List<u8> {
   if not @has_piece_in_turn(first) { return [] }
+  @notices.bytes_of(first) + @sized_piece(first)
+}
+
+spec fn Sender.sized_piece(self, first: Channel) -> List<u8> {
   piece = @outbox(first).next_piece(@piece_size)
   if @announced_size == @piece_size {
     piece
@@ -638,9 +696,9 @@ internal spec fn Ticket.place(self) -> (Channel, Int) { (@channel, @number) }
 internal spec fn Sender.unsent(self) -> [u8] { @backlog.unsent() }
 
 spec fn Sender.is_in_step(self, settled: Reading) -> Bool {
-  settled.is_between_frames()
-    and settled.piece_size == @announced_size
-    and every channel: Channel { settled.track(channel) == @track(channel) }
+  settled.is_between_frames() and settled.piece_size == @announced_size and every channel: Channel {
+    @notices.track_after(settled.track(channel)) == @track(channel)
+  }
 }
 
 spec fn Sender.track(self, channel: Channel) -> Track {
@@ -649,7 +707,23 @@ spec fn Sender.track(self, channel: Channel) -> Track {
 
 // All of a channel's events, from the start of the stream until its queue is empty.
 internal spec fn Sender.promised(self, settled: Reading, channel: Channel) -> List<Report> {
-  settled.reports_on(channel) + @pending(channel).map(entry => Report.whole(entry.value))
+  settled.reports_on(channel)
+    + @untold(settled, channel)
+    + @pending(channel).map(entry => Report.whole(entry.value))
+}
+
+// The event of a channel's abandoned message whose notice is still waiting, if it has one.
+internal spec fn Sender.untold(self, settled: Reading, channel: Channel) -> List<Report> {
+  @notices.reports_after(settled.track(channel))
+}
+
+internal spec fn Sender.notice_room(self) -> Int { @notices.length() }
+
+// The notice, if there is one, waits behind all the others.
+spec fn Sender.has_added_notice(self, earlier: Sender, added: Notice?) -> Bool {
+  notice = added else return identical(@notices, earlier.notices)
+  @notices.waiting() == earlier.notices.waiting() + [notice]
+    and @notices.turn_left == earlier.notices.turn_left
 }
 
 // Every channel is promised the same events as earlier, and new pieces have the size that was set.

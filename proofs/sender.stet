@@ -2,7 +2,8 @@ part of sender
 
 // What a Reading makes of the bytes that advance_turn adds.
 spec fn Sender.after_step(self, first: Channel, was: Reading) -> Reading {
-  if @has_piece_in_turn(first) { @outbox(first).after_piece(was, @piece_size) } else { was }
+  if not @has_piece_in_turn(first) { return was }
+  @outbox(first).after_piece(@notices.after_those_of(first, was), @piece_size)
 }
 
 proof fn step_is_read(earlier: Sender, first: Channel, was: Reading) {
@@ -13,9 +14,13 @@ proof fn step_is_read(earlier: Sender, first: Channel, was: Reading) {
   if earlier.has_piece_in_turn(first) {
     cutter = earlier.outbox(first)
     size = earlier.piece_size
-    reading.reads_encoding(was, :piece_size(size))
-    reading.ignores_cuts(was, wire.encoding(:piece_size(size)), cutter.next_piece(size))
-    outbox.piece_is_read(cutter, Reading { ..was, piece_size: size })
+    told = earlier.notices.after_those_of(first, was)
+    notices.own_notices_are_read(earlier.notices, first, was)
+    reading.ignores_cuts(was, earlier.notices.bytes_of(first), earlier.sized_piece(first))
+    prove told.is_between_frames() and told.track(first) == cutter.track()
+    reading.reads_encoding(told, :piece_size(size))
+    reading.ignores_cuts(told, wire.encoding(:piece_size(size)), cutter.next_piece(size))
+    outbox.piece_is_read(cutter, Reading { ..told, piece_size: size })
   }
 }
 
@@ -55,10 +60,12 @@ spec fn Sender.has_cut_from(self, earlier: Sender, first: Channel) -> Bool {
           == (if cutter.ends_message(size) { cutter.pending()[1..] } else { cutter.pending() })
         and @track(first) == cutter.track_after_piece(size)
         and @announced_size == size
+        and @notices.has_only_cleared(earlier.notices, first)
     } else {
       @pending(first) == cutter.pending()
         and @track(first) == cutter.track()
         and @announced_size == earlier.announced_size
+        and identical(@notices, earlier.notices)
     }
 }
 
@@ -86,6 +93,35 @@ proof fn step_keeps_promises(later: Sender, earlier: Sender, first: Channel, was
   spec now = earlier.after_step(first, was)
   claim if earlier.is_in_step(was) {
     later.is_in_step(now) and later.keeps_promises(now, earlier, was)
+  }
+}
+
+proof fn notice_keeps_rules(later: Sender, earlier: Sender, notice: Notice) {
+  require identical(later, Sender { ..earlier, notices: later.notices })
+  require earlier.notices.is_next_of_its_channel(notice)
+  require later.notices.has_lost_only(earlier.notices, notice)
+
+  spec added = wire.encoding(notice.frame())
+  claim every was: Reading {
+    if earlier.is_in_step(was) {
+      later.is_in_step(was.after(added))
+        and later.keeps_promises(was.after(added), earlier, was)
+        and was.after(added).pieces == was.pieces
+    }
+  } by {
+    reading.reads_encoding(was, notice.frame())
+    notice_keeps_promises(later, earlier, notice, was)
+  }
+}
+
+proof fn notice_keeps_promises(later: Sender, earlier: Sender, notice: Notice, was: Reading) {
+  require identical(later, Sender { ..earlier, notices: later.notices })
+  require earlier.notices.is_next_of_its_channel(notice)
+  require later.notices.has_lost_only(earlier.notices, notice)
+
+  spec now = was.after_frame(notice.frame())
+  claim if earlier.is_in_step(was) {
+    later.is_in_step(now) and later.keeps_promises(now, earlier, was) and now.pieces == was.pieces
   }
 }
 
@@ -268,8 +304,8 @@ proof fn giving_way_keeps_mark(later: Sender, earlier: Sender, first: Channel, m
   is_in_its_line(earlier, mark.channel)
 }
 
-proof fn fairness_ignores_backlog(later: Sender, earlier: Sender) {
-  require identical(later, Sender { ..earlier, backlog: later.backlog })
+proof fn fairness_ignores_bytes(later: Sender, earlier: Sender) {
+  require identical(later, Sender { ..earlier, notices: later.notices, backlog: later.backlog })
 
   claim every now: Reading { later.takes_fair_turns(now.pieces, earlier, now.pieces) } by {
     prove every wait: Wait {
