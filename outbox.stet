@@ -3,7 +3,7 @@ import sorted { Entry }
 import ./header { Header, History, Label }
 import ./message { Channel, Message }
 import ./queue { Queue }
-import ./reading { Piece, Reading, Report, Track }
+import ./reading { Reading, Report, Track }
 import ./wire { PieceSize }
 
 // A message whose first `offset` bytes have been cut into pieces.
@@ -246,8 +246,8 @@ pub spec fn Outbox.after_piece(self, was: Reading, piece_size: PieceSize) -> Rea
     } else {
       was.reports
     },
-    pieces: was.pieces
-      + [Piece { channel: @channel, size: @next_piece(piece_size).size, piece_size }],
+    pieces: was.pieces + [was.next_piece(@channel, @next_piece(piece_size).size, piece_size)],
+    notices: [],
     piece_size,
     tracks: reading.with_track(was.tracks, @track_after_piece(piece_size)),
   }

@@ -34,16 +34,17 @@ pub spec fn Report.abandoned(message: Message) -> Report {
 pub spec data Track { channel: Channel, history: History = History {}, body: List<u8>? = none }
 
 // A piece whose header has been read, its size with that header, and the piece size that it was
-// read with.
-pub spec data Piece { channel: Channel, size: Int, piece_size: PieceSize }
+// read with. `other_notices` counts those of other channels since the piece before it.
+pub spec data Piece { channel: Channel, size: Int, piece_size: PieceSize, other_notices: Int }
 
 // A piece that still lacks some bytes.
 pub spec data Rest { channel: Channel, remaining: Int }
 
 pub spec data Reading {
-  reports: List<Report> = [],  // Every event so far.
-  returned_count: Int = 0,     // How many of them a Receiver's `next` has returned.
-  pieces: List<Piece> = [],    // Every piece so far.
+  reports: List<Report> = [],   // Every event so far.
+  returned_count: Int = 0,      // How many of them a Receiver's `next` has returned.
+  pieces: List<Piece> = [],     // Every piece so far.
+  notices: List<Channel> = [],  // The channel of each abandoning or closing since the last piece.
   piece_size: PieceSize = 1024,
   tracks: List<Track> = [],
   piece: Rest? = none,
@@ -79,8 +80,8 @@ pub spec fn Reading.after_frame(self, frame: Frame) -> Reading {
   match frame {
     :piece(header) => @after_header(header)
     :piece_size(size) => Reading { ..self, piece_size: size }
-    :abandon(channel) => @after_abandoning(channel)
-    :close(channel) => @after_closing(channel)
+    :abandon(channel) => Reading { ..@after_abandoning(channel), notices: @notices + [channel] }
+    :close(channel) => Reading { ..@after_closing(channel), notices: @notices + [channel] }
   }
 }
 
@@ -101,11 +102,16 @@ pub spec fn Reading.after_header(self, header: Header) -> Reading {
   size = wire.encoding(:piece(header)).size + remaining
   begun = Reading {
     ..self,
-    pieces: @pieces + [Piece { channel, size, piece_size: @piece_size }],
+    pieces: @pieces + [@next_piece(channel, size, @piece_size)],
+    notices: [],
     tracks: with_track(@tracks, Track { channel, history, body }),
   }
 
   begun.after_content(Rest { channel, remaining }, [])
+}
+
+pub spec fn Reading.next_piece(self, channel: Channel, size: Int, piece_size: PieceSize) -> Piece {
+  Piece { channel, size, piece_size, other_notices: @notices.count(other => other != channel) }
 }
 
 // Reads some or all of the bytes that a piece lacks.

@@ -355,6 +355,13 @@ pub fn Sender.next_bytes(edit self, limit: Size) -> List<u8> {
     }
   }
 
+  // However many notices are waiting, at most two of other channels hold up a piece.
+  claim every so_far: Reading {
+    if (old self).leads(so_far) {
+      @lets_pieces_through(@settled(so_far.after(result)), old self, (old self).settled(so_far))
+    }
+  }
+
   // A channel's wait is bounded, as `wait_after_piece` says.
   claim every so_far: Reading {
     every wait: Wait {
@@ -406,6 +413,7 @@ pub fn Sender.next_bytes(edit self, limit: Size) -> List<u8> {
         @is_in_step(now)
           and @keeps_promises(now, old self, was)
           and @takes_fair_turns(now.pieces, old self, was.pieces)
+          and @lets_pieces_through(now, old self, was)
       }
     }
 
@@ -443,7 +451,7 @@ pub fn Sender.next_bytes(edit self, limit: Size) -> List<u8> {
 
 // A notice leaves the lines alone, so it doesn't change the order of the pieces.
 fn Sender.send_oldest_notice(edit self, edit out: List<u8>) {
-  proved require @notice_room() > 0
+  proved require @notices.have_turn(@busy_count > 0)
 
   spec oldest = (old @notices).waiting()[0]
   spec added = wire.encoding(oldest.frame())
@@ -456,6 +464,7 @@ fn Sender.send_oldest_notice(edit self, edit out: List<u8>) {
       @is_in_step(so_far.after(out))
         and @keeps_promises(so_far.after(out), old self, so_far.after(old out))
         and @takes_fair_turns(so_far.after(out).pieces, old self, so_far.after(old out).pieces)
+        and @lets_pieces_through(so_far.after(out), old self, so_far.after(old out))
         and so_far.after(out).pieces == so_far.after(old out).pieces
     }
   }
@@ -496,6 +505,7 @@ fn Sender.advance_turn(edit self, first: Channel, edit out: List<u8>) {
       @is_in_step(so_far.after(out))
         and @keeps_promises(so_far.after(out), old self, so_far.after(old out))
         and @takes_fair_turns(so_far.after(out).pieces, old self, so_far.after(old out).pieces)
+        and @lets_pieces_through(so_far.after(out), old self, so_far.after(old out))
         and so_far.after(out).pieces.size <= so_far.after(old out).pieces.size + 1
     }
   }
@@ -696,9 +706,12 @@ internal spec fn Ticket.place(self) -> (Channel, Int) { (@channel, @number) }
 internal spec fn Sender.unsent(self) -> [u8] { @backlog.unsent() }
 
 spec fn Sender.is_in_step(self, settled: Reading) -> Bool {
-  settled.is_between_frames() and settled.piece_size == @announced_size and every channel: Channel {
-    @notices.track_after(settled.track(channel)) == @track(channel)
-  }
+  settled.is_between_frames()
+    and settled.piece_size == @announced_size
+    and @notices.turn_left == max(2 - settled.notices.size, 0)
+    and every channel: Channel {
+      @notices.track_after(settled.track(channel)) == @track(channel)
+    }
 }
 
 spec fn Sender.track(self, channel: Channel) -> Track {

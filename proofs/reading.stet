@@ -111,7 +111,8 @@ pub proof fn reads_piece(so_far: Reading, header: Header, history: History, cont
   spec size = wire.encoding(:piece(header)).size + content.size
   spec begun = Reading {
     ..so_far,
-    pieces: so_far.pieces + [Piece { channel, size, piece_size: so_far.piece_size }],
+    pieces: so_far.pieces + [so_far.next_piece(channel, size, so_far.piece_size)],
+    notices: [],
     tracks: with_track(so_far.tracks, Track { channel, history, body: held }),
   }
 

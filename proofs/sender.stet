@@ -60,11 +60,14 @@ spec fn Sender.has_cut_from(self, earlier: Sender, first: Channel) -> Bool {
           == (if cutter.ends_message(size) { cutter.pending()[1..] } else { cutter.pending() })
         and @track(first) == cutter.track_after_piece(size)
         and @announced_size == size
+        and @notices.turn_left == 2
+        and earlier.busy_count > 0
         and @notices.has_only_cleared(earlier.notices, first)
     } else {
       @pending(first) == cutter.pending()
         and @track(first) == cutter.track()
         and @announced_size == earlier.announced_size
+        and @busy_count == earlier.busy_count
         and identical(@notices, earlier.notices)
     }
 }
@@ -78,12 +81,14 @@ proof fn step_keeps_rules(later: Sender, earlier: Sender, first: Channel) {
       later.is_in_step(was.after(added))
         and later.keeps_promises(was.after(added), earlier, was)
         and later.takes_fair_turns(was.after(added).pieces, earlier, was.pieces)
+        and later.lets_pieces_through(was.after(added), earlier, was)
         and was.after(added).pieces.size <= was.pieces.size + 1
     }
   } by {
     step_is_read(earlier, first, was)
     step_keeps_promises(later, earlier, first, was)
     step_is_fair(later, earlier, first, was)
+    step_lets_pieces_through(later, earlier, first, was)
   }
 }
 
@@ -96,10 +101,20 @@ proof fn step_keeps_promises(later: Sender, earlier: Sender, first: Channel, was
   }
 }
 
+proof fn step_lets_pieces_through(later: Sender, earlier: Sender, first: Channel, was: Reading) {
+  require later.is_one_step_after(earlier, first)
+
+  claim later.lets_pieces_through(earlier.after_step(first, was), earlier, was)
+
+  told = earlier.notices.after_those_of(first, was)
+  prove told.notices.count(other => other != first) == was.notices.count(other => other != first)
+}
+
 proof fn notice_keeps_rules(later: Sender, earlier: Sender, notice: Notice) {
   require identical(later, Sender { ..earlier, notices: later.notices })
   require earlier.notices.is_next_of_its_channel(notice)
   require later.notices.has_lost_only(earlier.notices, notice)
+  require later.notices.turn_left == max(earlier.notices.turn_left - 1, 0)
 
   spec added = wire.encoding(notice.frame())
   claim every was: Reading {
@@ -107,6 +122,7 @@ proof fn notice_keeps_rules(later: Sender, earlier: Sender, notice: Notice) {
       later.is_in_step(was.after(added))
         and later.keeps_promises(was.after(added), earlier, was)
         and was.after(added).pieces == was.pieces
+        and was.after(added).notices.size == was.notices.size + 1
     }
   } by {
     reading.reads_encoding(was, notice.frame())
@@ -118,6 +134,7 @@ proof fn notice_keeps_promises(later: Sender, earlier: Sender, notice: Notice, w
   require identical(later, Sender { ..earlier, notices: later.notices })
   require earlier.notices.is_next_of_its_channel(notice)
   require later.notices.has_lost_only(earlier.notices, notice)
+  require later.notices.turn_left == max(earlier.notices.turn_left - 1, 0)
 
   spec now = was.after_frame(notice.frame())
   claim if earlier.is_in_step(was) {
@@ -225,6 +242,7 @@ spec fn Sender.next_piece(self, first: Channel) -> Piece {
     channel: first,
     size: @outbox(first).next_piece(@piece_size).size,
     piece_size: @piece_size,
+    other_notices: 0,  // The rules on turns don't look at this.
   }
 }
 
