@@ -39,6 +39,10 @@ fn Lane.keeps_front(self) -> Bool {
   @turn_size > 0 or (@turn_count < @share and not @outbox.is_empty())
 }
 
+spec fn Lane.possible_notices(self) -> Int {
+  Int(@outbox.started_number() is not none) + Int(@is_known_to_receiver)
+}
+
 pub type Sender {
   connection: u64,
   // The bytes of messages that are still to be cut into pieces. The queue has no limit, so a
@@ -78,6 +82,11 @@ pub type Sender {
     not (lane.outbox.started_number() is not none and @notices.has_any_of(channel))
       and not (lane.is_known_to_receiver and @notices.has(:close(channel)))
   }
+
+  // Notices can't pile up. Those that are waiting, and those that could be caused without another
+  // piece, come to at most two for each slot and two more.
+  claim @notices.length() + @lanes.values().sum(lane => lane.possible_notices())
+    <= 2 * @lines.slot_count() + @notices.turn_left
 
   // A channel that has something to send is in its priority's line, and is in a turn only at the
   // front.
@@ -482,7 +491,7 @@ fn Sender.send_oldest_notice(edit self, edit out: List<u8>) {
 // Appends the first channel's next piece if it fits in that channel's turn, and ends the turn
 // unless another would fit too. The channel gives way once it has no turn to take.
 fn Sender.advance_turn(edit self, first: Channel, edit out: List<u8>) {
-  proved require @is_first(first)
+  proved require @is_first(first) and not @notices.have_turn(@busy_count > 0)
 
   // It adds just a piece with the shortest header, after its channel's own notices and one of the
   // piece size if that has changed.
@@ -525,6 +534,7 @@ fn Sender.advance_turn(edit self, first: Channel, edit out: List<u8>) {
 // Appends the piece if there is one, and counts it toward the channel's turn and share.
 fn Sender.cut_in_turn(edit self, first: Channel, edit out: List<u8>) {
   proved require @lanes.get(first) is some(lane) and @lines.is_at_front(lane.slot)
+  proved require not @notices.have_turn(@busy_count > 0)
 
   claim out == old out + (old self).step_bytes(first)
   claim @has_cut_from(old self, first) and @has_counted_turn_of(old self, first)
