@@ -138,8 +138,8 @@ Here voice goes before video, and video before eight uploads, of which the first
 bytes of each other one:
 
 ```stet
-const voice = 0
-const video = 1
+voice: u64 = 0
+video: u64 = 1
 
 var sender = Sender.new()
 sender.set_priority(voice, 2)
