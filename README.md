@@ -54,19 +54,27 @@ A channel and a kind are any u64. A time is any Int, in a unit of your choice, a
 A piece has begun once `next_bytes` has returned its first byte, or that of a notice that goes just before
 it: one of its channel's own, or that of its new size.
 
-When you reconnect, give the new Sender a number that no earlier one had. For an old ticket, its
-`abandon` then returns false and changes nothing:
+When you reconnect, **each new Sender needs a new Receiver.** A header leaves out what its channel said
+last, and a new Sender starts from zeros. An old Receiver would fill the gaps from the old stream, and
+could give you wrong kinds, times and bodies with no error. Read its remaining events before you drop it.
+
+Also give the new Sender a number that no earlier one had. For an old ticket, its `abandon` then returns
+false and changes nothing:
 
 ```stet
 var connection: u64 = 0
-var sender = Sender.new(connection)
+var sender = Sender.new(connection), receiver = Receiver.new()
 ticket = sender.send(upload)
+receiver.push(sender.next_bytes(1500))
 
-// The connection is lost, and you open another.
+// The connection is lost, and you open another. Both ends start afresh.
 connection += 1
 sender = Sender.new(connection)
+receiver = Receiver.new()
+
 sender.send(greeting)
 was_stopped = sender.abandon(ticket)  // This is false, and the greeting goes out.
+receiver.push(sender.next_bytes(1500))
 ```
 
 Keeping the numbers different is your job. **Senders with the same number can't tell their tickets

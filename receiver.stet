@@ -24,6 +24,8 @@ pub type Receiver {
   claim every channel, inbox in @inboxes { inbox.channel == channel }
   claim if @piece is some(piece) { piece.remaining >= 1 and has_room(@inboxes, piece) }
 
+// Each new Sender needs a new Receiver, since an old one would fill in its headers from the old
+// stream.
 pub fn Receiver.new() -> Receiver {
   claim result.follows(Reading {})
 

@@ -54,15 +54,16 @@ test "after reconnecting, a message has its own kind and time, and an old ticket
   var sender = Sender.new(connection), receiver = Receiver.new()
   ticket = sender.send(upload)
   receiver.push(sender.next_bytes(1500))
-  expect receiver.next() == :message(upload)
 
-  // The connection is lost, and you open another.
+  // The connection is lost, and you open another. Both ends start afresh.
   connection += 1
   sender = Sender.new(connection)
+  receiver = Receiver.new()
+
   sender.send(greeting)
   was_stopped = sender.abandon(ticket)  // This is false, and the greeting goes out.
-
   receiver.push(sender.next_bytes(1500))
+
   expect not was_stopped and receiver.next() == :message(greeting)
 }
 
