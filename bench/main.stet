@@ -1,6 +1,7 @@
 // Times both ends together on large loads, and checks all that arrives.
 import interleave { Event, Message, Receiver, Sender, Ticket }
 import random
+import ../demo/replies { close_finished }
 
 data Load {
   name: Text,
@@ -165,6 +166,30 @@ fn send_replies(count: Int) {
   Console.print("replies: {count} channels in {(Clock.monotonic() - start).ms()} ms")
 }
 
+// Queues a long reply and then many short ones, and closes them as README.md shows.
+fn serve_replies(count: Int) {
+  var sender = Sender.new(), receiver = Receiver.new(), replying = Deque<u64>()
+  start = Clock.monotonic()
+  for channel in u64(0)..=u64(count) {
+    size = if channel == 0 { 100_000_000 } else { 32 }
+    sender.send(Message { channel, kind: 0, time: 0, body: List.filled(size, u8(1)) })
+    replying.push_back(channel)
+  }
+
+  var arrived = 0
+  while not sender.is_idle() {
+    receiver.push(sender.next_bytes(1500))
+    if sender.queued_bytes == 0 and sender.channel_count() > 1 { panic("a short reply is open") }
+    close_finished(edit sender, edit replying)
+    while receiver.next() is some(:message(_)) { arrived += 1 }
+    if Clock.monotonic() - start > 20s { panic("closing has stalled the server") }
+  }
+
+  if arrived != count + 1 { panic("only {arrived} replies arrived") }
+  finish_closing(edit sender, edit receiver)
+  Console.print("serving: {count} replies in {(Clock.monotonic() - start).ms()} ms")
+}
+
 // Closes many channels that have each carried a byte. If `are_in_line`, each has also given up a
 // message, and so still has a place in one of a thousand lines.
 fn close_channels(count: Int, layout: Layout, are_in_line: Bool) {
@@ -267,6 +292,7 @@ fn main() {
   abandon_channels(500_000)
   for layout in Layout.all { rank_channels(500_000, layout) }
   send_replies(1_000_000)
+  serve_replies(500_000)
   for layout in Layout.all {
     for are_in_line in [false, true] { close_channels(500_000, layout, are_in_line) }
   }
