@@ -166,28 +166,35 @@ fn send_replies(count: Int) {
   Console.print("replies: {count} channels in {(Clock.monotonic() - start).ms()} ms")
 }
 
-// Queues a long reply and then many short ones, and closes them as README.md shows.
-fn serve_replies(count: Int) {
-  var sender = Sender.new(), receiver = Receiver.new(), replying = Deque<u64>()
+// Queues 100 MB of long replies and then many short ones, and closes them as README.md shows. The
+// layout is the order in which they're listed for that, whatever order they finish in.
+fn serve_replies(long_count: Int, short_count: Int, layout: Layout) {
+  count = long_count + short_count
+  var sender = Sender.new(), receiver = Receiver.new(), replying = Deque.of(layout.channels(count))
   start = Clock.monotonic()
-  for channel in u64(0)..=u64(count) {
-    size = if channel == 0 { 100_000_000 } else { 32 }
-    sender.send(Message { channel, kind: 0, time: 0, body: List.filled(size, u8(1)) })
-    replying.push_back(channel)
+  for channel in 0..count {
+    size = if channel < long_count { 100_000_000 / long_count } else { 32 }
+    sender.send(Message { channel: u64(channel), kind: 0, time: 0, body: List.filled(size, u8(1)) })
   }
 
   var arrived = 0
   while not sender.is_idle() {
     receiver.push(sender.next_bytes(1500))
-    if sender.queued_bytes == 0 and sender.channel_count() > 1 { panic("a short reply is open") }
+    if sender.queued_bytes_on(0) == 0 and sender.channel_count() > long_count {
+      panic("a long reply has kept a short one open")
+    }
+
     close_finished(edit sender, edit replying)
     while receiver.next() is some(:message(_)) { arrived += 1 }
     if Clock.monotonic() - start > 20s { panic("closing has stalled the server") }
   }
 
-  if arrived != count + 1 { panic("only {arrived} replies arrived") }
+  if arrived != count { panic("only {arrived} replies arrived") }
   finish_closing(edit sender, edit receiver)
-  Console.print("serving: {count} replies in {(Clock.monotonic() - start).ms()} ms")
+  Console.print(
+    "serving, {layout}: {long_count} long and {short_count} short replies in "
+      + "{(Clock.monotonic() - start).ms()} ms"
+  )
 }
 
 // Closes many channels that have each carried a byte. If `are_in_line`, each has also given up a
@@ -292,7 +299,10 @@ fn main() {
   abandon_channels(500_000)
   for layout in Layout.all { rank_channels(500_000, layout) }
   send_replies(1_000_000)
-  serve_replies(500_000)
+  for layout in Layout.all {
+    for long_count in [1, 10_000] { serve_replies(long_count, 500_000, layout) }
+  }
+
   for layout in Layout.all {
     for are_in_line in [false, true] { close_channels(500_000, layout, are_in_line) }
   }
