@@ -119,8 +119,38 @@ while not sender.close(request) { write(sender.next_bytes(1500)) }
 while not sender.is_idle() { write(sender.next_bytes(1500)) }
 ```
 
-A server with several replies under way can keep their channels in a list, and try them after it
-writes, with `replying.retain(channel => not sender.close(channel))`.
+A server with many replies under way can keep their channels in a Deque, and try some after each write:
+
+```stet
+fn close_finished(edit sender: Sender, edit replying: Deque<Channel>) {
+  // An unfinished reply goes to the back, so the next call begins with those that weren't tried.
+  var refusals_left = min(replying.size, 100)
+  while refusals_left > 0 and replying.pop_front() is some(channel) {
+    if not sender.close(channel) {
+      replying.push_back(channel)
+      refusals_left -= 1
+    }
+  }
+}
+```
+
+```stet
+var replying = Deque<Channel>()
+for request, reply in replies {
+  sender.send(Message { channel: request, kind: 1, time: 0, body: reply })
+  replying.push_back(request)
+}
+
+while not sender.is_idle() {
+  write(sender.next_bytes(1500))
+  close_finished(edit sender, edit replying)
+}
+```
+
+You can add replies between writes too. Each channel is closed once, and each write costs at most 100 other
+tries, so the time is in proportion to the replies and the writes. A finished reply is closed within a write
+for each 100 that are open, however long the others are. **Don't try every open channel after each write,**
+which takes minutes for 500,000.
 
 - A closed channel is like one that you never used, and you can use it again at once. It has left its
   line, its settings are gone, and `abandon` returns false for its old tickets.

@@ -2,5 +2,12 @@
 import interleave { Channel, Sender }
 
 pub fn close_finished(edit sender: Sender, edit replying: Deque<Channel>) {
-  replying.retain(channel => not sender.close(channel))
+  // An unfinished reply goes to the back, so the next call begins with those that weren't tried.
+  var refusals_left = min(replying.size, 100)
+  while refusals_left > 0 and replying.pop_front() is some(channel) {
+    if not sender.close(channel) {
+      replying.push_back(channel)
+      refusals_left -= 1
+    }
+  }
 }

@@ -1,10 +1,12 @@
 // Runs README.md's samples, just as they're written there.
-import interleave { Message, Receiver, Sender }
+import interleave { Channel, Message, Receiver, Sender }
 import system { FakeLog, FakeStdout }
+import ../demo/replies { close_finished }
 import ../helpers { run }
 
 const readme: [u8] = embed "../README.md"
-const tested_code: [u8] = embed "readme.tests"
+const this_file: [u8] = embed "readme.tests"
+const replies_file: [u8] = embed "../demo/replies.stet"
 
 // Some code without its layout or its imports.
 fn bare(code: Str) -> Text {
@@ -16,7 +18,7 @@ test "every sample in README.md is run by a test" {
     .split_text("```stet\n")
     .list()[1..]
     .map(rest => bare(rest.cut_text("```").0))
-  tested = bare(tested_code.utf8_lossy())
+  tested = bare(concat([this_file, replies_file]).utf8_lossy())
   expect samples.size > 0
   expect samples.filter(sample => not tested.contains(sample)) == []
 }
@@ -82,6 +84,28 @@ test "a reply arrives, and both ends forget its channel" {
   reply = run('r', each(0, 32, 5000))
   send_reply(edit sender, 70, reply, bytes => receiver.push(bytes))
   expect receiver.next() == :message(Message { channel: 70, kind: 1, time: 0, body: reply })
+  expect sender.channel_count() == 0 and receiver.channel_count() == 0
+}
+
+fn serve(edit sender: Sender, replies: Map<Channel, List<u8>>, write: fn([u8])) {
+  var replying = Deque<Channel>()
+  for request, reply in replies {
+    sender.send(Message { channel: request, kind: 1, time: 0, body: reply })
+    replying.push_back(request)
+  }
+
+  while not sender.is_idle() {
+    write(sender.next_bytes(1500))
+    close_finished(edit sender, edit replying)
+  }
+}
+
+test "a server's replies all arrive, and both ends forget their channels" {
+  var sender = Sender.new(), receiver = Receiver.new(), sizes = List<Int>()
+  bodies = Map.of([9000, 0, 32], size => (u64(size), run('r', size)))
+  serve(edit sender, bodies, bytes => receiver.push(bytes))
+  while receiver.next() is some(:message(message)) { sizes.push(message.body.size) }
+  expect sizes == [0, 32, 9000]
   expect sender.channel_count() == 0 and receiver.channel_count() == 0
 }
 
