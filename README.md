@@ -87,6 +87,11 @@ apart,** so one may stop an unrelated message, and return true. The number never
 | `finish()` | Fails if the stream is damaged, or has ended inside a header or a message. |
 | `held_bytes`, `channel_count()` | The bytes of incomplete messages, and how many channels have been used and not closed since. |
 
+**If `finish` succeeds, that doesn't mean that everything has come.** The stream has no end mark, so a
+connection that's lost between two messages looks like one that's complete. To know, send a last message of
+your own, such as one of a kind that you keep for it. Wait until `is_idle()` before you send it, or it could
+overtake those on other channels. Once it has arrived, so has everything else.
+
 A short message waits for the rest of the piece in progress, for higher priorities, and for one share
 of turns from each other busy channel of its priority. Up to two notices of other channels go before each
 piece. On its own channel it waits for all that's ahead of it, so give large transfers their own.

@@ -90,7 +90,8 @@ pub fn Receiver.next(edit self) -> Event? fails Damage {
   @ready.pop_front()
 }
 
-// Call this when the stream has ended. It fails if that left a message incomplete.
+// Call this when the stream has ended. It fails if that left a message incomplete. Success doesn't
+// mean that everything has come, since the stream has no end mark.
 pub fn Receiver.finish(self) fails Damage {
   claim never panics
   claim every so_far: Reading {

@@ -2,7 +2,8 @@
 import interleave { Channel, Message, Receiver, Sender }
 import system { FakeLog, FakeStdout }
 import ../demo/replies { close_finished }
-import ../helpers { run }
+import ../helpers { everything, plain, run }
+import ./ends { Ends, arrival }
 
 const readme: [u8] = embed "../README.md"
 const this_file: [u8] = embed "readme.tests"
@@ -67,6 +68,34 @@ test "after reconnecting, a message has its own kind and time, and an old ticket
   receiver.push(sender.next_bytes(1500))
 
   expect not was_stopped and receiver.next() == :message(greeting)
+}
+
+test "a stream that's lost between two messages can end" {
+  var ends = Ends {}
+  for body in ["one", "two"] { ends.sender.send(plain(1, body)) }
+  expect ends.move(5) == [arrival(1, "one")]
+  ends.receiver.finish()
+}
+
+test "a last message that's sent once the sender is idle arrives just if all else has" (
+  sizes: List<u8>,
+  lost: u8,
+) {
+  var sender = Sender.new(), receiver = Receiver.new(), stream = List<u8>()
+  sender.set_piece_size(16)
+  sender.set_priority(0, 1)
+  for i, size in sizes { sender.send(plain(u64(1 + i % 3), run('x', size))) }
+  while not sender.is_idle() { stream += sender.next_bytes(100) }
+  sender.send(plain(0, ""))
+  stream += sender.next_bytes(everything)
+
+  receiver.push(stream[..max(stream.size - lost, 0)])
+  var channels = List<Channel>()
+  while receiver.next() is some(:message(message)) { channels.push(message.channel) }
+  expect channels.has(0) == (lost == 0)
+  if channels.has(0) {
+    expect channels.size == sizes.size + 1 and channels.last() == 0
+  }
 }
 
 fn send_reply(edit sender: Sender, request: u64, reply: [u8], write: fn([u8])) {
