@@ -259,12 +259,12 @@ There's no checksum, so a byte that changes on the way can go unnoticed.
 - `abandon` returns true just when the ticket has this Sender's connection number and its message still has
   a piece to be cut. **A ticket with another number changes nothing.**
 - **A message's first header is the shortest that the format allows,** given what its channel said last.
-  Its later headers name only the channel. A turn adds nothing to the stream but its pieces, and a notice if
-  the piece size has changed.
+  Its later headers name only the channel. A piece brings nothing with it but its own channel's waiting
+  notices, and a notice if the piece size has changed.
 
 ### Whose piece goes next
 These rules count pieces, and **don't limit how long a message waits.** It also waits for the earlier
-messages on its channel, for higher priorities as long as they're busy, and for any number of notices.
+messages on its channel, and for higher priorities as long as they're busy.
 
 - **No piece begins while a channel of higher priority has a piece still to be cut.**
 - **A channel waits for at most one share of turns from each other channel of its priority,** before each
@@ -275,8 +275,11 @@ messages on its channel, for higher priorities as long as they're busy, and for 
   channel's priority. The end of a call, or a higher priority, only pauses it.
 - **A channel gets its whole share.** While it has more queued and its priority stays the same, only higher
   priorities come between its turns, until it has had its share of them in a row.
-- A piece is cut only when one of its bytes, or the notice of its size, is asked for. It's cut to the size
-  that was last set.
+- **At most two notices of other channels begin between two pieces while a piece is waiting to be cut,**
+  however many have been caused. Notices go in the order in which they were caused, except that a channel's
+  own go just before its piece. One that goes in its turn changes no channel's turn or place in line.
+- A piece is cut only when one of its bytes, or a notice that goes just before it, is asked for. It's cut to
+  the size that was last set.
 
 ### The sender's other calls
 - **A setting changes only what it should.** A channel starts with the priority 0 and the share 1, and
@@ -288,8 +291,10 @@ messages on its channel, for higher priorities as long as they're busy, and for 
   to be cut. It then has the priority 0, the share 1, no place in line and no turn. No other channel's
   messages, settings, turn or place changes, and the stream gains at most one notice, which causes no
   event. If it returns false, or the channel wasn't remembered, nothing changes at all.
-- **The sender's memory doesn't grow with the channels that were closed, but only part of that is proved:**
-  it drops a closed channel's record, and reuses the room that the channel had in the lines.
+- **The sender's memory doesn't grow with the channels that were closed or the messages that were abandoned,
+  but only part of that is proved:** it drops a closed channel's record, and reuses the room that the channel
+  had in the lines. Its queue of notices is never longer than twice the most channels that it has remembered
+  at once, and two more.
 - The sender's `channel_count()` counts the channels that have been sent on or had a setting changed, and
   not been closed since.
 - `queued_bytes_on` is the bytes of that channel's messages that are still to be cut, and `queued_bytes`
@@ -318,9 +323,13 @@ messages on its channel, for higher priorities as long as they're busy, and for 
 - That `push` sets no memory aside for the size that a header states. Only one of its steps,
   `Inbox.begin_piece`, is proved not to allocate. The tests count what the whole call allocates, and expect
   that to be the same for any stated size, and in proportion to the bytes that have come.
-- That the sender's memory as a whole doesn't grow with the channels that were closed, and that only a
-  channel that has had a piece takes a notice to close. The tests count what each thousand replies allocate.
+- That the sender's memory as a whole doesn't grow with the channels that were closed or the messages that
+  were abandoned, and that only a channel that has had a piece takes a notice to close. The tests count what
+  each thousand replies allocate.
+- That this page's samples work. tests/readme.tests runs each as it's written.
 - That the receiver's `channel_count()` is right, and that `Sender.new()` has the number 0.
 - Speed and real sizes. test/large.sh runs a message of 256 MiB, five million short ones, a million
   replies that are each closed, and 500,000 channels, also with a priority each that keeps changing, and
-  closed in any order. test/growth.sh checks that no series of three calls gets slower as it's repeated.
+  closed in any order or as their replies finish. It also sends voice after 500,000 notices. test/growth.sh
+  checks that no series of three calls gets slower as it's repeated. slow/long_queue.sh checks that a message
+  leaves a queue of 40 million about as quickly as a short one. It needs gigabytes, so run it by hand.
