@@ -99,6 +99,24 @@ proof fn step_keeps_promises(later: Sender, earlier: Sender, first: Channel, was
   claim if earlier.is_in_step(was) {
     later.is_in_step(now) and later.keeps_promises(now, earlier, was)
   }
+
+  if not earlier.is_in_step(was) or not earlier.has_piece_in_turn(first) { return }
+
+  // The channel's own notices tell what was untold, and then its piece may complete a message.
+  told = earlier.notices.after_those_of(first, was)
+  prove told.reports == was.reports + earlier.untold(was, first)
+  prove every channel: Channel {
+    later.promised(now, channel) == earlier.promised(was, channel)
+  } by {
+    if channel == first {
+      prove told.reports_on(first) == was.reports_on(first) + earlier.untold(was, first)
+      prove later.untold(now, first).size == 0
+    } else {
+      prove told.reports_on(channel) == was.reports_on(channel)
+      prove now.reports_on(channel) == was.reports_on(channel)
+      prove later.untold(now, channel) == earlier.untold(was, channel)
+    }
+  }
 }
 
 proof fn step_lets_pieces_through(later: Sender, earlier: Sender, first: Channel, was: Reading) {
