@@ -133,7 +133,6 @@ pub fn Connection.next(edit self) -> Event? {
   proof reading.ignores_cuts(Reading {}, @pushed, @in_flight)
   event = @receiver.next()
   @heard = proof_only(if event is some(news) { @heard + [Report.of(news)] } else { @heard })
-  prove @heard.is_prefix_of(@settled().reports)
   prove @settled().reports == @heard + @settled().reports[@heard.size..]
   event
 }

@@ -60,7 +60,6 @@ pub fn Queue.pop_first(edit self) -> Entry<Int, T>? {
   proof splits_at(@pages, 0)
   if page.is_empty() { _ = @pages.remove(0) }
   prove entry is some(oldest) and identical((old self).entries(), [oldest] + @entries())
-  prove identical(@entries(), (old self).entries()[1..])
   entry
 }
 

@@ -480,10 +480,6 @@ fn Sender.send_oldest_notice(edit self, edit out: List<u8>) {
 
   @notices.write_oldest(edit out)
 
-  prove every so_far: Reading { so_far.after(out) == so_far.after(old out).after(added) } by {
-    reading.ignores_cuts(so_far, old out, added)
-  }
-
   proof notice_keeps_rules(self, old self, oldest)
   proof fairness_ignores_bytes(self, old self)
 }

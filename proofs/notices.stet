@@ -6,8 +6,6 @@ pub proof fn own_notices_are_read(notices: Notices, channel: Channel, was: Readi
   claim was.after(notices.bytes_of(channel)) == notices.after_those_of(channel, was)
 
   abandoning = notices.encoding_if_waiting(:abandon(channel))
-  reading.reads_encoding(was, :abandon(channel))
-  reading.ignores_cuts(was, abandoning, notices.encoding_if_waiting(:close(channel)))
   reading.reads_encoding(was.after(abandoning), :close(channel))
 }
 
@@ -34,17 +32,11 @@ proof fn leaves_gap(queue: [Notice?], notice: Notice) {
     last = queue[queue.size - 1]
     leaves_gap(front, notice)
     prove queue == front + [last]
-    prove with_gap(queue, notice) == with_gap(front, notice) + with_gap([last], notice)
   }
 }
 
 proof fn starts_with_front(queue: [Notice?]) {
   claim if queue.first() is some(some(front)) {
     without_gaps(queue) == [front] + without_gaps(queue[1..])
-  }
-
-  if queue.size > 0 {
-    prove queue == [queue[0]] + queue[1..]
-    flat_map_join([queue[0]], queue[1..], item => listed(item))
   }
 }

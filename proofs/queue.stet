@@ -7,12 +7,6 @@ proof fn splits_at<T: Owned>(pages: [Page<T>], index: Int) {
       entries_of(pages[..index]) + pages[index].entries() + entries_of(pages[index + 1..]),
     )
   }
-
-  if 0 <= index < pages.size {
-    prove identical(pages, pages[..index] + [pages[index]] + pages[index + 1..])
-    flat_map_join(pages[..index] + [pages[index]], pages[index + 1..], page => page.entries())
-    flat_map_join(pages[..index], [pages[index]], page => page.entries())
-  }
 }
 
 // A number can only be in the first page that doesn't end below it.
@@ -30,20 +24,6 @@ proof fn finds_page<T: Owned>(queue: Queue<T>, index: Int, number: Int) {
     back = entries_of(pages[index + 1..]) + queue.newest.entries()
     identical(queue.entries(), front + pages[index].entries() + back)
       and every entry in back { entry.key > number }
-  }
-
-  splits_at(pages, index)
-  if index > 0 {
-    splits_at(pages[..index], index - 1)
-    prove front.size > 0 and front[front.size - 1].key < number
-    prove every i in 0..front.size { front[i].key == queue.entries()[i].key }
-  }
-
-  if index < pages.size {
-    end = front.size + pages[index].entries().size
-    back = entries_of(pages[index + 1..]) + queue.newest.entries()
-    prove queue.entries()[end - 1].key >= number
-    prove every i in 0..back.size { back[i].key == queue.entries()[end + i].key }
   }
 }
 

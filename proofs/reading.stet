@@ -119,7 +119,6 @@ pub proof fn reads_piece(so_far: Reading, header: Header, history: History, cont
   spec piece = Rest { channel, remaining: content.size }
   claim so_far.after(wire.encoding(:piece(header)) + content) == begun.after_content(piece, content)
 
-  reads_encoding(so_far, :piece(header))
   ignores_cuts(so_far, wire.encoding(:piece(header)), content)
   prove so_far.after_header(header) == begun.after_content(piece, [])
 }

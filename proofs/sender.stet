@@ -143,7 +143,6 @@ proof fn notice_keeps_rules(later: Sender, earlier: Sender, notice: Notice) {
         and was.after(added).notices.size == was.notices.size + 1
     }
   } by {
-    reading.reads_encoding(was, notice.frame())
     notice_keeps_promises(later, earlier, notice, was)
   }
 }
@@ -213,8 +212,6 @@ proof fn priorities_stay_in_order(
     if later.is_waiting(channel) {
       earlier.is_waiting(channel) and earlier.priority(channel) <= earlier.priority(first)
     }
-  } by {
-    first_leads(earlier, first, channel)
   }
 }
 
