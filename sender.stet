@@ -77,7 +77,7 @@ pub type Sender {
     lane.is_known_to_receiver or lane.outbox.track() == Track { channel }
   }
 
-  // It takes a piece to cause a notice that's already waiting, and that piece takes it along.
+  // A channel can't cause a notice again while that one is still waiting.
   claim every channel, lane in @lanes {
     not (lane.outbox.started_number() is not none and @notices.has_any_of(channel))
       and not (lane.is_known_to_receiver and @notices.has(:close(channel)))
