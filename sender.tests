@@ -1,4 +1,4 @@
-import ./helpers { everything, plain, run }
+import ./helpers { everything, expect_rest, plain, run, series_and_upload }
 
 test "a sender with no messages has no bytes" {
   var sender = Sender.new()
@@ -200,22 +200,11 @@ test "the connection number never enters the stream" (connection: u64, messages:
   expect numbered.next_bytes(everything) == unnumbered.next_bytes(everything)
 }
 
-// Queues five short messages and a longer one, and returns the second one's ticket too.
-fn series_and_upload() -> (Sender, Ticket) {
-  var sender = Sender.new()
-  sender.set_piece_size(10)
-  tickets = ["aa", "bb", "cc", "dd", "ee"].map(body => sender.send(plain(1, body)))
-  sender.send(plain(2, run('x', 12)))
-  (sender, tickets[1])
-}
-
 test "a turn holds as many pieces as fit in the piece size, with their headers" {
-  limit = each(1, everything)
-  var sender = series_and_upload().0, stream = List<u8>()
-  while not sender.is_idle() { stream += sender.next_bytes(limit) }
+  var sender = series_and_upload().0
   first_turn = concat([[0x41, 2], "aa", [0x01], "bb", [0x01], "cc"])
   rest = concat([[0x42, 12], run('x', 10), [0x01], "dd", [0x01], "ee", [0x02], "xx"])
-  expect stream == concat([[0x0f, 10], first_turn, rest])
+  expect_rest(edit sender, concat([[0x0f, 10], first_turn, rest]))
 }
 
 test "a turn's next piece can be abandoned until it's asked for" {

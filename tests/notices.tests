@@ -4,20 +4,6 @@ import sim
 import ../helpers { everything, plain, run }
 import ./ends { Ends, arrival }
 
-// Expects the rest of the stream, whether it's asked for all at once or a byte at a time. Returns
-// its events.
-fn expect_rest(edit ends: Ends, expected: [u8]) -> List<Event> {
-  var twin = copy ends.sender, stream = List<u8>()
-  while not twin.is_idle() { stream += twin.next_bytes(1) }
-  expect stream == expected
-  twin = copy ends.sender
-  expect twin.next_bytes(everything) == expected
-
-  events = ends.move()
-  ends.receiver.finish()
-  events
-}
-
 test "an urgent message doesn't wait for thousands of closings" {
   var ends = Ends {}
   ends.sender.set_priority(0, 9)
@@ -48,7 +34,7 @@ test "two notices go between one piece and the next" {
   var ends = five_closings()
   for body in ["x", "y"] { ends.sender.send(plain(6, body)) }
   stream = concat([[0x2f, 1, 0x2f, 2, 0x46, 1, 'x'], [0x2f, 3, 0x2f, 4, 0x06, 'y'], [0x2f, 5]])
-  expect expect_rest(edit ends, stream) == [arrival(6, "x"), arrival(6, "y")]
+  expect ends.finish_with(stream) == [arrival(6, "x"), arrival(6, "y")]
 }
 
 test "a channel's own closing goes just before its next piece" {
@@ -56,7 +42,7 @@ test "a channel's own closing goes just before its next piece" {
   again = Message { channel: 5, kind: 0, time: 2000, body: ['b'] }
   ends.sender.send(again)
   stream = concat([[0x2f, 1, 0x2f, 2], [0x2f, 5, 0x65, 1, 0xd0, 0x0f, 'b'], [0x2f, 3, 0x2f, 4]])
-  expect expect_rest(edit ends, stream) == [:message(again)]
+  expect ends.finish_with(stream) == [:message(again)]
   expect ends.receiver.channel_count() == 1
 }
 
@@ -76,7 +62,7 @@ test "the receiver hears of an abandoned message before its channel's next one" 
   var ends = four_abandonings()
   ends.sender.send(plain(4, "hi"))
   stream = concat([[0x1f, 1, 0x1f, 2], [0x1f, 4, 0x44, 2], "hi", [0x1f, 3]])
-  expect expect_rest(edit ends, stream) == [loss(1), loss(2), loss(4), arrival(4, "hi"), loss(3)]
+  expect ends.finish_with(stream) == [loss(1), loss(2), loss(4), arrival(4, "hi"), loss(3)]
 }
 
 test "a channel's own notices go in order, and before that of a new size" {
@@ -85,7 +71,7 @@ test "a channel's own notices go in order, and before that of a new size" {
   ends.sender.set_piece_size(5)
   ends.sender.send(plain(4, "hi"))
   stream = concat([[0x1f, 1, 0x1f, 2], [0x1f, 4, 0x2f, 4, 0x0f, 5, 0x44, 2], "hi", [0x1f, 3]])
-  expect expect_rest(edit ends, stream) == [loss(1), loss(2), loss(4), arrival(4, "hi"), loss(3)]
+  expect ends.finish_with(stream) == [loss(1), loss(2), loss(4), arrival(4, "hi"), loss(3)]
 }
 
 test "a piece begins with the first byte of its channel's own notices" {
@@ -106,7 +92,7 @@ test "notices that went while there was no piece count too, and one that has beg
   var ends = five_closings()
   expect ends.move(5) == [] and not ends.sender.is_idle()
   ends.sender.send(plain(6, "x"))
-  expect expect_rest(edit ends, [3, 0x46, 1, 'x', 0x2f, 4, 0x2f, 5]) == [arrival(6, "x")]
+  expect ends.finish_with([3, 0x46, 1, 'x', 0x2f, 4, 0x2f, 5]) == [arrival(6, "x")]
 }
 
 test "asking for a notice costs no channel its place in line" {
@@ -114,7 +100,7 @@ test "asking for a notice costs no channel its place in line" {
   expect ends.sender.abandon(ends.sender.send(plain(6, "x")))
   expect ends.move(10) == [] and ends.sender.is_idle()
   for channel in [7, 6] { ends.sender.send(plain(u64(channel), "")) }
-  expect expect_rest(edit ends, [0x06, 0x07]) == [arrival(6, ""), arrival(7, "")]
+  expect ends.finish_with([0x06, 0x07]) == [arrival(6, ""), arrival(7, "")]
 }
 
 type Ending = closed | abandoned | abandoned_and_closed

@@ -1,19 +1,11 @@
 // The exact bytes that priorities and shares lead to.
 import interleave { Abandoned, Message, Receiver, Sender, Share }
-import ../helpers { everything, plain, run }
+import ../helpers { everything, expect_rest, plain, run, series_and_upload }
 
 fn sender_with_piece_size(size: Int) -> Sender {
   var sender = Sender.new()
   sender.set_piece_size(size)
   sender
-}
-
-// Expects the rest of the stream, whether it's asked for all at once or a byte at a time.
-fn expect_rest(edit sender: Sender, expected: [u8]) {
-  var twin = copy sender, stream = List<u8>()
-  while not twin.is_idle() { stream += twin.next_bytes(1) }
-  expect stream == expected
-  expect sender.next_bytes(everything) == expected
 }
 
 test "the piece in progress is finished, and then the priorities go from highest to lowest" {
@@ -34,11 +26,9 @@ test "the piece in progress is finished, and then the priorities go from highest
   expect sender.priority(4) == -1 and sender.priority(5) == 0 and sender.share(5) == 1
 }
 
-// Five short messages and an upload, with one piece of the first turn taken.
+// Takes one piece of the series' first turn.
 fn series_in_its_turn() -> Sender {
-  var sender = sender_with_piece_size(10)
-  for body in ["aa", "bb", "cc", "dd", "ee"] { sender.send(plain(1, body)) }
-  sender.send(plain(2, run('x', 12)))
+  var sender = series_and_upload().0
   expect sender.next_bytes(6) == concat([[0x0f, 10, 0x41, 2], "aa"])
   sender
 }
