@@ -130,6 +130,21 @@ test "only a channel that has had a piece takes a notice to close, and only once
   expect sender.next_bytes(everything) == [1, 'a', 0x2f, 1]
 }
 
+test "the longest notice closes its channel only with its last byte" {
+  channel = u64.max_value()
+  var ends = Ends {}
+  ends.sender.send(plain(channel, ""))
+  expect ends.move() == [arrival(channel, "")] and ends.sender.close(channel)
+
+  start = ends.sender.next_bytes(10)
+  ends.receiver.push(start)
+  expect start == concat([[0x2f], run(0xff, 9)])
+  expect not ends.sender.is_idle() and ends.receiver.channel_count() == 1
+  expect ends.receiver.finish() fails :cut_short
+
+  expect ends.finish_with([0x01]) == [] and ends.receiver.channel_count() == 0
+}
+
 // What the sender asks the heap for while it sends a thousand replies, and closes the channel of
 // each once `overlap` later ones have been sent.
 fn allocated_for_replies(edit sender: Sender, first: u64, overlap: u64) -> Int {

@@ -46,6 +46,33 @@ test "a channel's own closing goes just before its next piece" {
   expect ends.receiver.channel_count() == 1
 }
 
+test "a channel that's closed again before it has another piece takes no second notice" {
+  var ends = five_closings()
+  expect ends.sender.abandon(ends.sender.send(plain(5, "b"))) and ends.sender.close(5)
+  expect ends.finish_with([0x2f, 1, 0x2f, 2, 0x2f, 3, 0x2f, 4, 0x2f, 5]) == []
+  expect ends.sender.channel_count() == 0 and ends.receiver.channel_count() == 0
+}
+
+test "the notice of a new size isn't one of the two between pieces" {
+  var ends = five_closings()
+  ends.sender.set_piece_size(2)
+  ends.sender.send(plain(6, "xyz"))
+  first = concat([[0x2f, 1, 0x2f, 2], [0x0f, 2, 0x46, 3], "xy"])
+  rest = concat([[0x2f, 3, 0x2f, 4], [0x06], "z", [0x2f, 5]])
+  expect ends.finish_with(first + rest) == [arrival(6, "xyz")]
+}
+
+test "notices neither use up a channel's turn nor end it" {
+  var ends = five_closings()
+  ends.sender.set_piece_size(7)
+  for body in ["p", "q", "r", "s"] { ends.sender.send(plain(6, body)) }
+  ends.sender.send(plain(7, "z"))
+  first = concat([[0x2f, 1, 0x2f, 2], [0x0f, 7, 0x46, 1, 'p']])
+  rest_of_turn = concat([[0x2f, 3, 0x2f, 4], [0x06, 'q'], [0x2f, 5], [0x06, 'r']])
+  expect ends.finish_with(concat([first, rest_of_turn, [0x47, 1, 'z'], [0x06, 's']]))
+    == [arrival(6, "p"), arrival(6, "q"), arrival(6, "r"), arrival(7, "z"), arrival(6, "s")]
+}
+
 // Channels 1 to 4 have each had one piece of a message, and then given it up.
 fn four_abandonings() -> Ends {
   var ends = Ends {}
@@ -63,6 +90,19 @@ test "the receiver hears of an abandoned message before its channel's next one" 
   ends.sender.send(plain(4, "hi"))
   stream = concat([[0x1f, 1, 0x1f, 2], [0x1f, 4, 0x44, 2], "hi", [0x1f, 3]])
   expect ends.finish_with(stream) == [loss(1), loss(2), loss(4), arrival(4, "hi"), loss(3)]
+}
+
+test "notices of abandoning and closing wait in one queue, in the order that they were caused" {
+  var ends = Ends {}
+  ends.sender.set_piece_size(4)
+  tickets = [1, 2].map(channel => ends.sender.send(plain(u64(channel), run('x', 8))))
+  expect ends.move(14) == []
+  for ticket in tickets { expect ends.sender.abandon(ticket) }
+  expect ends.sender.close(1) and ends.sender.close(2)
+  ends.sender.send(plain(3, run('y', 8)))
+  stream = concat([[0x1f, 1, 0x1f, 2], [0x43, 8], "yyyy", [0x2f, 1, 0x2f, 2], [0x03], "yyyy"])
+  expect ends.finish_with(stream) == [loss(1), loss(2), arrival(3, run('y', 8))]
+  expect ends.receiver.channel_count() == 1
 }
 
 test "a channel's own notices go in order, and before that of a new size" {
