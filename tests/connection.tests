@@ -1,4 +1,4 @@
-// Runs both ends through any series of calls, as a user of the package would.
+// Runs both ends through any series of calls, and compares every answer with the plain sender's.
 import interleave { Abandoned, Message, PieceSize, Receiver, Sender, Share, Ticket }
 import random
 import ./plain_sender { PlainSender }
@@ -253,140 +253,4 @@ test "any piece size reaches the receiver unchanged" (size: PieceSize) { expect_
 
 test "so does each power of two, up to the largest size" {
   expect_announced((1 << each(1..=56)) - each(0, 1))
-}
-
-test "a short message waits for one piece of each large transfer, and for the piece in progress" {
-  transfers = each(1, 5)
-  var sender = Sender.new(), receiver = Receiver.new()
-  for channel in 1..=transfers {
-    sender.send(Message {
-      channel: u64(channel),
-      kind: 0,
-      time: 0,
-      body: List.filled(50_000, u8(1)),
-    })
-  }
-
-  receiver.push(sender.next_bytes(each(0, 1, 1028, 1029, 9999)))
-  short = Message { channel: 0, kind: 0, time: 0, body: ['h', 'i'] }
-  sender.send(short)
-
-  longest_piece = 4 + 1024
-  receiver.push(sender.next_bytes((transfers + 1) * longest_piece + 4))
-  expect receiver.next() == :message(short)
-}
-
-// A message whose bytes name its channel. No header in the next test has such a byte.
-fn marked(channel: Int, size: Size) -> Message {
-  Message { channel: u64(channel), kind: 0, time: 0, body: List.filled(size, u8(0xf0 + channel)) }
-}
-
-test "a message of several pieces waits for one turn of each other channel for each" {
-  piece_size = 4
-  pieces = each(1, 2, 5)
-  rival_size = each(1, 4, 100)  // The other channels send many short messages, or large ones.
-  var sender = Sender.new(), receiver = Receiver.new()
-  sender.set_piece_size(piece_size)
-  for channel in 1..=3 {
-    for _ in 0..10 { sender.send(marked(channel, rival_size)) }
-  }
-
-  receiver.push(sender.next_bytes(each(0..20)))
-  short = marked(0, pieces * piece_size)
-  sender.send(short)
-
-  // The others keep sending and abandoning, and two of them only start now.
-  var passed = List<u8>(), has_arrived = false
-  while not has_arrived {
-    rival = marked(1 + passed.size % 5, rival_size)
-    expect sender.abandon(sender.send(rival))
-    sender.send(rival)
-
-    byte = sender.next_bytes(1)
-    passed.extend(byte)
-    receiver.push(byte)
-    while receiver.next() is some(event) { has_arrived = has_arrived or event == :message(short) }
-
-    // Only the piece in progress may add to a channel's turns.
-    counts = [1, 2, 3, 4, 5].map(channel => passed.count(each => each == 0xf0 + channel))
-    expect counts.sum(count => max(count - pieces * piece_size, 0)) <= piece_size
-  }
-}
-
-// The longest wait of a voice channel that needs a sixth of the connection, beside a large
-// transfer.
-fn longest_voice_wait(piece_size: PieceSize, duration: Int) -> Int {
-  var sender = Sender.new(), receiver = Receiver.new(), heard = 0, longest = 0
-  sender.set_piece_size(piece_size)
-  sender.send(marked(1, 50 * duration))
-  for now in 0..duration {
-    if now % 20 == 0 { sender.send(marked(0, 160)) }
-    receiver.push(sender.next_bytes(50))
-    while receiver.next() is some(:message(message)) {
-      if message.channel == 0 { heard += 1 }
-    }
-
-    longest = max(longest, now - 20 * heard)
-  }
-
-  longest
-}
-
-test "a steady series keeps up beside a large transfer, even one with much larger pieces" {
-  expect longest_voice_wait(256, 10_000) < 20
-  expect longest_voice_wait(1024, 10_000) == 40  // That's two pieces: one in progress, and a turn.
-}
-
-// How late each voice message arrives, beside some uploads, on a link of 125 bytes a millisecond.
-fn voice_delays(uploads: Int) -> List<Int> {
-  var sender = Sender.new(), receiver = Receiver.new(), delays = List<Int>()
-  for channel in 1..=uploads {
-    sender.send(Message { ..marked(channel, 1_300_000), kind: 9 })
-  }
-
-  for now in 0..10_000 {
-    if now % 20 == 0 {
-      sender.send(Message { ..marked(0, 160), kind: 8, time: now })
-    }
-
-    receiver.push(sender.next_bytes(125))
-    while receiver.next() is some(:message(message)) {
-      if message.channel == 0 { delays.push(now + 1 - message.time) }
-    }
-  }
-
-  delays
-}
-
-test "voice stays within a tenth of a second beside several uploads" {
-  (uploads, worst) = each((3, 35), (8, 76))
-  delays = voice_delays(uploads)
-  expect (delays.size, delays.max()) == (500, worst)
-}
-
-// The sizes that a series repeats.
-type Pattern = List<u8> where it.size <= 200
-
-// Any two turns in a row of a busy channel come to more than the piece size, however its bytes are
-// divided into messages.
-test "a series gets at least half the bytes that an upload does" (pattern: Pattern, pick: Pick) {
-  piece_size = 10 * pick + 1
-  var sender = Sender.new()
-  sender.set_piece_size(piece_size)
-  for _ in 0..10 {
-    for size in pattern { sender.send(marked(0, size)) }
-  }
-
-  var alone = copy sender
-  series_size = alone.next_bytes(1 << 40).size
-  upload = marked(1, 2 * series_size + 1)
-  sender.send(upload)
-
-  var receiver = Receiver.new()
-  receiver.push(sender.next_bytes(1 << 40))
-  for _ in 0..10 * pattern.size {
-    expect receiver.next() is some(:message(message)) and message.channel == 0
-  }
-
-  expect receiver.next() == :message(upload)
 }

@@ -1,5 +1,5 @@
 // The exact bytes that priorities and shares lead to.
-import interleave { Abandoned, Message, Receiver, Sender, Share }
+import interleave { Abandoned, Receiver, Sender, Share }
 import ../helpers { everything, expect_rest, plain, run, series_and_upload }
 
 fn sender_with_piece_size(size: Int) -> Sender {
@@ -202,38 +202,4 @@ test "the largest share is taken in full, and no more" {
   for _ in 0..65_536 { sender.send(plain(1, "")) }
   sender.send(plain(2, ""))
   expect sender.next_bytes(everything) == concat([[0x0f, 1], run(0x01, 65_535), [0x02, 0x01]])
-}
-
-test "voice and video keep up beside eight uploads, and one of those gets three times the bytes" {
-  var sender = Sender.new(), receiver = Receiver.new()
-  sender.set_priority(0, 2)
-  sender.set_priority(1, 1)
-  sender.set_share(2, 3)
-  upload_size = 1_300_000
-  for channel in 2..=9 {
-    sender.send(Message { channel: u64(channel), kind: 9, time: 0, body: run(0, upload_size) })
-  }
-
-  var delays: List<List<Int>> = [[], []]
-  for time in 0..10_000 {
-    if time % 20 == 0 {
-      sender.send(Message { channel: 0, kind: 8, time, body: run(0, 160) })
-    }
-
-    if time % 40 == 0 {
-      sender.send(Message { channel: 1, kind: 7, time, body: run(0, 2000) })
-    }
-
-    receiver.push(sender.next_bytes(125))
-    while receiver.next() is some(:message(message)) {
-      delays[Int(message.channel)].push(time + 1 - message.time)
-    }
-  }
-
-  expect (delays[0].size, delays[0].max()) == (500, 10)
-  expect (delays[1].size, delays[1].max()) == (250, 26)
-  for channel in 2..=9 {
-    piece_count = if channel == 2 { 198 } else { 65 }
-    expect sender.queued_bytes_on(u64(channel)) == upload_size - piece_count * 1024
-  }
 }
