@@ -176,7 +176,7 @@ test "the memory that's taken doesn't depend on the sizes that a peer states" {
   expect allocated_for(1 << each(10..=56), sent_size) == allocated_for(501, sent_size)
 }
 
-test "nor does it grow faster than the bytes of a message come" {
+test "the memory that's taken grows no faster than the bytes of a message come" {
   var receiver = given(concat([[0x41], [0xff; 7], [0x7f], run('a', 1024)]))
   piece = concat([[0x01], run('a', 1024)])
   var allocated = 0

@@ -152,7 +152,7 @@ test "the sender says how much it has left" {
   expect sender.is_idle()
 }
 
-test "it says so of each channel too" {
+test "the sender says how much each channel has left" {
   var sender = Sender.new()
   sender.set_piece_size(2)
   begun = sender.send(plain(1, "abcde"))

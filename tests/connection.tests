@@ -155,7 +155,7 @@ fn random_draft(edit rng: random.Rng) -> Draft {
 }
 
 // Generated lists are short, and seldom have several channels in the middle of a message at once.
-test "so it does on a long, busy connection" {
+test "both ends agree with the plain sender on a long, busy connection" {
   var rng = random.new(each(0..20)), connection = Connection {}
   has_settings = each(false, true)
   for _ in 0..1000 {
@@ -181,7 +181,7 @@ test "so it does on a long, busy connection" {
 }
 
 // The load is lighter, so that a channel often has nothing left while others are still busy.
-test "and on one whose channels keep being closed and used again" {
+test "both ends agree with the plain sender while channels keep being closed and used again" {
   var rng = random.new(each(0..20)), connection = Connection {}, closed_count = 0
   for _ in 0..2000 {
     count = connection.sender.channel_count()
@@ -204,7 +204,7 @@ test "and on one whose channels keep being closed and used again" {
 }
 
 // Many channels give up and close at once, so that notices queue up while the channels are reused.
-test "and on one where notices come in bursts" {
+test "both ends agree with the plain sender when notices come in bursts" {
   var rng = random.new(each(0..20)), connection = Connection {}
   for _ in 0..40 {
     connection.set_piece_size(1 + rng.below(6))
@@ -251,6 +251,6 @@ fn expect_announced(size: PieceSize) {
 
 test "any piece size reaches the receiver unchanged" (size: PieceSize) { expect_announced(size) }
 
-test "so does each power of two, up to the largest size" {
+test "a piece size at or just below any power of two reaches the receiver unchanged" {
   expect_announced((1 << each(1..=56)) - each(0, 1))
 }

@@ -122,7 +122,7 @@ test "a piece begins with the first byte of its channel's own notices" {
   expect ends.sender.abandon(ticket) != has_begun
 }
 
-test "but not with one that goes in its turn, as the oldest" {
+test "a notice that goes because it's the oldest doesn't begin its channel's piece" {
   var ends = four_abandonings()
   ticket = ends.sender.send(plain(1, "hi"))
   expect ends.move(2) == [loss(1)] and ends.sender.abandon(ticket)

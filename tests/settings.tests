@@ -63,7 +63,7 @@ test "a change of priority ends a turn" {
   expect_rest(edit sender, concat([[0x42, 12], run('x', 10), turn, rest]))
 }
 
-test "the lowest priority's notice goes before the highest one's piece" {
+test "a lone notice of the lowest priority goes before the highest one's piece" {
   var sender = sender_with_piece_size(4), receiver = Receiver.new()
   sender.set_priority(1, Int.min_value())
   sender.set_priority(2, Int.max_value())
