@@ -11,7 +11,7 @@ type Started { number: Int, body: List<u8>, offset: Size } where offset <= body.
 
 pub type Outbox {
   pub readonly channel: Channel,
-  pub readonly history: History = History {},
+  history: History = History {},
   started: Started? = none,
   waiting: Queue<Message> = Queue.new(),  // By number, which is the order of sending.
 }
@@ -119,6 +119,9 @@ pub fn Outbox.write_piece(edit self, edit out: List<u8>, piece_size: PieceSize) 
     out.size == old out.size + wire.encoding(:piece(shortest)).size + result
   }
 
+  // Only a message's last piece can be shorter than the piece size.
+  claim result == piece_size or before.ends_message(piece_size)
+
   claim @queued() == (old self).queued() - result
   claim if before.is_empty() { @work_left() == 0 } else { @work_left() < before.work_left() }
   claim every limit: Int {
@@ -184,12 +187,6 @@ spec fn Outbox.shortest_header(self) -> Header? {
   if @started is not none { return Header.bare(@channel) }
   Message { kind, time, body, .. } = (try @waiting.entries().first()).value
   @history.shorten(@channel, Label { kind, size: body.size, time })
-}
-
-// The bytes that have been cut from a message that isn't finished.
-pub spec fn Outbox.sent_part(self) -> [u8]? {
-  started = try @started
-  started.body[..started.offset]
 }
 
 // What the receiver knows of this channel, once it has read all that's been written.
