@@ -7,7 +7,7 @@ import ./wire { Frame }
 
 // How many may go between two pieces. A piece can cause two, one for its message and one for its
 // channel, so with any fewer they could pile up without end.
-const turn_length = 2
+const full_allowance = 2
 
 pub type Notice = abandon(Channel) | close(Channel)
 
@@ -24,14 +24,14 @@ pub type Notices {
   queue: Deque<Notice?> = Deque(),    // One that went early leaves a gap, but never at the front.
   numbers: Map<Notice, u64> = Map(),  // Their sequence numbers, which wrap.
   first_number: u64 = 0,
-  pub readonly turn_left: Size = turn_length,  // How many more may go while a piece waits.
+  pub readonly allowance: Size = full_allowance,  // How many more may go while a piece waits.
 }
-  claim @turn_left <= turn_length
+  claim @allowance <= full_allowance
   claim @queue.first() is not some(none)
   claim are_indexed(@queue.items(), @numbers, @first_number)
 
 pub fn Notices.new() -> Notices {
-  claim result.length() == 0 and result.turn_left == 2
+  claim result.length() == 0 and result.allowance == 2
 
   Notices {}
 }
@@ -48,7 +48,7 @@ pub fn Notices.is_empty(self) -> Bool {
 pub fn Notices.add(edit self, notice: Notice) {
   proved require not @has(notice) and not @has(:close(notice.channel()))
 
-  claim @waiting() == (old self).waiting() + [notice] and @turn_left == old @turn_left
+  claim @waiting() == (old self).waiting() + [notice] and @allowance == old @allowance
   claim @length() == (old self).length() + 1
   claim every other: Notice { @has(other) == (other == notice or (old self).has(other)) }
 
@@ -57,8 +57,8 @@ pub fn Notices.add(edit self, notice: Notice) {
 }
 
 // Whether the stream's next frame is the oldest notice.
-pub fn Notices.have_turn(self, is_piece_waiting: Bool) -> Bool {
-  not @is_empty() and (@turn_left > 0 or not is_piece_waiting)
+pub fn Notices.go_next(self, is_piece_waiting: Bool) -> Bool {
+  not @is_empty() and (@allowance > 0 or not is_piece_waiting)
 }
 
 pub fn Notices.write_oldest(edit self, edit out: List<u8>) {
@@ -68,21 +68,21 @@ pub fn Notices.write_oldest(edit self, edit out: List<u8>) {
   claim out == old out + wire.encoding(oldest.frame())
   claim @waiting() == (old self).waiting().filter(other => other != oldest)
   claim (old self).is_next_of_its_channel(oldest) and @has_lost_only(old self, oldest)
-  claim @length() < (old self).length() and @turn_left == max(old @turn_left - 1, 0)
+  claim @length() < (old self).length() and @allowance == max(old @allowance - 1, 0)
 
   proof starts_with_front(@queue.items())
   @write_if_waiting(@queue[0] else panic("the front is never a gap"), edit out)
-  if @turn_left > 0 { @turn_left -= 1 }
+  if @allowance > 0 { @allowance -= 1 }
 }
 
 // Appends the notices of a channel that's about to have a piece, which the receiver would misread
-// without them. The others get a new turn after that piece.
+// without them. The others get a new allowance after that piece.
 pub fn Notices.write_before_piece(edit self, channel: Channel, edit out: List<u8>) {
-  claim out == old out + (old self).bytes_of(channel) and @turn_left == 2
+  claim out == old out + (old self).bytes_of(channel) and @allowance == 2
   claim @waiting() == (old self).waiting().filter(notice => notice.channel() != channel)
   claim @has_only_cleared(old self, channel) and @length() <= (old self).length()
 
-  @turn_left = turn_length
+  @allowance = full_allowance
   if @is_empty() { return }
   @write_if_waiting(:abandon(channel), edit out)
   @write_if_waiting(:close(channel), edit out)
@@ -90,7 +90,7 @@ pub fn Notices.write_before_piece(edit self, channel: Channel, edit out: List<u8
 }
 
 fn Notices.write_if_waiting(edit self, notice: Notice, edit out: List<u8>) {
-  claim out == old out + (old self).encoding_if_waiting(notice) and @turn_left == old @turn_left
+  claim out == old out + (old self).encoding_if_waiting(notice) and @allowance == old @allowance
   claim @waiting() == (old self).waiting().filter(other => other != notice)
   claim @has_lost_only(old self, notice)
   claim @length() <= (old self).length() - Int((old @queue).first() == some(some(notice)))
@@ -155,7 +155,7 @@ spec fn listed(item: Notice?) -> List<Notice> {
   if item is some(notice) { [notice] } else { [] }
 }
 
-// How much room they take, with the gaps.
+// How long their queue is, with the gaps.
 pub spec fn Notices.length(self) -> Int { @queue.size }
 
 pub spec fn Notices.has(self, notice: Notice) -> Bool { @numbers.has(notice) }

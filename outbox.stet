@@ -81,17 +81,18 @@ pub fn Outbox.abandon(edit self, number: Int) -> Size? {
 pub fn Outbox.turn_with_piece(self, turn_size: Size, piece_size: PieceSize) -> Int? {
   claim (result is not none) == @can_join(turn_size, piece_size)
   claim if result is some(total) {
-    total == turn_size + @next_piece(piece_size).size and total > turn_size
+    total == turn_size + @next_piece_bytes(piece_size).size and total > turn_size
   }
 
-  size = turn_size + try @next_piece_size(piece_size)
+  size = turn_size + try @next_piece_byte_count(piece_size)
   if turn_size == 0 or size <= piece_size { size } else { none }
 }
 
-fn Outbox.next_piece_size(self, piece_size: PieceSize) -> Int? {
+// How many bytes the next piece takes with its header, if there is one.
+fn Outbox.next_piece_byte_count(self, piece_size: PieceSize) -> Int? {
   claim (result is none) == @is_empty()
   claim if result is some(size) {
-    size == @next_piece(piece_size).size and 1 <= size <= piece_size + wire.max_header_size
+    size == @next_piece_bytes(piece_size).size and 1 <= size <= piece_size + wire.max_header_size
   }
 
   if @started is some(started) {
@@ -107,7 +108,7 @@ fn Outbox.next_piece_size(self, piece_size: PieceSize) -> Int? {
 // Appends the next piece, if there is one, and returns how many of a message's bytes it holds.
 pub fn Outbox.write_piece(edit self, edit out: List<u8>, piece_size: PieceSize) -> Size {
   spec before = old self
-  claim out == old out + before.next_piece(piece_size)
+  claim out == old out + before.next_piece_bytes(piece_size)
   claim if not before.is_empty() {
     @track() == before.track_after_piece(piece_size)
       and @pending()
@@ -208,14 +209,15 @@ spec fn Outbox.next_content(self, piece_size: PieceSize) -> [u8] {
   @uncut()[..min(@uncut().size, piece_size)]
 }
 
-pub spec fn Outbox.next_piece(self, piece_size: PieceSize) -> List<u8> {
+pub spec fn Outbox.next_piece_bytes(self, piece_size: PieceSize) -> List<u8> {
   header = @shortest_header() else return []
   wire.encoding(:piece(header)) + @next_content(piece_size)
 }
 
 // Whether there's a next piece, and it belongs in a turn that has this many bytes so far.
 pub spec fn Outbox.can_join(self, turn_size: Int, piece_size: PieceSize) -> Bool {
-  not @is_empty() and (turn_size == 0 or turn_size + @next_piece(piece_size).size <= piece_size)
+  not @is_empty()
+    and (turn_size == 0 or turn_size + @next_piece_bytes(piece_size).size <= piece_size)
 }
 
 pub spec fn Outbox.track_after_piece(self, piece_size: PieceSize) -> Track {
@@ -243,7 +245,7 @@ pub spec fn Outbox.after_piece(self, was: Reading, piece_size: PieceSize) -> Rea
     } else {
       was.reports
     },
-    pieces: was.pieces + [was.next_piece(@channel, @next_piece(piece_size).size, piece_size)],
+    pieces: was.pieces + [was.next_piece(@channel, @next_piece_bytes(piece_size).size, piece_size)],
     notices: [],
     piece_size,
     tracks: reading.with_track(was.tracks, @track_after_piece(piece_size)),
@@ -255,7 +257,7 @@ pub proof fn piece_is_read(outbox: Outbox, so_far: Reading) {
   require so_far.track(outbox.channel) == outbox.track()
 
   spec size = so_far.piece_size
-  claim so_far.after(outbox.next_piece(size)) == outbox.after_piece(so_far, size)
+  claim so_far.after(outbox.next_piece_bytes(size)) == outbox.after_piece(so_far, size)
 
   if outbox.shortest_header() is some(header) {
     content = outbox.next_content(size)

@@ -41,7 +41,7 @@ pub fn drain(edit sender: Sender, limit: Size) {
     // the sender idle.
     decreases (
       sender.work_left(),
-      sender.notice_room(),
+      sender.notices_length(),
       sender.unsent().size,
       if sender.is_idle() { 0 } else { 1 },
     )

@@ -58,7 +58,8 @@ pub fn Connection.send(edit self, message: Message) -> Ticket {
   @wait = proof_only(if is_new_wait { @new_wait() } else { @wait })
   ticket = @sender.send(message)
   if message.channel == @watched {
-    @owed = proof_only(@owed + [Owed { number: ticket.place().1, report: Report.whole(message) }])
+    @owed =
+      proof_only(@owed + [Owed { number: ticket.message_number(), report: Report.whole(message) }])
   }
 
   ticket
@@ -67,13 +68,17 @@ pub fn Connection.send(edit self, message: Message) -> Ticket {
 // A message that's stopped is owed as abandoned if the stream has its start, and otherwise not at
 // all.
 pub fn Connection.abandon(edit self, ticket: Ticket) -> Bool {
-  spec is_watched = ticket.place().0 == @watched
+  spec is_watched = ticket.message_channel() == @watched
   spec has_begun = @settled().track(@watched).body is not none
-    and @owed.get(@settled().reports_on(@watched).size)?.number == ticket.place().1
+    and @owed.get(@settled().reports_on(@watched).size)?.number == ticket.message_number()
 
   was_stopped = @sender.abandon(ticket)
   @owed = proof_only(
-    if was_stopped and is_watched { stopped(@owed, ticket.place().1, has_begun) } else { @owed }
+    if was_stopped and is_watched {
+      stopped(@owed, ticket.message_number(), has_begun)
+    } else {
+      @owed
+    }
   )
   was_stopped
 }

@@ -38,7 +38,7 @@ pub spec data Track { channel: Channel, history: History = History {}, body: Lis
 pub spec data Piece { channel: Channel, size: Int, piece_size: PieceSize, other_notices: Int }
 
 // A piece that still lacks some bytes.
-pub spec data Rest { channel: Channel, remaining: Int }
+pub spec data OpenPiece { channel: Channel, remaining: Int }
 
 pub spec data Reading {
   reports: List<Report> = [],   // Every event so far.
@@ -47,7 +47,7 @@ pub spec data Reading {
   notices: List<Channel> = [],  // The channel of each abandoning or closing since the last piece.
   piece_size: PieceSize = 1024,
   tracks: List<Track> = [],
-  piece: Rest? = none,
+  piece: OpenPiece? = none,
   partial_frame: List<u8> = [],
   damage: Damage? = none,
 }
@@ -107,7 +107,7 @@ pub spec fn Reading.after_header(self, header: Header) -> Reading {
     tracks: with_track(@tracks, Track { channel, history, body }),
   }
 
-  begun.after_content(Rest { channel, remaining }, [])
+  begun.after_content(OpenPiece { channel, remaining }, [])
 }
 
 pub spec fn Reading.next_piece(self, channel: Channel, size: Int, piece_size: PieceSize) -> Piece {
@@ -115,7 +115,7 @@ pub spec fn Reading.next_piece(self, channel: Channel, size: Int, piece_size: Pi
 }
 
 // Reads some or all of the bytes that a piece lacks.
-pub spec fn Reading.after_content(self, piece: Rest, bytes: [u8]) -> Reading {
+pub spec fn Reading.after_content(self, piece: OpenPiece, bytes: [u8]) -> Reading {
   channel = piece.channel
   history = @track(channel).history
   body = (@track(channel).body else []) + bytes
@@ -130,7 +130,7 @@ pub spec fn Reading.after_content(self, piece: Rest, bytes: [u8]) -> Reading {
       history,
       body: if is_whole { none } else { body },
     }),
-    piece: if remaining > 0 { Rest { channel, remaining } } else { none },
+    piece: if remaining > 0 { OpenPiece { channel, remaining } } else { none },
   }
 }
 

@@ -3,11 +3,11 @@ import ./damage { Damage }
 import ./header { Header }
 import ./inbox { Inbox }
 import ./message { Channel, Event }
-import ./reading { Reading, Report, Rest, Track }
+import ./reading { Reading, Report, Track }
 import ./wire { Frame, PieceSize }
 
 // A piece whose header has been read, and `remaining` of whose bytes haven't.
-type Piece { channel: Channel, remaining: Size }
+type OpenPiece { channel: Channel, remaining: Size }
 
 pub type Receiver {
   // The bytes of messages that are still incomplete. The receiver has no limits, so if you don't
@@ -15,7 +15,7 @@ pub type Receiver {
   pub readonly held_bytes: Size = 0,
   pub readonly piece_size: PieceSize = wire.default_piece_size,
   inboxes: Map<Channel, Inbox> = Map(),
-  piece: Piece? = none,
+  piece: OpenPiece? = none,
   partial_frame: List<u8> = [],
   ready: Deque<Event> = Deque(),
   damage: Damage? = none,
@@ -232,17 +232,17 @@ fn Receiver.begin_piece(edit self, header: Header) fails Damage {
   inbox.begin_piece(header)
 
   // An empty message is complete as soon as its header is.
-  @fill(Piece { channel, remaining: min(inbox.missing(), @piece_size) }, [])
+  @fill(OpenPiece { channel, remaining: min(inbox.missing(), @piece_size) }, [])
 }
 
 // Gives some of a piece's bytes to its channel.
-fn Receiver.fill(edit self, piece: Piece, bytes: [u8]) {
+fn Receiver.fill(edit self, piece: OpenPiece, bytes: [u8]) {
   proved require has_room(@inboxes, piece) and bytes.size <= piece.remaining
   proved require @piece is none or @piece == piece
 
   claim every so_far: Reading {
     if (old self).keeps_up_with(so_far) {
-      @keeps_up_with(so_far.after_content(piece.rest(), bytes))
+      @keeps_up_with(so_far.after_content(piece.as_spec(), bytes))
     }
   }
 
@@ -254,13 +254,13 @@ fn Receiver.fill(edit self, piece: Piece, bytes: [u8]) {
   }
 
   remaining = piece.remaining - bytes.size
-  @piece = if remaining > 0 { Piece { ..piece, remaining } } else { none }
+  @piece = if remaining > 0 { OpenPiece { ..piece, remaining } } else { none }
 }
 
 fn holds_too_much() -> never { panic("the bytes that are held fit in memory") }
 
 // Whether a piece's channel has an open message that lacks at least the piece's remaining bytes.
-spec fn has_room(inboxes: Map<Channel, Inbox>, piece: Piece) -> Bool {
+spec fn has_room(inboxes: Map<Channel, Inbox>, piece: OpenPiece) -> Bool {
   inboxes.get(piece.channel) is some(inbox)
     and inbox.is_open()
     and piece.remaining <= inbox.missing()
@@ -275,7 +275,7 @@ spec fn Receiver.keeps_up_with(self, so_far: Reading) -> Bool {
   so_far.damage is none
     and @holds_reports(so_far)
     and @piece_size == so_far.piece_size
-    and @piece.map(piece => piece.rest()) == so_far.piece
+    and @piece.map(piece => piece.as_spec()) == so_far.piece
     and @partial_frame == so_far.partial_frame
     and wire.first_frame(@partial_frame) is :incomplete
     and every channel: Channel { @track(channel) == so_far.track(channel) }
@@ -298,4 +298,6 @@ spec fn Receiver.track(self, channel: Channel) -> Track {
   Track { channel, history: inbox.history, body: inbox.body }
 }
 
-spec fn Piece.rest(self) -> Rest { Rest { channel: @channel, remaining: @remaining } }
+spec fn OpenPiece.as_spec(self) -> reading.OpenPiece {
+  reading.OpenPiece { channel: @channel, remaining: @remaining }
+}

@@ -86,7 +86,7 @@ pub type Sender {
   // Notices can't pile up. Those that are waiting, and those that could be caused without another
   // piece, come to at most two for each slot and two more.
   claim @notices.length() + @lanes.values().sum(lane => lane.possible_notices())
-    <= 2 * @lines.slot_count() + @notices.turn_left
+    <= 2 * @lines.slot_count() + @notices.allowance
 
   // A channel that has something to send is in its priority's line, and is in a turn only at the
   // front.
@@ -170,19 +170,27 @@ pub fn Sender.abandon(edit self, ticket: Ticket) -> Bool {
     not result and @pending(ticket.channel) == before
   }
 
-  // The receiver will hear of it just if it has begun, and next of all on its channel.
-  spec has_notice = is_ours and (old self).outbox(ticket.channel).started_number() == ticket.number
-  claim @has_added_notice(old self, if has_notice { Notice.abandon(ticket.channel) } else { none })
+  // It causes a notice just if it has begun, by the sender's own record. That's `has_begun` below.
+  spec has_begun_in_outbox =
+    is_ours and (old self).outbox(ticket.channel).started_number() == ticket.number
+  claim @has_added_notice(
+    old self,
+    if has_begun_in_outbox { Notice.abandon(ticket.channel) } else { none },
+  )
+
+  // The receiver will hear of it just if it has begun, and next of all on its channel. This judges
+  // that by the stream alone, so it would catch a wrong record: the message is its channel's
+  // oldest, and the stream has an open message there that no waiting notice abandons.
   claim every so_far: Reading {
     if (old self).leads(so_far) {
       was = (old self).settled(so_far)
-      is_open = is_ours
+      has_begun_in_stream = is_ours
         and before.first()?.key == ticket.number
         and was.track(ticket.channel).body is not none
         and (old self).untold(was, ticket.channel).size == 0
       @leads(so_far) and every channel: Channel {
         @untold(was, channel)
-          == if is_open and channel == ticket.channel {
+          == if has_begun_in_stream and channel == ticket.channel {
             [Report.abandoned(before[0].value)]
           } else {
             (old self).untold(was, channel)
@@ -253,14 +261,14 @@ pub fn Sender.close(edit self, channel: Channel) -> Bool {
 // Whether next_bytes has nothing more to return.
 pub fn Sender.is_idle(self) -> Bool {
   claim if result {
-    @unsent().size == 0 and @notice_room() == 0 and every channel: Channel {
+    @unsent().size == 0 and @notices.length() == 0 and every channel: Channel {
       @pending(channel).size == 0 and not @notices.has_any_of(channel)
     }
   }
 
   claim if not result {
     @unsent().size > 0
-      or @notice_room() > 0
+      or @notices.length() > 0
       or any channel in @lanes.keys() { @pending(channel).size > 0 }
   }
 
@@ -350,8 +358,8 @@ pub fn Sender.next_bytes(edit self, limit: Size) -> List<u8> {
   // waiting.
   claim @work_left() < (old self).work_left()
     or (@work_left() == (old self).work_left()
-      and (@notice_room() < (old self).notice_room()
-        or (@notice_room() == (old self).notice_room()
+      and (@notices.length() < (old @notices).length()
+        or (@notices.length() == (old @notices).length()
           and result + @unsent() == (old self).unsent())))
 
   // No piece begins while a higher priority has one to be cut.
@@ -411,7 +419,7 @@ pub fn Sender.next_bytes(edit self, limit: Size) -> List<u8> {
   }
 
   var out = @backlog.take_up_to(limit)
-  proof fairness_ignores_bytes(self, old self)
+  proof fairness_ignores_notices_and_backlog(self, old self)
   while out.size < limit {
     decreases (max(limit - out.size, 0), @lines.size(), @turns_held())
     invariant @unsent().size == 0 or out.size == limit
@@ -435,7 +443,7 @@ pub fn Sender.next_bytes(edit self, limit: Size) -> List<u8> {
 
     spec start = out
     prove if @lines.first() is none { @busy_count == 0 }
-    if @notices.have_turn(is_piece_waiting: @busy_count > 0) {
+    if @notices.go_next(is_piece_waiting: @busy_count > 0) {
       @send_oldest_notice(edit out)
     } else {
       @advance_turn(@lines.first() else break, edit out)
@@ -453,20 +461,20 @@ pub fn Sender.next_bytes(edit self, limit: Size) -> List<u8> {
   spec all = out + @unsent()
   spec after_cutting = self
   if out.size > limit { @backlog.add(out.split_off(limit)) }
-  proof fairness_ignores_bytes(self, after_cutting)
+  proof fairness_ignores_notices_and_backlog(self, after_cutting)
   prove out + @unsent() == all
   out
 }
 
 // A notice leaves the lines alone, so it doesn't change the order of the pieces.
 fn Sender.send_oldest_notice(edit self, edit out: List<u8>) {
-  proved require @notices.have_turn(@busy_count > 0)
+  proved require @notices.go_next(@busy_count > 0)
 
   spec oldest = (old @notices).waiting()[0]
   spec added = wire.encoding(oldest.frame())
   claim out == old out + added and out.size > old out.size
   claim @notices.waiting() == (old @notices).waiting().filter(other => other != oldest)
-  claim @notice_room() < (old self).notice_room()
+  claim @notices.length() < (old @notices).length()
   claim identical(self, Sender { ..old self, notices: @notices })
   claim every so_far: Reading {
     if (old self).is_in_step(so_far.after(old out)) {
@@ -481,13 +489,13 @@ fn Sender.send_oldest_notice(edit self, edit out: List<u8>) {
   @notices.write_oldest(edit out)
 
   proof notice_keeps_rules(self, old self, oldest)
-  proof fairness_ignores_bytes(self, old self)
+  proof fairness_ignores_notices_and_backlog(self, old self)
 }
 
 // Appends the first channel's next piece if it fits in that channel's turn, and ends the turn
 // unless another would fit too. The channel gives way once it has no turn to take.
 fn Sender.advance_turn(edit self, first: Channel, edit out: List<u8>) {
-  proved require @is_first(first) and not @notices.have_turn(@busy_count > 0)
+  proved require @is_first(first) and not @notices.go_next(@busy_count > 0)
 
   // It adds just a piece with the shortest header, after its channel's own notices and one of the
   // piece size if that has changed.
@@ -530,7 +538,7 @@ fn Sender.advance_turn(edit self, first: Channel, edit out: List<u8>) {
 // Appends the piece if there is one, and counts it toward the channel's turn and share.
 fn Sender.cut_in_turn(edit self, first: Channel, edit out: List<u8>) {
   proved require @lanes.get(first) is some(lane) and @lines.is_at_front(lane.slot)
-  proved require not @notices.have_turn(@busy_count > 0)
+  proved require not @notices.go_next(@busy_count > 0)
 
   claim out == old out + (old self).step_bytes(first)
   claim @has_cut_from(old self, first) and @has_counted_turn_of(old self, first)
@@ -603,11 +611,11 @@ fn Sender.give_way_if_done(edit self, first: Channel) {
 // What advance_turn adds to the stream.
 spec fn Sender.step_bytes(self, first: Channel) -> List<u8> {
   if not @has_piece_in_turn(first) { return [] }
-  @notices.bytes_of(first) + @sized_piece(first)
+  @notices.bytes_of(first) + @size_notice_and_piece(first)
 }
 
-spec fn Sender.sized_piece(self, first: Channel) -> List<u8> {
-  piece = @outbox(first).next_piece(@piece_size)
+spec fn Sender.size_notice_and_piece(self, first: Channel) -> List<u8> {
+  piece = @outbox(first).next_piece_bytes(@piece_size)
   if @announced_size == @piece_size {
     piece
   } else {
@@ -624,7 +632,8 @@ spec fn Sender.has_piece_in_turn(self, first: Channel) -> Bool {
 // stays at the front just if it has more queued and some of its share left. No other channel moves.
 spec fn Sender.has_advanced_turn_of(self, earlier: Sender, first: Channel) -> Bool {
   has_piece = earlier.has_piece_in_turn(first)
-  size = earlier.turn_size_of(first) + earlier.outbox(first).next_piece(earlier.piece_size).size
+  size =
+    earlier.turn_size_of(first) + earlier.outbox(first).next_piece_bytes(earlier.piece_size).size
   has_new_turn = has_piece and earlier.turn_size_of(first) == 0
   count = earlier.turn_count_of(first) + if has_new_turn { 1 } else { 0 }
   goes_on = has_piece and @outbox(first).can_join(size, earlier.piece_size)
@@ -707,14 +716,16 @@ internal spec fn Sender.connection_number(self) -> u64 { @connection }
 
 internal spec fn Sender.next_number(self) -> Int { @message_count }
 
-internal spec fn Ticket.place(self) -> (Channel, Int) { (@channel, @number) }
+internal spec fn Ticket.message_channel(self) -> Channel { @channel }
+
+internal spec fn Ticket.message_number(self) -> Int { @number }
 
 internal spec fn Sender.unsent(self) -> [u8] { @backlog.unsent() }
 
 spec fn Sender.is_in_step(self, settled: Reading) -> Bool {
   settled.is_between_frames()
     and settled.piece_size == @announced_size
-    and @notices.turn_left == max(2 - settled.notices.size, 0)
+    and @notices.allowance == max(2 - settled.notices.size, 0)
     and every channel: Channel {
       @notices.track_after(settled.track(channel)) == @track(channel)
     }
@@ -736,13 +747,14 @@ internal spec fn Sender.untold(self, settled: Reading, channel: Channel) -> List
   @notices.reports_after(settled.track(channel))
 }
 
-internal spec fn Sender.notice_room(self) -> Int { @notices.length() }
+// For proved.stet, which can't see the field.
+internal spec fn Sender.notices_length(self) -> Int { @notices.length() }
 
 // The notice, if there is one, waits behind all the others.
 spec fn Sender.has_added_notice(self, earlier: Sender, added: Notice?) -> Bool {
   notice = added else return identical(@notices, earlier.notices)
   @notices.waiting() == earlier.notices.waiting() + [notice]
-    and @notices.turn_left == earlier.notices.turn_left
+    and @notices.allowance == earlier.notices.allowance
 }
 
 // Every channel is promised the same events as earlier, and new pieces have the size that was set.

@@ -1,9 +1,9 @@
 part of reading
 
-proof fn content_joins(so_far: Reading, piece: Rest, first: [u8], second: [u8]) {
+proof fn content_joins(so_far: Reading, piece: OpenPiece, first: [u8], second: [u8]) {
   require first.size < piece.remaining
 
-  spec rest = Rest { ..piece, remaining: piece.remaining - first.size }
+  spec rest = OpenPiece { ..piece, remaining: piece.remaining - first.size }
   claim so_far.after_content(piece, first).after_content(rest, second)
     == so_far.after_content(piece, first + second)
 }
@@ -116,7 +116,7 @@ pub proof fn reads_piece(so_far: Reading, header: Header, history: History, cont
     tracks: with_track(so_far.tracks, Track { channel, history, body: held }),
   }
 
-  spec piece = Rest { channel, remaining: content.size }
+  spec piece = OpenPiece { channel, remaining: content.size }
   claim so_far.after(wire.encoding(:piece(header)) + content) == begun.after_content(piece, content)
 
   ignores_cuts(so_far, wire.encoding(:piece(header)), content)

@@ -16,10 +16,10 @@ proof fn step_is_read(earlier: Sender, first: Channel, was: Reading) {
     size = earlier.piece_size
     told = earlier.notices.after_those_of(first, was)
     notices.own_notices_are_read(earlier.notices, first, was)
-    reading.ignores_cuts(was, earlier.notices.bytes_of(first), earlier.sized_piece(first))
+    reading.ignores_cuts(was, earlier.notices.bytes_of(first), earlier.size_notice_and_piece(first))
     prove told.is_between_frames() and told.track(first) == cutter.track()
     reading.reads_encoding(told, :piece_size(size))
-    reading.ignores_cuts(told, wire.encoding(:piece_size(size)), cutter.next_piece(size))
+    reading.ignores_cuts(told, wire.encoding(:piece_size(size)), cutter.next_piece_bytes(size))
     outbox.piece_is_read(cutter, Reading { ..told, piece_size: size })
   }
 }
@@ -35,14 +35,15 @@ spec fn Sender.is_one_step_after(self, earlier: Sender, first: Channel) -> Bool 
 // What it does to the turn, before it decides whether the channel gives way.
 spec fn Sender.has_counted_turn_of(self, earlier: Sender, first: Channel) -> Bool {
   has_piece = earlier.has_piece_in_turn(first)
-  size = earlier.turn_size_of(first) + earlier.outbox(first).next_piece(earlier.piece_size).size
+  size =
+    earlier.turn_size_of(first) + earlier.outbox(first).next_piece_bytes(earlier.piece_size).size
   has_new_turn = has_piece and earlier.turn_size_of(first) == 0
   goes_on = has_piece and @outbox(first).can_join(size, earlier.piece_size)
   @turn_count_of(first) == earlier.turn_count_of(first) + (if has_new_turn { 1 } else { 0 })
     and @turn_size_of(first) == if goes_on { size } else { 0 }
 }
 
-// What it does to the messages.
+// What it does to the messages, the waiting notices and the piece size that was announced.
 spec fn Sender.has_cut_from(self, earlier: Sender, first: Channel) -> Bool {
   cutter = earlier.outbox(first)
   size = earlier.piece_size
@@ -60,7 +61,7 @@ spec fn Sender.has_cut_from(self, earlier: Sender, first: Channel) -> Bool {
           == (if cutter.ends_message(size) { cutter.pending()[1..] } else { cutter.pending() })
         and @track(first) == cutter.track_after_piece(size)
         and @announced_size == size
-        and @notices.turn_left == 2
+        and @notices.allowance == 2
         and earlier.busy_count > 0
         and @notices.has_only_cleared(earlier.notices, first)
     } else {
@@ -132,7 +133,7 @@ proof fn notice_keeps_rules(later: Sender, earlier: Sender, notice: Notice) {
   require identical(later, Sender { ..earlier, notices: later.notices })
   require earlier.notices.is_next_of_its_channel(notice)
   require later.notices.has_lost_only(earlier.notices, notice)
-  require later.notices.turn_left == max(earlier.notices.turn_left - 1, 0)
+  require later.notices.allowance == max(earlier.notices.allowance - 1, 0)
 
   spec added = wire.encoding(notice.frame())
   claim every was: Reading {
@@ -151,7 +152,7 @@ proof fn notice_keeps_promises(later: Sender, earlier: Sender, notice: Notice, w
   require identical(later, Sender { ..earlier, notices: later.notices })
   require earlier.notices.is_next_of_its_channel(notice)
   require later.notices.has_lost_only(earlier.notices, notice)
-  require later.notices.turn_left == max(earlier.notices.turn_left - 1, 0)
+  require later.notices.allowance == max(earlier.notices.allowance - 1, 0)
 
   spec now = was.after_frame(notice.frame())
   claim if earlier.is_in_step(was) {
@@ -255,7 +256,7 @@ proof fn wait_goes_on(later: Sender, earlier: Sender, first: Channel, was: Readi
 spec fn Sender.next_piece(self, first: Channel) -> Piece {
   Piece {
     channel: first,
-    size: @outbox(first).next_piece(@piece_size).size,
+    size: @outbox(first).next_piece_bytes(@piece_size).size,
     piece_size: @piece_size,
     other_notices: 0,  // The rules on turns don't look at this.
   }
@@ -337,7 +338,8 @@ proof fn giving_way_keeps_mark(later: Sender, earlier: Sender, first: Channel, m
   is_in_its_line(earlier, mark.channel)
 }
 
-proof fn fairness_ignores_bytes(later: Sender, earlier: Sender) {
+// The rules on whose piece goes next don't look at the waiting notices, or at bytes already cut.
+proof fn fairness_ignores_notices_and_backlog(later: Sender, earlier: Sender) {
   require identical(later, Sender { ..earlier, notices: later.notices, backlog: later.backlog })
 
   claim every now: Reading { later.takes_fair_turns(now.pieces, earlier, now.pieces) } by {

@@ -1,4 +1,4 @@
-// How the notices of closing and abandoning take turns with pieces.
+// How the notices of closing and abandoning alternate with pieces.
 import interleave { Abandoned, Event, Message, Sender }
 import sim
 import ../helpers { everything, plain, run }
