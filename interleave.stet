@@ -6,6 +6,7 @@ pub module
 must only panic explicitly
 
 import ./damage
+import ./lane
 import ./message
 import ./receiver
 import ./sender
@@ -18,7 +19,7 @@ pub type Message = message.Message
 pub type Abandoned = message.Abandoned
 pub type Event = message.Event
 pub type PieceSize = wire.PieceSize
-pub type Share = sender.Share
+pub type Share = lane.Share
 pub type Sender = sender.Sender
 pub type Ticket = sender.Ticket
 pub type Receiver = receiver.Receiver

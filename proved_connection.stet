@@ -2,10 +2,11 @@
 // methods are all that a user can do, so the claims hold after any series of calls, on any channel.
 part of proved
 
+import ./lane { Share }
 import ./message { Event }
 import ./reading { Reading, Report }
 import ./receiver { Receiver }
-import ./sender { Sender, Share, Ticket, Wait }
+import ./sender { Sender, Ticket, Wait }
 
 // The event that a message should cause, with its ticket's number.
 spec data Owed { number: Int, report: Report }

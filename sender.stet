@@ -2,7 +2,8 @@
 part fairness, proofs/sender
 
 import sorted { Entry }
-import ./fronts { Slot }
+import ./backlog { Backlog }
+import ./lane { Lane, Share, default_priority, default_share }
 import ./lines { Lines, Place }
 import ./message { Channel, Message }
 import ./notices { Notice, Notices }
@@ -10,38 +11,8 @@ import ./outbox { Outbox }
 import ./reading { Piece, Reading, Report, Track }
 import ./wire { PieceSize }
 
-// How many turns a channel may take in a row.
-pub type Share = Int where 1 <= it <= 65_535
-
-const default_priority = 0
-const default_share: Share = 1
-
 // Names a message, so that it can be abandoned. A Sender with another connection number refuses it.
 pub type Ticket { connection: u64, channel: Channel, number: Int }
-
-// A channel keeps its place in line when its messages are abandoned, so it may have none to send.
-type Lane {
-  outbox: Outbox,
-  slot: Slot,
-  queued_bytes: Size = 0,
-  priority: Int = default_priority,
-  share: Share = default_share,
-  is_known_to_receiver: Bool = false,  // Whether any of its pieces has been cut.
-  is_in_line: Bool = false,
-  turn_count: Size = 0,  // How many turns it has begun since it came to the front of its line.
-  turn_size: Size = 0,   // The bytes of its turn so far, or 0 if it isn't in one.
-}
-
-fn Lane.new(channel: Channel, slot: Slot) -> Lane { Lane { outbox: Outbox.new(channel), slot } }
-
-// Whether it's in a turn, or may begin another.
-fn Lane.keeps_front(self) -> Bool {
-  @turn_size > 0 or (@turn_count < @share and not @outbox.is_empty())
-}
-
-spec fn Lane.possible_notices(self) -> Int {
-  Int(@outbox.started_number() is not none) + Int(@is_known_to_receiver)
-}
 
 pub type Sender {
   connection: u64,
@@ -55,7 +26,7 @@ pub type Sender {
   busy_count: Int = 0,         // How many of them have something to send.
   message_count: Int = 0,
   notices: Notices = Notices.new(),
-  backlog: Backlog = Backlog {},
+  backlog: Backlog = Backlog.new(),
 }
   claim @queued_bytes == @lanes.values().sum(lane => lane.outbox.queued())
   claim every _, lane in @lanes { lane.queued_bytes == lane.outbox.queued() }
@@ -85,7 +56,7 @@ pub type Sender {
 
   // Notices can't pile up. Those that are waiting, and those that could be caused without another
   // piece, come to at most two for each slot and two more.
-  claim @notices.length() + @lanes.values().sum(lane => lane.possible_notices())
+  claim @notices.length() + @lanes.values().sum(lane => possible_notices(lane))
     <= 2 * @lines.slot_count() + @notices.allowance
 
   // A channel that has something to send is in its priority's line, and is in a turn only at the
@@ -750,6 +721,11 @@ internal spec fn Sender.untold(self, settled: Reading, channel: Channel) -> List
 // For proved.stet, which can't see the field.
 internal spec fn Sender.notices_length(self) -> Int { @notices.length() }
 
+// How many notices a channel could cause without having another piece.
+spec fn possible_notices(lane: Lane) -> Int {
+  Int(lane.outbox.started_number() is not none) + Int(lane.is_known_to_receiver)
+}
+
 // The notice, if there is one, waits behind all the others.
 spec fn Sender.has_added_notice(self, earlier: Sender, added: Notice?) -> Bool {
   notice = added else return identical(@notices, earlier.notices)
@@ -822,20 +798,4 @@ spec fn Sender.is_ahead(self, other: Channel, channel: Channel) -> Bool {
 // Whether it's at the front of the highest line.
 spec fn Sender.is_first(self, channel: Channel) -> Bool {
   @lanes.get(channel) is some(lane) and @lines.is_first(lane.slot)
-}
-
-// Bytes whose place in the stream is settled, but that the caller hasn't asked for yet.
-type Backlog { bytes: List<u8> = [], offset: Size = 0 } where offset <= bytes.size
-
-spec fn Backlog.unsent(self) -> [u8] { @bytes[@offset..] }
-
-fn Backlog.is_empty(self) -> Bool { @offset == @bytes.size }
-
-fn Backlog.add(edit self, take bytes: List<u8>) { @bytes.append(bytes) }
-
-fn Backlog.take_up_to(edit self, limit: Size) -> List<u8> {
-  end = min(@offset + limit, @bytes.size)
-  taken = copy @bytes[@offset..end]
-  if end == @bytes.size { self = Backlog {} } else { @offset = end }
-  taken
 }
