@@ -1,5 +1,7 @@
-// The sending end of a stream, which gives its channels turns.
-part fairness, proofs/sender
+// The sending end of a stream, which gives its channels turns. The terms that its claims use are
+// defined in rules/, by subject. `stet doc sender.stet --code` prints it without the claims.
+part rules/delivery, rules/fairness, rules/notices, rules/progress, rules/settings, rules/step
+part rules/turns, proofs/sender
 
 import sorted { Entry }
 import ./backlog { Backlog }
@@ -577,225 +579,4 @@ fn Sender.give_way_if_done(edit self, first: Channel) {
   } else {
     @lines.leave(lane.slot, lane.priority)
   }
-}
-
-// What advance_turn adds to the stream.
-spec fn Sender.step_bytes(self, first: Channel) -> List<u8> {
-  if not @has_piece_in_turn(first) { return [] }
-  @notices.bytes_of(first) + @size_notice_and_piece(first)
-}
-
-spec fn Sender.size_notice_and_piece(self, first: Channel) -> List<u8> {
-  piece = @outbox(first).next_piece_bytes(@piece_size)
-  if @announced_size == @piece_size {
-    piece
-  } else {
-    wire.encoding(:piece_size(@piece_size)) + piece
-  }
-}
-
-spec fn Sender.has_piece_in_turn(self, first: Channel) -> Bool {
-  (@turn_size_of(first) > 0 or @turn_count_of(first) < @share(first))
-    and @outbox(first).can_join(@turn_size_of(first), @piece_size)
-}
-
-// The turn goes on just if a piece has joined it and the next would fit too. Otherwise its channel
-// stays at the front just if it has more queued and some of its share left. No other channel moves.
-spec fn Sender.has_advanced_turn_of(self, earlier: Sender, first: Channel) -> Bool {
-  has_piece = earlier.has_piece_in_turn(first)
-  size =
-    earlier.turn_size_of(first) + earlier.outbox(first).next_piece_bytes(earlier.piece_size).size
-  has_new_turn = has_piece and earlier.turn_size_of(first) == 0
-  count = earlier.turn_count_of(first) + if has_new_turn { 1 } else { 0 }
-  goes_on = has_piece and @outbox(first).can_join(size, earlier.piece_size)
-  (every other: Channel { other == first or @keeps_place_of(earlier, other) })
-    and if goes_on or (@is_waiting(first) and count < earlier.share(first)) {
-      @place(first) == earlier.place(first)
-        and @turn_count_of(first) == count
-        and @turn_size_of(first) == if goes_on { size } else { 0 }
-    } else {
-      @has_started_afresh(first)
-    }
-}
-
-// It has used no turn, and is at the back of its line, or in none if it has nothing to send.
-spec fn Sender.has_started_afresh(self, channel: Channel) -> Bool {
-  @turn_size_of(channel) == 0
-    and @turn_count_of(channel) == 0
-    and (@place(channel) is not none) == @is_waiting(channel)
-    and every other: Channel { not @is_ahead(channel, other) }
-}
-
-spec fn Sender.keeps_place_of(self, earlier: Sender, channel: Channel) -> Bool {
-  @place(channel) == earlier.place(channel) and @keeps_turns_of(earlier, channel)
-}
-
-spec fn Sender.keeps_turns_of(self, earlier: Sender, channel: Channel) -> Bool {
-  @turn_count_of(channel) == earlier.turn_count_of(channel)
-    and @turn_size_of(channel) == earlier.turn_size_of(channel)
-}
-
-spec fn Sender.turns_held(self) -> Int {
-  @lanes.values().sum(lane => lane.turn_count + lane.turn_size)
-}
-
-spec fn Sender.remembers(self, channel: Channel) -> Bool { @lanes.has(channel) }
-
-// It remembers this channel as well as those that it did earlier, and counts it just once.
-spec fn Sender.also_remembers(self, earlier: Sender, channel: Channel) -> Bool {
-  @channel_count() == earlier.channel_count() + (if earlier.remembers(channel) { 0 } else { 1 })
-    and every other: Channel {
-      @remembers(other) == (other == channel or earlier.remembers(other))
-    }
-}
-
-spec fn Sender.is_unused(self, channel: Channel) -> Bool {
-  @priority(channel) == 0
-    and @share(channel) == 1
-    and not @is_waiting(channel)
-    and @has_started_afresh(channel)
-    and @track(channel) == Track { channel }
-}
-
-spec fn Sender.outbox(self, channel: Channel) -> Outbox {
-  if @lanes.get(channel) is some(lane) { lane.outbox } else { Outbox.new(channel) }
-}
-
-// A channel's messages that have pieces left, with their tickets' numbers.
-internal spec fn Sender.pending(self, channel: Channel) -> List<Entry<Int, Message>> {
-  if @lanes.get(channel) is some(lane) { lane.outbox.pending() } else { [] }
-}
-
-// Whether a Reading has been given just the bytes that this sender has returned.
-internal spec fn Sender.leads(self, so_far: Reading) -> Bool { @is_in_step(@settled(so_far)) }
-
-// What that Reading will be, once it also has the bytes whose place in the stream is settled.
-internal spec fn Sender.settled(self, so_far: Reading) -> Reading { so_far.after(@unsent()) }
-
-// How many pieces have been cut, and haven't been returned in full.
-internal spec fn Sender.pieces_in_progress(self, so_far: Reading) -> Int {
-  @settled(so_far).pieces.size - so_far.whole_pieces()
-}
-
-internal spec fn Sender.work_left(self) -> Int {
-  claim result >= 0
-
-  @lanes.values().sum(lane => lane.outbox.work_left())
-}
-
-internal spec fn Sender.connection_number(self) -> u64 { @connection }
-
-internal spec fn Sender.next_number(self) -> Int { @message_count }
-
-internal spec fn Ticket.message_channel(self) -> Channel { @channel }
-
-internal spec fn Ticket.message_number(self) -> Int { @number }
-
-internal spec fn Sender.unsent(self) -> [u8] { @backlog.unsent() }
-
-spec fn Sender.is_in_step(self, settled: Reading) -> Bool {
-  settled.is_between_frames()
-    and settled.piece_size == @announced_size
-    and @notices.allowance == max(2 - settled.notices.size, 0)
-    and every channel: Channel {
-      @notices.track_after(settled.track(channel)) == @track(channel)
-    }
-}
-
-spec fn Sender.track(self, channel: Channel) -> Track {
-  if @lanes.get(channel) is some(lane) { lane.outbox.track() } else { Track { channel } }
-}
-
-// All of a channel's events, from the start of the stream until its queue is empty.
-internal spec fn Sender.promised(self, settled: Reading, channel: Channel) -> List<Report> {
-  settled.reports_on(channel)
-    + @untold(settled, channel)
-    + @pending(channel).map(entry => Report.whole(entry.value))
-}
-
-// The event of a channel's abandoned message whose notice is still waiting, if it has one.
-internal spec fn Sender.untold(self, settled: Reading, channel: Channel) -> List<Report> {
-  @notices.reports_after(settled.track(channel))
-}
-
-// For proved.stet, which can't see the field.
-internal spec fn Sender.notices_length(self) -> Int { @notices.length() }
-
-// How many notices a channel could cause without having another piece.
-spec fn possible_notices(lane: Lane) -> Int {
-  Int(lane.outbox.started_number() is not none) + Int(lane.is_known_to_receiver)
-}
-
-// The notice, if there is one, waits behind all the others.
-spec fn Sender.has_added_notice(self, earlier: Sender, added: Notice?) -> Bool {
-  notice = added else return identical(@notices, earlier.notices)
-  @notices.waiting() == earlier.notices.waiting() + [notice]
-    and @notices.allowance == earlier.notices.allowance
-}
-
-// Every channel is promised the same events as earlier, and new pieces have the size that was set.
-internal spec fn Sender.keeps_promises(self, now: Reading, earlier: Sender, was: Reading) -> Bool {
-  was.pieces.is_prefix_of(now.pieces)
-    and (every i in was.pieces.size..now.pieces.size {
-      now.pieces[i].piece_size == earlier.piece_size
-    })
-    and every channel: Channel { @promised(now, channel) == earlier.promised(was, channel) }
-}
-
-// Each channel has lost only its oldest messages, and the rest keep their tickets.
-internal spec fn Sender.has_only_finished_messages_of(self, earlier: Sender) -> Bool {
-  every channel: Channel {
-    finished = earlier.pending(channel).size - @pending(channel).size
-    finished >= 0 and @pending(channel) == earlier.pending(channel)[finished..]
-  }
-}
-
-// The turns are as they were, and no waiting channel has been overtaken.
-internal spec fn Sender.keeps_places_of(self, earlier: Sender) -> Bool {
-  (every channel: Channel { @keeps_turns_of(earlier, channel) }) and every channel: Channel {
-    every other: Channel {
-      if earlier.is_waiting(channel) {
-        @is_ahead(other, channel) == earlier.is_ahead(other, channel)
-      }
-    }
-  }
-}
-
-internal spec fn Sender.has_settings_of(self, earlier: Sender) -> Bool {
-  every channel: Channel { @keeps_settings_of(earlier, channel) }
-}
-
-spec fn Sender.keeps_settings_of(self, earlier: Sender, channel: Channel) -> Bool {
-  @priority(channel) == earlier.priority(channel) and @share(channel) == earlier.share(channel)
-}
-
-// The messages and the stream are as they were, and so is all else about the other channels.
-internal spec fn Sender.has_only_configured(self, earlier: Sender, channel: Channel) -> Bool {
-  identical(self, Sender { ..earlier, lanes: @lanes, lines: @lines }) and every other: Channel {
-    @pending(other) == earlier.pending(other)
-      and @track(other) == earlier.track(other)
-      and (other == channel
-        or (@keeps_place_of(earlier, other) and @keeps_settings_of(earlier, other)))
-  }
-}
-
-spec fn Sender.turn_count_of(self, channel: Channel) -> Int {
-  @lanes.get(channel)?.turn_count else 0
-}
-
-spec fn Sender.turn_size_of(self, channel: Channel) -> Int { @lanes.get(channel)?.turn_size else 0 }
-
-internal spec fn Sender.is_waiting(self, channel: Channel) -> Bool { @pending(channel).size > 0 }
-
-spec fn Sender.place(self, channel: Channel) -> Place? {
-  @lines.place((try @lanes.get(channel)).slot)
-}
-
-spec fn Sender.is_ahead(self, other: Channel, channel: Channel) -> Bool {
-  lines.is_ahead(@place(other), @place(channel))
-}
-
-// Whether it's at the front of the highest line.
-spec fn Sender.is_first(self, channel: Channel) -> Bool {
-  @lanes.get(channel) is some(lane) and @lines.is_first(lane.slot)
 }

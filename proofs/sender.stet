@@ -1,11 +1,5 @@
 part of sender
 
-// What a Reading makes of the bytes that advance_turn adds.
-spec fn Sender.after_step(self, first: Channel, was: Reading) -> Reading {
-  if not @has_piece_in_turn(first) { return was }
-  @outbox(first).after_piece(@notices.after_those_of(first, was), @piece_size)
-}
-
 proof fn step_is_read(earlier: Sender, first: Channel, was: Reading) {
   require earlier.is_in_step(was)
 
@@ -22,55 +16,6 @@ proof fn step_is_read(earlier: Sender, first: Channel, was: Reading) {
     reading.ignores_cuts(told, wire.encoding(:piece_size(size)), cutter.next_piece_bytes(size))
     outbox.piece_is_read(cutter, Reading { ..told, piece_size: size })
   }
-}
-
-// What advance_turn does to a sender.
-spec fn Sender.is_one_step_after(self, earlier: Sender, first: Channel) -> Bool {
-  earlier.is_first(first)
-    and @has_advanced_turn_of(earlier, first)
-    and @has_settings_of(earlier)
-    and @has_cut_from(earlier, first)
-}
-
-// What it does to the turn, before it decides whether the channel gives way.
-spec fn Sender.has_counted_turn_of(self, earlier: Sender, first: Channel) -> Bool {
-  has_piece = earlier.has_piece_in_turn(first)
-  size =
-    earlier.turn_size_of(first) + earlier.outbox(first).next_piece_bytes(earlier.piece_size).size
-  has_new_turn = has_piece and earlier.turn_size_of(first) == 0
-  goes_on = has_piece and @outbox(first).can_join(size, earlier.piece_size)
-  @turn_count_of(first) == earlier.turn_count_of(first) + (if has_new_turn { 1 } else { 0 })
-    and @turn_size_of(first) == if goes_on { size } else { 0 }
-}
-
-// What it does to the messages, the waiting notices and the piece size that was announced.
-spec fn Sender.has_cut_from(self, earlier: Sender, first: Channel) -> Bool {
-  cutter = earlier.outbox(first)
-  size = earlier.piece_size
-  @piece_size == size
-    and (every channel: Channel {
-      (channel == first and earlier.has_piece_in_turn(first))
-        or identical(@outbox(channel), earlier.outbox(channel))
-    })
-    and (every other: Channel {
-      other == first
-        or (@pending(other) == earlier.pending(other) and @track(other) == earlier.track(other))
-    })
-    and if earlier.has_piece_in_turn(first) {
-      @pending(first)
-          == (if cutter.ends_message(size) { cutter.pending()[1..] } else { cutter.pending() })
-        and @track(first) == cutter.track_after_piece(size)
-        and @announced_size == size
-        and @notices.allowance == 2
-        and earlier.busy_count > 0
-        and @notices.has_only_cleared(earlier.notices, first)
-    } else {
-      @pending(first) == cutter.pending()
-        and @track(first) == cutter.track()
-        and @announced_size == earlier.announced_size
-        and @busy_count == earlier.busy_count
-        and identical(@notices, earlier.notices)
-    }
 }
 
 proof fn step_keeps_rules(later: Sender, earlier: Sender, first: Channel) {
@@ -250,15 +195,6 @@ proof fn wait_goes_on(later: Sender, earlier: Sender, first: Channel, was: Readi
     piece_keeps_wait(later, earlier, first, before)
   } else {
     giving_way_keeps_wait(later, earlier, first, before)
-  }
-}
-
-spec fn Sender.next_piece(self, first: Channel) -> Piece {
-  Piece {
-    channel: first,
-    size: @outbox(first).next_piece_bytes(@piece_size).size,
-    piece_size: @piece_size,
-    other_notices: 0,  // The rules on turns don't look at this.
   }
 }
 

@@ -13,20 +13,6 @@ spec fn Sender.follows_priorities(self, pieces: [Piece], start: Int) -> Bool {
   }
 }
 
-// While a piece has been waiting to be cut, the notices of other channels since the last one
-// haven't grown past two. More may have gone before then, when there was nothing else to send.
-spec fn Sender.lets_pieces_through(self, now: Reading, earlier: Sender, was: Reading) -> Bool {
-  first = was.pieces.size
-  has_new_piece = now.pieces.size > first
-  (every i in first..now.pieces.size {
-    now.pieces[i].other_notices <= if i == first { max(was.notices.size, 2) } else { 2 }
-  })
-    and (if @busy_count > 0 {
-      now.notices.size <= if has_new_piece { 2 } else { max(was.notices.size, 2) }
-    })
-    and if has_new_piece or @busy_count > 0 { earlier.busy_count > 0 }
-}
-
 // What a channel's next piece has waited for, since its last one or since the wait was first timed.
 // It follows one rival, which may be any channel.
 internal spec data Wait {
