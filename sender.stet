@@ -112,7 +112,7 @@ pub fn Sender.send(edit self, take message: Message) -> ignorable Ticket {
 
   channel = message.channel
   ticket = Ticket { connection: @connection, channel, number: @message_count }
-  edit lane = @lanes.get_or_insert_by(channel, () => Lane.new(channel, @lines.add(channel)))
+  edit lane = find_or_add_lane(edit @lanes, edit @lines, channel)
   @queued_bytes = Size.of(@queued_bytes + message.body.size) else panic("the queue fits in memory")
   lane.queued_bytes += message.body.size
   if lane.outbox.is_empty() { @busy_count += 1 }
@@ -184,9 +184,7 @@ pub fn Sender.abandon(edit self, ticket: Ticket) -> Bool {
   edit lane = @lanes.get(ticket.channel) else return false
   has_begun = lane.outbox.started_number() == ticket.number
   dropped = lane.outbox.abandon(ticket.number) else return false
-  @queued_bytes -= dropped
-  lane.queued_bytes -= dropped
-  if lane.outbox.is_empty() { @busy_count -= 1 }
+  count_removal(edit lane, dropped, edit @queued_bytes, edit @busy_count)
   if has_begun { @notices.add(:abandon(ticket.channel)) }
   true
 }
@@ -285,7 +283,7 @@ pub fn Sender.set_priority(edit self, channel: Channel, priority: Int) {
 
   if priority == @priority(channel) { return }
 
-  edit lane = @lanes.get_or_insert_by(channel, () => Lane.new(channel, @lines.add(channel)))
+  edit lane = find_or_add_lane(edit @lanes, edit @lines, channel)
   if lane.is_in_line { @lines.leave(lane.slot, lane.priority) }
   lane.priority = priority
   lane.turn_count = 0
@@ -311,7 +309,7 @@ pub fn Sender.set_share(edit self, channel: Channel, share: Share) {
 
   if share == @share(channel) { return }
 
-  edit lane = @lanes.get_or_insert_by(channel, () => Lane.new(channel, @lines.add(channel)))
+  edit lane = find_or_add_lane(edit @lanes, edit @lines, channel)
   lane.share = share
 }
 
@@ -544,9 +542,7 @@ fn Sender.cut_in_turn(edit self, first: Channel, edit out: List<u8>) {
 
   cut_size = lane.outbox.write_piece(edit out, @piece_size)
   lane.is_known_to_receiver = true
-  @queued_bytes -= cut_size
-  lane.queued_bytes -= cut_size
-  if lane.outbox.is_empty() { @busy_count -= 1 }
+  count_removal(edit lane, cut_size, edit @queued_bytes, edit @busy_count)
   if lane.turn_size == 0 { lane.turn_count += 1 }
   goes_on =
     turn_size < @piece_size and lane.outbox.turn_with_piece(turn_size, @piece_size) is not none
@@ -579,4 +575,22 @@ fn Sender.give_way_if_done(edit self, first: Channel) {
   } else {
     @lines.leave(lane.slot, lane.priority)
   }
+}
+
+// A new lane gets a slot in the lines, but joins none of them yet.
+fn find_or_add_lane(
+  edit lanes: Map<Channel, Lane>,
+  edit lines: Lines,
+  channel: Channel,
+) -> edit Lane {
+  lanes.get_or_insert_by(channel, () => Lane.new(channel, lines.add(channel)))
+}
+
+// Brings the counts up to date, once `size` bytes have been cut or dropped from a lane's outbox.
+fn count_removal(edit lane: Lane, size: Size, edit queued_bytes: Size, edit busy_count: Int) {
+  proved require size <= lane.queued_bytes and size <= queued_bytes and busy_count > 0
+
+  queued_bytes -= size
+  lane.queued_bytes -= size
+  if lane.outbox.is_empty() { busy_count -= 1 }
 }
