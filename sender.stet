@@ -396,12 +396,7 @@ pub fn Sender.next_bytes(edit self, limit: Size) -> List<u8> {
     invariant @unsent().size == 0 or out.size == limit
     invariant every so_far: Reading {
       if (old self).leads(so_far) {
-        now = so_far.after(out + @unsent())
-        was = (old self).settled(so_far)
-        @is_in_step(now)
-          and @keeps_promises(now, old self, was)
-          and @takes_fair_turns(now.pieces, old self, was.pieces)
-          and @lets_pieces_through(now, old self, was)
+        @keeps_rules(so_far.after(out + @unsent()), old self, (old self).settled(so_far))
       }
     }
 
@@ -449,10 +444,7 @@ fn Sender.send_oldest_notice(edit self, edit out: List<u8>) {
   claim identical(self, Sender { ..old self, notices: @notices })
   claim every so_far: Reading {
     if (old self).is_in_step(so_far.after(old out)) {
-      @is_in_step(so_far.after(out))
-        and @keeps_promises(so_far.after(out), old self, so_far.after(old out))
-        and @takes_fair_turns(so_far.after(out).pieces, old self, so_far.after(old out).pieces)
-        and @lets_pieces_through(so_far.after(out), old self, so_far.after(old out))
+      @keeps_rules(so_far.after(out), old self, so_far.after(old out))
         and so_far.after(out).pieces == so_far.after(old out).pieces
     }
   }
@@ -486,10 +478,7 @@ fn Sender.advance_turn(edit self, first: Channel, edit out: List<u8>) {
   claim @has_only_finished_messages_of(old self)
   claim every so_far: Reading {
     if (old self).is_in_step(so_far.after(old out)) {
-      @is_in_step(so_far.after(out))
-        and @keeps_promises(so_far.after(out), old self, so_far.after(old out))
-        and @takes_fair_turns(so_far.after(out).pieces, old self, so_far.after(old out).pieces)
-        and @lets_pieces_through(so_far.after(out), old self, so_far.after(old out))
+      @keeps_rules(so_far.after(out), old self, so_far.after(old out))
         and so_far.after(out).pieces.size <= so_far.after(old out).pieces.size + 1
     }
   }
@@ -512,7 +501,7 @@ fn Sender.cut_in_turn(edit self, first: Channel, edit out: List<u8>) {
   proved require not @notices.go_next(@busy_count > 0)
 
   claim out == old out + (old self).step_bytes(first)
-  claim @has_cut_from(old self, first) and @has_counted_turn_of(old self, first)
+  claim @has_cut_from(old self, first) and @turns_of(first) == @counted_turns(old self, first)
   claim identical(@lines, old @lines)
   claim every other: Channel { other == first or @keeps_place_of(old self, other) }
   claim @place(first) == (old self).place(first)

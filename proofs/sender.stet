@@ -24,10 +24,7 @@ proof fn step_keeps_rules(later: Sender, earlier: Sender, first: Channel) {
   spec added = earlier.step_bytes(first)
   claim every was: Reading {
     if earlier.is_in_step(was) {
-      later.is_in_step(was.after(added))
-        and later.keeps_promises(was.after(added), earlier, was)
-        and later.takes_fair_turns(was.after(added).pieces, earlier, was.pieces)
-        and later.lets_pieces_through(was.after(added), earlier, was)
+      later.keeps_rules(was.after(added), earlier, was)
         and was.after(added).pieces.size <= was.pieces.size + 1
     }
   } by {
@@ -75,10 +72,7 @@ proof fn step_lets_pieces_through(later: Sender, earlier: Sender, first: Channel
 }
 
 proof fn notice_keeps_rules(later: Sender, earlier: Sender, notice: Notice) {
-  require identical(later, Sender { ..earlier, notices: later.notices })
-  require earlier.notices.is_next_of_its_channel(notice)
-  require later.notices.has_lost_only(earlier.notices, notice)
-  require later.notices.allowance == max(earlier.notices.allowance - 1, 0)
+  require later.is_one_notice_after(earlier, notice)
 
   spec added = wire.encoding(notice.frame())
   claim every was: Reading {
@@ -94,10 +88,7 @@ proof fn notice_keeps_rules(later: Sender, earlier: Sender, notice: Notice) {
 }
 
 proof fn notice_keeps_promises(later: Sender, earlier: Sender, notice: Notice, was: Reading) {
-  require identical(later, Sender { ..earlier, notices: later.notices })
-  require earlier.notices.is_next_of_its_channel(notice)
-  require later.notices.has_lost_only(earlier.notices, notice)
-  require later.notices.allowance == max(earlier.notices.allowance - 1, 0)
+  require later.is_one_notice_after(earlier, notice)
 
   spec now = was.after_frame(notice.frame())
   claim if earlier.is_in_step(was) {

@@ -1,5 +1,22 @@
-// What one step of next_bytes does, in advance_turn. For claims alone.
+// What one step of next_bytes does: it sends the oldest notice, or advances the first channel's
+// turn. For claims alone.
 part of sender
+
+// The rules that either kind of step keeps, as it takes the stream from `was` to `now`.
+spec fn Sender.keeps_rules(self, now: Reading, earlier: Sender, was: Reading) -> Bool {
+  @is_in_step(now)
+    and @keeps_promises(now, earlier, was)
+    and @takes_fair_turns(now.pieces, earlier, was.pieces)
+    and @lets_pieces_through(now, earlier, was)
+}
+
+// What send_oldest_notice does to a sender.
+spec fn Sender.is_one_notice_after(self, earlier: Sender, notice: Notice) -> Bool {
+  identical(self, Sender { ..earlier, notices: @notices })
+    and earlier.notices.is_next_of_its_channel(notice)
+    and @notices.has_lost_only(earlier.notices, notice)
+    and @notices.allowance == max(earlier.notices.allowance - 1, 0)
+}
 
 // What advance_turn does to a sender.
 spec fn Sender.is_one_step_after(self, earlier: Sender, first: Channel) -> Bool {
@@ -75,31 +92,26 @@ spec fn Sender.has_cut_from(self, earlier: Sender, first: Channel) -> Bool {
     }
 }
 
-// What it does to the turn, before it decides whether the channel gives way.
-spec fn Sender.has_counted_turn_of(self, earlier: Sender, first: Channel) -> Bool {
-  has_piece = earlier.has_piece_in_turn(first)
-  size =
-    earlier.turn_size_of(first) + earlier.outbox(first).next_piece_bytes(earlier.piece_size).size
-  has_new_turn = has_piece and earlier.turn_size_of(first) == 0
-  goes_on = has_piece and @outbox(first).can_join(size, earlier.piece_size)
-  @turn_count_of(first) == earlier.turn_count_of(first) + (if has_new_turn { 1 } else { 0 })
-    and @turn_size_of(first) == if goes_on { size } else { 0 }
+// The channel's turns with the step counted, before it's decided whether the channel gives way. The
+// latest goes on just if a piece has joined it and the next would fit too.
+spec fn Sender.counted_turns(self, earlier: Sender, first: Channel) -> Turns {
+  Turns { count, size } = earlier.turns_of(first)
+  if not earlier.has_piece_in_turn(first) { return Turns { count, size: 0 } }
+
+  grown = size + earlier.outbox(first).next_piece_bytes(earlier.piece_size).size
+  Turns {
+    count: if size == 0 { count + 1 } else { count },
+    size: if @outbox(first).can_join(grown, earlier.piece_size) { grown } else { 0 },
+  }
 }
 
-// The turn goes on just if a piece has joined it and the next would fit too. Otherwise its channel
-// stays at the front just if it has more queued and some of its share left. No other channel moves.
+// The channel stays at the front just if its turn goes on, or it has more queued and some of its
+// share left. No other channel moves.
 spec fn Sender.has_advanced_turn_of(self, earlier: Sender, first: Channel) -> Bool {
-  has_piece = earlier.has_piece_in_turn(first)
-  size =
-    earlier.turn_size_of(first) + earlier.outbox(first).next_piece_bytes(earlier.piece_size).size
-  has_new_turn = has_piece and earlier.turn_size_of(first) == 0
-  count = earlier.turn_count_of(first) + if has_new_turn { 1 } else { 0 }
-  goes_on = has_piece and @outbox(first).can_join(size, earlier.piece_size)
+  turns = @counted_turns(earlier, first)
   (every other: Channel { other == first or @keeps_place_of(earlier, other) })
-    and if goes_on or (@is_waiting(first) and count < earlier.share(first)) {
-      @place(first) == earlier.place(first)
-        and @turn_count_of(first) == count
-        and @turn_size_of(first) == if goes_on { size } else { 0 }
+    and if turns.size > 0 or (@is_waiting(first) and turns.count < earlier.share(first)) {
+      @place(first) == earlier.place(first) and @turns_of(first) == turns
     } else {
       @has_started_afresh(first)
     }

@@ -20,6 +20,13 @@ spec fn Sender.turn_count_of(self, channel: Channel) -> Int {
 
 spec fn Sender.turn_size_of(self, channel: Channel) -> Int { @lanes.get(channel)?.turn_size else 0 }
 
+// How many turns a channel has begun in a row, and the bytes of the latest, or 0 if that has ended.
+spec data Turns { count: Int, size: Int }
+
+spec fn Sender.turns_of(self, channel: Channel) -> Turns {
+  Turns { count: @turn_count_of(channel), size: @turn_size_of(channel) }
+}
+
 // It has used no turn, and is at the back of its line, or in none if it has nothing to send.
 spec fn Sender.has_started_afresh(self, channel: Channel) -> Bool {
   @turn_size_of(channel) == 0
@@ -33,8 +40,7 @@ spec fn Sender.keeps_place_of(self, earlier: Sender, channel: Channel) -> Bool {
 }
 
 spec fn Sender.keeps_turns_of(self, earlier: Sender, channel: Channel) -> Bool {
-  @turn_count_of(channel) == earlier.turn_count_of(channel)
-    and @turn_size_of(channel) == earlier.turn_size_of(channel)
+  @turns_of(channel) == earlier.turns_of(channel)
 }
 
 // The turns are as they were, and no waiting channel has been overtaken.
