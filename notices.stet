@@ -9,6 +9,9 @@ import ./wire { Frame }
 // channel, so with any fewer they could pile up without end.
 const full_allowance = 2
 
+// The claims' own copy of that number, so that they would catch a change to it.
+pub const notice_limit = 2
+
 pub type Notice = abandon(Channel) | close(Channel)
 
 pub fn Notice.frame(self) -> Frame {
@@ -31,7 +34,7 @@ pub type Notices {
   claim are_indexed(@queue.items(), @numbers, @first_number)
 
 pub fn Notices.new() -> Notices {
-  claim result.length() == 0 and result.allowance == 2
+  claim result.length() == 0 and result.allowance == notice_limit
 
   Notices {}
 }
@@ -78,7 +81,7 @@ pub fn Notices.write_oldest(edit self, edit out: List<u8>) {
 // Appends the notices of a channel that's about to have a piece, which the receiver would misread
 // without them. The others get a new allowance after that piece.
 pub fn Notices.write_before_piece(edit self, channel: Channel, edit out: List<u8>) {
-  claim out == old out + (old self).bytes_of(channel) and @allowance == 2
+  claim out == old out + (old self).bytes_of(channel) and @allowance == notice_limit
   claim @waiting() == (old self).waiting().filter(notice => notice.channel() != channel)
   claim @has_only_cleared(old self, channel) and @length() <= (old self).length()
 

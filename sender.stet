@@ -8,7 +8,7 @@ import ./backlog { Backlog }
 import ./lane { Lane, Share, default_priority, default_share }
 import ./lines { Lines, Place }
 import ./message { Channel, Message }
-import ./notices { Notice, Notices }
+import ./notices { Notice, Notices, notice_limit }
 import ./outbox { Outbox }
 import ./reading { Piece, Reading, Report, Track }
 import ./wire { PieceSize }
@@ -57,7 +57,7 @@ pub type Sender {
   }
 
   // Notices can't pile up. Those that are waiting, and those that could be caused without another
-  // piece, come to at most two for each slot and two more.
+  // piece, come to at most the allowance and, for each slot, one of abandoning and one of closing.
   claim @notices.length() + @lanes.values().sum(lane => possible_notices(lane))
     <= 2 * @lines.slot_count() + @notices.allowance
 

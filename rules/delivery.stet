@@ -27,7 +27,7 @@ internal spec fn Sender.settled(self, so_far: Reading) -> Reading { so_far.after
 spec fn Sender.is_in_step(self, settled: Reading) -> Bool {
   settled.is_between_frames()
     and settled.piece_size == @announced_size
-    and @notices.allowance == max(2 - settled.notices.size, 0)
+    and @notices.allowance == max(notice_limit - settled.notices.size, 0)
     and every channel: Channel {
       @notices.track_after(settled.track(channel)) == @track(channel)
     }

@@ -14,15 +14,17 @@ spec fn possible_notices(lane: Lane) -> Int {
 }
 
 // While a piece has been waiting to be cut, the notices of other channels since the last one
-// haven't grown past two. More may have gone before then, when there was nothing else to send.
+// haven't grown past the limit. More may have gone before then, when there was nothing else to
+// send.
 spec fn Sender.lets_pieces_through(self, now: Reading, earlier: Sender, was: Reading) -> Bool {
   first = was.pieces.size
   has_new_piece = now.pieces.size > first
+  first_limit = max(was.notices.size, notice_limit)
   (every i in first..now.pieces.size {
-    now.pieces[i].other_notices <= if i == first { max(was.notices.size, 2) } else { 2 }
+    now.pieces[i].other_notices <= if i == first { first_limit } else { notice_limit }
   })
     and (if @busy_count > 0 {
-      now.notices.size <= if has_new_piece { 2 } else { max(was.notices.size, 2) }
+      now.notices.size <= if has_new_piece { notice_limit } else { first_limit }
     })
     and if has_new_piece or @busy_count > 0 { earlier.busy_count > 0 }
 }

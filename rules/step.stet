@@ -80,7 +80,7 @@ spec fn Sender.has_cut_from(self, earlier: Sender, first: Channel) -> Bool {
           == (if cutter.ends_message(size) { cutter.pending()[1..] } else { cutter.pending() })
         and @track(first) == cutter.track_after_piece(size)
         and @announced_size == size
-        and @notices.allowance == 2
+        and @notices.allowance == notice_limit
         and earlier.busy_count > 0
         and @notices.has_only_cleared(earlier.notices, first)
     } else {
