@@ -1,5 +1,12 @@
-// The sending end of a stream, which gives its channels turns. The terms that its claims use are
-// defined in rules/, by subject. `stet doc sender.stet --code` prints it without the claims.
+// The sending end of a stream, which gives its channels turns.
+//
+// Each channel has a Lane, which holds its messages, and which waits in one of the Lines while it
+// has some. `abandon` and `close` add to the Notices. Nothing is cut until `next_bytes` asks for
+// it. That takes one step at a time, in which either the oldest notice goes or the first channel
+// advances its turn. What the last step wrote beyond the limit waits in the Backlog.
+//
+// The terms that the claims use are defined in rules/, by subject. To read the code without its
+// claims, run `stet doc sender.stet --code`.
 part rules/delivery, rules/fairness, rules/notices, rules/progress, rules/settings, rules/step
 part rules/turns, proofs/sender
 
