@@ -31,6 +31,10 @@ fn Ends.finish_closing(edit self) {
   @receiver.finish()
 }
 
+fn plain(channel: Int, take body: List<u8>) -> Message {
+  Message { channel: u64(channel), kind: 0, time: 0, body }
+}
+
 data Load {
   name: Text,
   channels: Int,
@@ -204,12 +208,7 @@ fn serve_replies(long_count: Int, short_count: Int, layout: Layout) {
   timed(() => {
     for channel in 0..count {
       size = if channel < long_count { 100_000_000 / long_count } else { 32 }
-      ends.sender.send(Message {
-        channel: u64(channel),
-        kind: 0,
-        time: 0,
-        body: List.filled(size, u8(1)),
-      })
+      ends.sender.send(plain(channel, List.filled(size, u8(1))))
     }
 
     var arrived = 0
@@ -230,88 +229,110 @@ fn serve_replies(long_count: Int, short_count: Int, layout: Layout) {
   })
 }
 
-// Closes many channels that have each carried a byte. If `are_in_line`, each has also given up a
-// message, and so still has a place in one of a thousand lines.
-fn close_channels(count: Int, layout: Layout, are_in_line: Bool) {
-  var ends = Ends {}
-  for channel in 0..count {
-    ends.sender.send(Message { channel: u64(channel), kind: 0, time: 0, body: [1] })
+// Sends a message of one byte on each of some channels, and reads them all at the other end.
+fn Ends.deliver_a_byte_on_each(edit self, first: Int, count: Int) {
+  for channel in first..first + count { @sender.send(plain(channel, [1])) }
+  @carry_all()
+  for _ in 0..count {
+    if @receiver.next() is none { panic("a message is missing") }
+  }
+}
+
+// Closes every channel that the sender remembers, in the order given.
+fn Ends.close_all(edit self, channels: [u64]) {
+  for index, channel in channels {
+    if not @sender.close(channel) { panic("channel {channel} is busy") }
+    if @sender.channel_count() != channels.size - index - 1 { panic("the count didn't drop by 1") }
   }
 
-  ends.carry_all()
-  for channel in 0..count {
-    if ends.receiver.next() is none { panic("a message is missing") }
-    if are_in_line {
-      ends.sender.set_priority(u64(channel), channel % 1000)
-      _ = ends.sender.abandon(ends.sender.send(Message {
-        channel: u64(channel),
-        kind: 0,
-        time: 0,
-        body: [],
-      }))
-    }
-  }
+  @finish_closing()
+}
 
+// Closes many channels that have each carried a byte.
+fn close_idle_channels(count: Int, layout: Layout) {
   channels = layout.channels(count)
+  var ends = Ends {}
+  ends.deliver_a_byte_on_each(first: 0, count)
   timed(() => {
-    for index, channel in channels {
-      if not ends.sender.close(channel) { panic("channel {channel} is busy") }
-      if ends.sender.channel_count() != count - index - 1 { panic("the count didn't drop by 1") }
-    }
-
-    ends.finish_closing()
-    place = if are_in_line { "waiting" } else { "idle" }
-    "closing, {layout}: {count} {place} channels"
+    ends.close_all(channels)
+    "closing, {layout}: {count} idle channels"
   })
 }
 
-// Closes many channels at once, or abandons a begun message on each, and then sends 160 bytes of
-// voice over a link that carries 125 bytes at a time.
-fn overtake_notices(count: Int, is_abandoning: Bool) {
+// Closes many channels that have each carried a byte and then given up a message, and so still have
+// a place in one of a thousand lines.
+fn close_waiting_channels(count: Int, layout: Layout) {
+  channels = layout.channels(count)
+  var ends = Ends {}
+  ends.deliver_a_byte_on_each(first: 0, count)
+  for channel in 0..count {
+    ends.sender.set_priority(u64(channel), channel % 1000)
+    _ = ends.sender.abandon(ends.sender.send(plain(channel, [])))
+  }
+
+  timed(() => {
+    ends.close_all(channels)
+    "closing, {layout}: {count} waiting channels"
+  })
+}
+
+// Channel 0 is kept for voice, and each piece holds one byte until that's sent.
+fn Ends.before_voice() -> Ends {
   var ends = Ends {}
   ends.sender.set_priority(0, 9)
   ends.sender.set_piece_size(1)
-  body = List.filled(if is_abandoning { 2 } else { 1 }, u8(1))
-  tickets = List.filled_by(count, i => ends.sender.send(Message {
-    channel: u64(1 + i),
-    kind: 0,
-    time: 0,
-    body,
-  }))
+  ends
+}
 
-  while ends.sender.queued_bytes > count * (body.size - 1) { ends.carry(1) }
-  if not is_abandoning { ends.carry() }
-  while ends.receiver.next() is not none {}
+// Sends 160 bytes of voice, which have to arrive within two writes of 125 bytes, and then ends the
+// stream. Returns how many other events there were.
+fn Ends.finish_with_voice(edit self) -> Int {
+  voice = Message { channel: 0, kind: 8, time: 0, body: List.filled(160, u8(2)) }
+  @sender.set_piece_size(1024)
+  @sender.send(voice)
+  for _ in 0..2 { @carry(125) }
+  var others = 0
+  heard = Event.message(voice)
+  while (@receiver.next() else panic("the voice is late")) != heard { others += 1 }
+
+  @carry_all()
+  while @receiver.next() is not none { others += 1 }
+  @receiver.finish()
+  others
+}
+
+// Closes many channels at once, and then sends voice.
+fn overtake_closings(count: Int) {
+  var ends = Ends.before_voice()
+  ends.deliver_a_byte_on_each(first: 1, count)
+  timed(() => {
+    for channel in 1..=count {
+      if not ends.sender.close(u64(channel)) { panic("channel {channel} is busy") }
+    }
+
+    if ends.finish_with_voice() > 0 { panic("closing caused an event") }
+    if ends.receiver.channel_count() != 1 { panic("a notice is missing") }
+    "voice after closing: {count} channels"
+  })
+}
+
+// Abandons a begun message on each of many channels at once, and then sends voice.
+fn overtake_abandonings(count: Int) {
+  var ends = Ends.before_voice()
+  tickets = List.filled_by(count, i => ends.sender.send(plain(1 + i, [1, 1])))
+
+  // The channels take turns, so when `count` bytes are left, each has had the first of its two
+  // pieces. A longer write could cut a second one, and then it would be too late to abandon it.
+  while ends.sender.queued_bytes > count { ends.carry(1) }
 
   timed(() => {
-    for i, ticket in tickets {
-      has_ended = if is_abandoning {
-        ends.sender.abandon(ticket)
-      } else {
-        ends.sender.close(u64(1 + i))
-      }
-
-      if not has_ended { panic("channel {1 + i} is busy") }
+    for ticket in tickets {
+      if not ends.sender.abandon(ticket) { panic("a begun message couldn't be abandoned") }
     }
 
-    voice = Message { channel: 0, kind: 8, time: 0, body: List.filled(160, u8(2)) }
-    ends.sender.set_piece_size(1024)
-    ends.sender.send(voice)
-    for _ in 0..2 { ends.carry(125) }
-    var lost = 0
-    heard = Event.message(voice)
-    while (ends.receiver.next() else panic("the voice is late")) != heard { lost += 1 }
-
-    ends.carry_all()
-    while ends.receiver.next() is not none { lost += 1 }
-    ends.receiver.finish()
-    if (lost, ends.receiver.channel_count())
-        != if is_abandoning { (count, count + 1) } else { (0, 1) } {
-      panic("a notice is missing")
-    }
-
-    way = if is_abandoning { "abandoning" } else { "closing" }
-    "voice after {way}: {count} channels"
+    if ends.finish_with_voice() != count { panic("a notice is missing") }
+    if ends.receiver.channel_count() != count + 1 { panic("the receiver has the wrong channels") }
+    "voice after abandoning: {count} channels"
   })
 }
 
@@ -322,7 +343,7 @@ fn abandon_and_close(count: Int) {
   timed(() => {
     for channel in u64(0)..u64(count) {
       ticket = ends.sender.send(Message { channel, kind: 0, time: 0, body: List.filled(32, u8(1)) })
-      while ends.sender.queued_bytes > 16 { ends.carry(1) }
+      while ends.sender.queued_bytes > 16 { ends.carry(1) }  // Until its first piece has begun.
       if not (ends.sender.abandon(ticket) and ends.sender.close(channel)) {
         panic("channel {channel} is busy")
       }
@@ -352,9 +373,11 @@ fn main() {
   }
 
   for layout in Layout.all {
-    for are_in_line in [false, true] { close_channels(500_000, layout, are_in_line) }
+    close_idle_channels(500_000, layout)
+    close_waiting_channels(500_000, layout)
   }
 
-  for is_abandoning in [false, true] { overtake_notices(500_000, is_abandoning) }
+  overtake_closings(500_000)
+  overtake_abandonings(500_000)
   abandon_and_close(1_000_000)
 }
