@@ -89,6 +89,24 @@ test "a series gets at least half the bytes that an upload does" (pattern: Patte
   expect receiver.next() == :message(upload)
 }
 
+// Each header here takes eight bytes, since it states a long channel, a kind and a change of time.
+test "a series' half of the bytes includes its headers" {
+  var sender = Sender.new()
+  sender.send(marked(1, 100 * 1024))
+  for i in 1..=20_000 {
+    sender.send(Message {
+      channel: 1_000_000,
+      kind: u64(i % 2),
+      time: 1_000_000 * i + i % 2,
+      body: [0],
+    })
+  }
+
+  while sender.queued_bytes_on(1) > 0 { _ = sender.next_bytes(1) }
+  series_bytes = 20_000 - sender.queued_bytes_on(1_000_000)
+  expect (100 * series_bytes).ceil_div(100 * 1024) == 11  // As a percentage of the upload's.
+}
+
 // Messages of one size, which are sent every `period` milliseconds.
 data Series { channel: u64, kind: u64, size: Size, period: Int }
 
