@@ -7,7 +7,8 @@ None.
 1. Every message that I send and don't abandon arrives once and whole, with its exact kind and time,
    and in order with the others on its channel. That holds whatever I set and whenever, and wherever
    the stream is cut into reads and writes.
-2. No piece has a longer header than the receiver needs, and I never get more bytes than I asked for.
+2. No piece has a longer header than the receiver needs, and I never get more bytes than I asked
+   for.
 3. Abandoning a message costs me that message and no other, and no part of it arrives as a message.
    So a ticket never stops a message on a Sender with another connection number. Keeping the numbers
    different is the caller's job.
@@ -23,7 +24,8 @@ None.
    size with their headers.
 7. If I keep taking its bytes, the sender's memory depends on the most channels that it has
    remembered at once, and not on how many I've closed or how many messages I've abandoned.
-8. No bytes from a peer can crash my receiver, or make it set memory aside for data that hasn't come.
+8. No bytes from a peer can crash my receiver, or make it set memory aside for data that hasn't
+   come.
 
 ## Other rules
 - A notice that goes because it's the oldest doesn't begin a piece, even if its channel's piece is
