@@ -56,7 +56,6 @@ pub fn Queue.pop_first(edit self) -> Entry<Int, T>? {
 
   edit page = @pages.first() else return @newest.pop_first()
   entry = page.pop_first()
-  proof splits_at(old @pages, 0)
   proof splits_at(@pages, 0)
   if page.is_empty() { _ = @pages.remove(0) }
   prove entry is some(oldest) and identical((old self).entries(), [oldest] + @entries())
